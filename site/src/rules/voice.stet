@@ -4,7 +4,7 @@ import ./air { Mode }
 pub const harmonic_count = 64
 
 // A hollow that's this many tiles wide on average has opened as far as a voice can.
-const huge_width = 13.0
+const huge_width = 10.5
 
 pub data Voice {
   modes: List<Mode>,

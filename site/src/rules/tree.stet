@@ -1,0 +1,49 @@
+// A tree is a trunk, the voice of its hollow and the termites that live in it.
+import ./colony { Colony }
+import ./gesture { Gesture }
+import ./trunk { Spot, Trunk, no_wood_returned }
+import ./voice { Voice }
+
+pub type Tree {
+  // The seed gives the tree its shape, and tells it from the others.
+  pub readonly seed: Int,
+  pub readonly trunk: Trunk,
+  pub readonly voice: Voice,
+  pub readonly colony: Colony,
+  pub is_resting: Bool = false,
+}
+  // The voice is always that of the hollow as it is now.
+  claim identical(@voice, voice_of(@trunk))
+
+// A tile that has just been eaten. The tile next to the middle of the trunk has a depth of 0.
+pub data Bite { spot: Spot, depth: Int }
+
+fn voice_of(wood: Trunk) -> Voice { Voice.of(wood.widths()) }
+
+pub fn Tree.new(seed: Int, wood: Trunk) -> Tree {
+  Tree { seed, trunk: wood, voice: voice_of(wood), colony: Colony(seed) }
+}
+
+pub fn Tree.grow(seed: Int) -> Tree { Tree(seed, Trunk.grow(seed)) }
+
+// Blows through the tree for a moment, and returns the tiles that fell.
+pub fn Tree.sound(edit self, breath: Gesture, seconds: F64) -> List<Bite> {
+  claim @seed == old @seed and no_wood_returned(old @trunk, @trunk)
+  claim if old @is_resting or not breath.is_sounding() { identical(self, old self) }
+
+  if @is_resting or not breath.is_sounding() { return [] }
+  spots = @colony.work(@trunk, breath.ringing(@voice), seconds * breath.force())
+  var bites = List<Bite>()
+  for spot in spots {
+    if @eat(spot) is some(bite) { bites.push(bite) }
+  }
+
+  bites
+}
+
+fn Tree.eat(edit self, spot: Spot) -> Bite? {
+  depth = @trunk.span(spot).gone
+  if not @trunk.bite(spot) { return none }
+  @voice = voice_of(@trunk)
+  Bite { spot, depth }
+}

@@ -1,0 +1,80 @@
+import ./gesture { Mouth }
+
+fn drone_on(overtone: Int) -> Gesture {
+  Gesture { mouth: Mouth { tongue: overtone * 100, jaw: 30 }, is_droning: true }
+}
+
+fn play(edit tree: Tree, breath: Gesture, seconds: Int) {
+  for _ in 0..seconds * 5 { _ = tree.sound(breath, 0.2) }
+}
+
+// A chamber is at least three times as wide as the young hollow, and has a neck before the next.
+fn chambers(tree: Tree) -> Int {
+  var count = 0, is_inside = false
+  for width in tree.trunk.widths() {
+    if width >= 6 and not is_inside { count += 1 }
+    is_inside = width >= 6 or (is_inside and width > 3)
+  }
+
+  count
+}
+
+test "leaning on an overtone carves that many chambers above the one at the foot" {
+  overtone = each(0..8)
+  var tree = Tree.grow(overtone)
+  play(edit tree, drone_on(overtone), 90)
+  expect chambers(tree) == overtone + 1
+}
+
+test "a low hoot carves the first overtone's chambers, wherever the tongue is" {
+  var tree = Tree.grow(1)
+  play(edit tree, Gesture { ..drone_on(6), hoot: :low }, 90)
+  expect chambers(tree) == 2
+}
+
+test "the termites gather where the air rings hardest" {
+  var tree = Tree.grow(each(1, 2, 3))
+  expect tree.colony.termites.count(termite => termite.height > 24.0) >= 8
+  play(edit tree, drone_on(0), 20)
+  expect tree.colony.termites.all(termite => termite.height < 24.0)
+}
+
+test "the first tile falls within seconds, and minutes open the voice into something huge" {
+  var tree = Tree.grow(each(1, 2, 3))
+  play(edit tree, drone_on(3), 3)
+  expect 1 <= tree.trunk.tiles_eaten() and tree.voice.character() == "Thin and stuffy"
+  play(edit tree, drone_on(3), 90)
+  play(edit tree, drone_on(1), 90)
+  expect tree.voice.character() == "Thunderous" and tree.voice.drone_hz() < 65.0
+}
+
+test "each tile that's reported is the one that went" {
+  var tree = Tree.grow(1), model = Trunk.grow(1)
+  for _ in 0..40 {
+    for bite in tree.sound(drone_on(2), 0.25) {
+      expect model.span(bite.spot).gone == bite.depth
+      expect model.bite(bite.spot)
+    }
+  }
+
+  expect model == tree.trunk and model.tiles_eaten() > 10
+}
+
+test "rested termites keep the voice, and carry on when they're woken" {
+  var tree = Tree.grow(1)
+  play(edit tree, drone_on(2), 10)
+  loved = copy tree.voice
+  tree.is_resting = true
+  play(edit tree, drone_on(5), 60)
+  expect tree.voice == loved
+  tree.is_resting = false
+  play(edit tree, drone_on(5), 10)
+  expect tree.voice != loved
+}
+
+test "one habit runs out of food with the necks still standing, and another finds more" {
+  var tree = Tree.grow(1)
+  play(edit tree, drone_on(3), 400)
+  expect not colony.has_food(tree.trunk, drone_on(3).ringing(tree.voice)) and chambers(tree) == 4
+  expect colony.has_food(tree.trunk, drone_on(0).ringing(tree.voice))
+}
