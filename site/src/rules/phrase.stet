@@ -1,0 +1,73 @@
+// A phrase is a stretch of playing that a trunk can repeat. It holds gestures and no sound, so it's
+// always heard through the hollow as that is now.
+import json { Json }
+import ./gesture { Gesture, beat_ms }
+
+pub const longest_ms = 32 * beat_ms
+
+// A silence this long ends a phrase, and the next sound begins another.
+const pause_ms = 1500
+
+// A mouth that keeps moving is noted only this often.
+const mouth_step_ms = 40
+
+// From `at_ms` until the next cue, the player holds this gesture.
+pub data Cue { at_ms: Int, gesture: Gesture }
+
+pub data Phrase { cues: List<Cue>, length_ms: Int }
+  where 1 <= length_ms <= longest_ms and cues.all(cue => 0 <= cue.at_ms)
+
+pub Phrase is Json
+
+// What the phrase is doing at a time on the grove's clock. It repeats without end.
+pub fn Phrase.gesture_at(self, clock_ms: Int) -> Gesture {
+  held_at(@cues, clock_ms.floor_mod(@length_ms))
+}
+
+fn held_at(cues: [Cue], ms: Int) -> Gesture {
+  begun = cues.partition_point(cue => cue.at_ms <= ms)
+  cue = cues[..begun].last() else return Gesture {}
+  cue.gesture.after(ms - cue.at_ms)
+}
+
+// Listens to the player all the time, and remembers only their last phrase.
+pub type Recorder { cues: List<Cue> }
+
+pub fn Recorder.new() -> Recorder { Recorder { cues: [] } }
+
+pub fn Recorder.hear(edit self, now_ms: Int, heard: Gesture) {
+  before = held_at(@cues, now_ms)
+  if not before.is_sounding() {
+    if not heard.is_sounding() { return }
+    if now_ms - @end_ms(now_ms) >= pause_ms { @cues.clear() }
+  }
+
+  only_mouth_moved = Gesture { ..before, mouth: heard.mouth } == heard
+  if only_mouth_moved and now_ms - @cues[@cues.size - 1].at_ms < mouth_step_ms {
+    @cues[@cues.size - 1].gesture.mouth = heard.mouth
+  } else {
+    @cues.push(Cue { at_ms: now_ms, gesture: heard })
+  }
+
+  while @cues.size > 1 and @cues[1].at_ms <= now_ms - longest_ms { _ = @cues.remove(0) }
+}
+
+// When the sound stopped, or now if it hasn't.
+fn Recorder.end_ms(self, now_ms: Int) -> Int {
+  last = @cues.last() else return now_ms
+  if last.gesture.is_sounding() { now_ms } else { last.at_ms }
+}
+
+// The last phrase, or the end of it if it's too long. It's filled out to a whole number of beats,
+// so that the trunks of a grove never drift apart.
+pub fn Recorder.phrase(self, now_ms: Int) -> Phrase? {
+  first = try @cues.first()
+  end = @end_ms(now_ms)
+  start = max(first.at_ms, end - longest_ms)
+  var cues: List<Cue> = [Cue { at_ms: 0, gesture: held_at(@cues, start) }]
+  for cue in @cues {
+    if cue.at_ms > start { cues.push(Cue { ..cue, at_ms: cue.at_ms - start }) }
+  }
+
+  Phrase { cues, length_ms: max((end - start).ceil_div(beat_ms), 1) * beat_ms }
+}
