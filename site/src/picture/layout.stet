@@ -1,0 +1,47 @@
+// Where things stand on the stage. A tree is drawn in tiles, from the middle of its foot, so the
+// ring numbered n lies between y = -n and y = -n - 1.
+import random
+import ../rules/trunk { Side, ring_count }
+
+// The room under the front tree, for the mouth and the ladder of overtones.
+const apron_pixels = 104.0
+
+// The room over it, for its crown.
+const crown_tiles = 10.0
+
+// In CSS pixels, each of which is `pixel_ratio` of the screen's.
+pub data Stage { width: F64, height: F64, pixel_ratio: F64 = 1.0 }
+
+// Where a tree's foot is, and how large its tiles are.
+pub data Place { x: F64, y: F64, tile: F64 }
+
+pub fn Stage.front(self) -> Place {
+  ground = @height - apron_pixels
+  fit = min(ground / (F64(ring_count) + crown_tiles), @width / 52.0)
+
+  // A whole number of the screen's pixels keeps the grout sharp.
+  tile = max((fit * @pixel_ratio).floor(), 2.0) / @pixel_ratio
+  Place { x: (@width / 2.0).round(), y: ground, tile }
+}
+
+// No trunk is straight. This is how far the middle of each ring lies to the right of the foot's.
+pub fn bends(seed: Int) -> List<F64> {
+  var rng = random.stream(seed, 2)
+  (lean, wave, turns) = (rng.float() * 2.4 - 1.2, rng.float() * 2.0 - 1.0, 4.0 + rng.float() * 3.0)
+  List.filled_by(ring_count, ring => {
+    height = F64(ring) / F64(ring_count)
+    lean * height + wave * (height * turns).sin()
+  })
+}
+
+pub table outward(side: Side) -> F64 {
+  :left  => -1.0
+  :right => 1.0
+}
+
+// The middle of a tile, which is `depth` tiles out from a ring's middle.
+pub fn tile_x(bend: F64, side: Side, depth: Int) -> F64 {
+  bend + outward(side) * (F64(depth) + 0.5)
+}
+
+pub fn ring_y(ring: F64) -> F64 { -ring - 0.5 }

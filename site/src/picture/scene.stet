@@ -1,0 +1,27 @@
+// The whole picture.
+import browser
+import ../rules/tree { Tree }
+import ./backdrop
+import ./enamel { Sheet }
+import ./figure { Figure }
+import ./layout { Stage }
+
+// The figures are kept by their trees' seeds.
+pub type Scene { pub readonly stage: Stage, wall: Sheet, figures: Map<Int, Figure> = Map() }
+
+pub fn Scene.new(stage: Stage) -> Scene { Scene { stage, wall: backdrop.paint(stage) } }
+
+pub fn Scene.advance(edit self, tree: Tree) {
+  if not @figures.has(tree.seed) {
+    @figures[tree.seed] = Figure(tree, @stage.front(), @stage.pixel_ratio)
+  }
+}
+
+pub fn Scene.draw(self, pen: CanvasRenderingContext2D, tree: Tree) {
+  pen.reset_transform()
+  pen.scale(@stage.pixel_ratio, @stage.pixel_ratio)
+  @wall.draw(pen)
+  shown = @figures.get(tree.seed) else return
+  shown.draw_crown(pen, tree)
+  shown.draw_trunk(pen, tree)
+}
