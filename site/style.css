@@ -25,8 +25,56 @@ main {
 
 /* The stage */
 
-.stage { position: relative; overflow: hidden; }
+.stage { position: relative; overflow: hidden; container-type: inline-size; cursor: crosshair; }
+.stage, .pads { touch-action: none; user-select: none; -webkit-user-select: none; }
 .stage canvas { position: absolute; width: 100%; height: 100%; }
+
+.ladder {
+  position: absolute;
+  inset: auto 0 0;
+  display: grid;
+  grid-auto-columns: minmax(0, 1fr);
+  grid-auto-flow: column;
+  margin: 0;
+  padding: 0;
+  list-style: none;
+}
+
+.ladder li {
+  position: relative;
+  display: grid;
+  margin: 3px 2px;
+  padding: 8px 0 4px;
+  overflow: hidden;
+  border-radius: var(--radius);
+  color: var(--mist);
+  background: var(--slate);
+  font-size: 13px;
+  font-variant-numeric: tabular-nums;
+  line-height: 1.2;
+  text-align: center;
+}
+
+.ladder i { position: absolute; inset: 0 0 auto; height: 4px; background: var(--peach); }
+.ladder b { font-weight: 600; }
+.ladder small { color: inherit; font-size: 12px; }
+.ladder [aria-current="true"] { color: var(--night); background: var(--cream); }
+
+.lips {
+  position: absolute;
+  box-sizing: border-box;
+  border: 5px solid var(--peach);
+  border-inline-width: 3px;
+  border-radius: 50%;
+  background: rgb(10 36 42 / 0.55);
+  box-shadow: 0 0 0 2px var(--night);
+  translate: -50% -50%;
+  pointer-events: none;
+}
+
+@container (max-width: 680px) {
+  .ladder .long { display: none; }
+}
 
 /* The panel */
 
@@ -41,6 +89,58 @@ main {
 
 .panel h1 { margin: 0; font-size: 1.7rem; font-weight: 400; line-height: 1.1; }
 .panel > footer { margin-top: auto; color: var(--mist); font-size: 0.75rem; line-height: 1.35; }
+
+.panel p { margin: 0; color: var(--mist); font-size: 0.8rem; line-height: 1.35; }
+
+kbd {
+  padding: 0 0.4em;
+  border: 1px solid;
+  border-radius: 4px;
+  color: inherit;
+  background: none;
+  box-shadow: none;
+  font: 600 0.72rem / 1.5 var(--font-sans);
+}
+
+.pads { display: grid; grid-template-columns: repeat(4, 1fr); gap: 5px; }
+
+.pad {
+  display: flex;
+  flex-direction: column;
+  align-items: center;
+  justify-content: center;
+  gap: 0.15rem 0.6rem;
+  padding: 0.55rem 0;
+  border-radius: var(--radius);
+  color: var(--night);
+  background: var(--mint);
+  box-shadow: var(--gloss);
+  font-size: 0.78rem;
+  font-weight: 600;
+}
+
+.pad:first-child { grid-column: 1 / -1; flex-direction: row; background: var(--cream); font-size: 1rem; }
+.pad:nth-child(n + 4) { background: var(--peach); }
+.pad[aria-pressed="true"] { background: #ffd66e; box-shadow: 0 0 14px #ffd66e88; translate: 0 2px; }
+
+.readout { display: grid; gap: 0.35rem; }
+.readout h2 { margin: 0; color: var(--peach); font-size: 1.3rem; font-style: italic; font-weight: 400; }
+.readout p { display: flex; justify-content: space-between; font-variant-numeric: tabular-nums; }
+
+/* The mask cuts the gauge into twenty tiles. */
+.gauge { height: 11px; background: var(--slate); mask: linear-gradient(90deg, #000 85%, #0000 0) 0 / 5%; }
+.gauge div { height: 100%; background: var(--peach); }
+
+.commands { display: grid; gap: 5px; }
+.command { justify-content: start; border: 0; color: var(--cream); background: var(--slate); }
+.command:hover:enabled { filter: brightness(1.15); }
+.command kbd { margin-left: auto; }
+.command.on { color: var(--night); background: var(--mint); }
+
+@media (hover: none) {
+  kbd { display: none; }
+  .pad { min-height: 2.9rem; }
+}
 
 @media (max-width: 760px) and (orientation: portrait) {
   main { grid-template: 62svh auto / minmax(0, 1fr); }

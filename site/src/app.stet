@@ -1,10 +1,27 @@
+import ./input
+import ./pads
+import ./readout
 import ./stage
 
 view Page() {
-  <main class="dark">
+  <main
+    class="dark"
+    on.keydown={input.key_down(event)}
+    on.keyup={input.key_up(event)}
+    on.pointerup={input.let_go(:pointer(event.id))}
+    on.pointercancel={input.let_go(:pointer(event.id))}
+  >
     <stage.Clearing/>
     <div class="panel">
       <h1>"The Hollowing Tree"</h1>
+      <pads.Pads/>
+      <p class="how">
+        "The pointer or the arrow keys shape your mouth: across to lean on an overtone, up to open wide."
+      </p>
+      <readout.Readout/>
+      <div class="commands">
+        <readout.RestButton/>
+      </div>
       <footer>
         "Inspired by the didgeridoo, an instrument of the Aboriginal peoples of northern Australia, "
         "who make it from eucalyptus that termites have hollowed. These termites are imaginary, and "

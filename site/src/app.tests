@@ -9,3 +9,11 @@ test "the page credits the didgeridoo" {
     "didgeridoo, an instrument of the Aboriginal peoples of northern Australia",
   )
 }
+
+test "a young trunk has the notes of a plain pipe" {
+  tab = open_tab("/")
+  expect tab.texts(css(".readout h2, .readout span"))
+    == ["Thin and stuffy", "G2 · 98 Hz", "0 tiles eaten · 0%"]
+  expect tab.texts(css(".ladder small"))
+    == [98, 294, 490, 686, 882, 1078, 1274, 1470].map(hz => "{hz} Hz")
+}

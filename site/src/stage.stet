@@ -1,5 +1,7 @@
-// The picture of the grove.
+// The picture of the grove, which is also where the pointer shapes the mouth.
 import browser
+import ./input
+import ./ladder
 import ./picture/layout { Stage }
 import ./picture/scene { Scene }
 import ./session
@@ -22,8 +24,14 @@ fn set_scene(canvas: HTMLCanvasElement) -> Scene {
 fn animate(canvas: HTMLCanvasElement) {
   pen = canvas.get_context("2d") else return
   var picture = set_scene(canvas)
+  var last_frame = await Window.next_frame()
   loop {
-    _ = await Window.next_frame()
+    now = await Window.next_frame()
+
+    // A hidden tab gets no frames, and nothing is eaten that nobody could have watched.
+    seconds = min(now - last_frame, 250.0) / 1000.0
+    last_frame = now
+    _ = session.advance(seconds)
     if measure(canvas) != picture.stage { picture = set_scene(canvas) }
     picture.advance(session.front)
     picture.draw(pen, session.front)
@@ -31,11 +39,21 @@ fn animate(canvas: HTMLCanvasElement) {
 }
 
 pub view Clearing() {
-  <div class="stage">
+  <div
+    class="stage"
+    on.pointermove={input.follow_pointer(event)}
+    on.pointerdown={
+      input.follow_pointer(event)
+      input.press(event, :drone)
+    }
+    on.contextmenu.prevent={}
+  >
     <canvas
       role="img"
       aria-label="A eucalyptus trunk, cut open"
       on.mount={await animate(element)}
     ></canvas>
+    <ladder.Ladder/>
+    <ladder.Lips/>
   </div>
 }

@@ -1,0 +1,79 @@
+// Turns keys and pointers into what the player's hands and mouth are doing.
+import ./rules/air { mode_count }
+import ./rules/gesture { Mouth, highest_tongue }
+import ./rules/hands { Control, Holder }
+import ./session
+
+pub fn hold(holder: Holder, control: Control) {
+  now_ms = session.now_ms()
+  session.move_hands(player => player.hold(holder, control, now_ms))
+}
+
+pub fn let_go(holder: Holder) { session.move_hands(player => player.let_go(holder)) }
+
+pub fn let_go_of_all() { session.move_hands(player => player.let_go_of_all()) }
+
+// A key that's let go in another window is never reported.
+task let_go_when_away {
+  loop {
+    await Window.wait_for(["blur", "visibilitychange"])
+    let_go_of_all()
+  }
+}
+
+// A key is known by its letter, or on a keyboard that has other letters, by its place.
+fn control_for(event: KeyEvent) -> Control? {
+  for control in Control.all {
+    if event.key.equals_no_case_ascii(control.key_cap) { return control }
+  }
+
+  Control.all.first_where(control => control.code == event.code)
+}
+
+pub fn key_down(event: KeyEvent) {
+  // A Mac reports no key as let go while its Command key is down.
+  if event.meta { let_go_of_all() }
+  if event.meta or event.ctrl or event.alt { return }
+  match event.key {
+    "ArrowLeft" => nudge_mouth(-1, 0)
+    "ArrowRight" => nudge_mouth(1, 0)
+    "ArrowUp" => nudge_mouth(0, 20)
+    "ArrowDown" => nudge_mouth(0, -20)
+    "r" | "R" => if not event.repeat { session.toggle_rest() }
+    else => {
+      control = control_for(event) else return
+      if not event.repeat { hold(:keyboard(event.code), control) }
+    }
+  }
+
+  event.prevent_default()
+}
+
+pub fn key_up(event: KeyEvent) {
+  // Space is always the drone, and mustn't also press the button that was last clicked.
+  if event.code == "Space" { event.prevent_default() }
+  let_go(:keyboard(event.code))
+}
+
+fn nudge_mouth(overtones: Int, jaw: Int) {
+  mouth = session.player.mouth
+  shape_mouth(Mouth {
+    tongue: ((mouth.nearest_overtone() + overtones) * 100).clamp(0, highest_tongue),
+    jaw: (mouth.jaw + jaw).clamp(0, 100),
+  })
+}
+
+// Each overtone has an equal strip of the stage, and the jaw opens toward the top.
+pub fn follow_pointer(event: PointerEvent) {
+  overtone = event.x / event.width * F64(mode_count) - 0.5
+  shape_mouth(Mouth {
+    tongue: (overtone * 100.0).round().to_int_clamped(0, highest_tongue),
+    jaw: (100.0 - event.y / event.height * 100.0).round().to_int_clamped(0, 100),
+  })
+}
+
+fn shape_mouth(mouth: Mouth) { session.move_hands(player => player.mouth = mouth) }
+
+pub fn press(event: PointerEvent, control: Control) {
+  if event.button == 0 { hold(:pointer(event.id), control) }
+}

@@ -1,0 +1,79 @@
+import test_tabs { css, wait }
+import ./playing { hold_for, lit_pads, open_page, text_of, tiles_eaten }
+
+with test_tabs
+
+test "tiles fall while any playing key is held, and only then" {
+  (key, cap) = each(("space", "Space"), ("a", "A"), ("s", "S"), ("d", "D"), ("f", "F"))
+  tab = open_page()
+  wait(2s)
+  expect tiles_eaten(tab) == 0
+  tab.key_down(key)
+  expect lit_pads(tab) == [cap]
+  wait(5s)
+  tab.key_up(key)
+  eaten = tiles_eaten(tab)
+  wait(3s)
+  expect eaten > 0 and tiles_eaten(tab) == eaten and lit_pads(tab).is_empty()
+}
+
+test "the pointer leans on the overtone that it's over, and the arrows step from there" {
+  tab = open_page()
+  rung = tab.bounding_boxes(css(".ladder li"))[5]
+  tab.point_at(css(".stage"), rung.x + rung.width * each(0.1, 0.9), 300.0)
+  expect text_of(tab, ".ladder [aria-current=true] b") == "Overtone 5"
+  tab.press("left")
+  expect text_of(tab, ".ladder [aria-current=true] b") == "Overtone 4"
+  for _ in 0..5 { tab.press("right") }
+  expect text_of(tab, ".ladder [aria-current=true] b") == "Overtone 7"
+}
+
+test "the lips sit under the pointer, and open toward the top" {
+  tab = open_page()
+  tab.point_at(css(".stage"), 300.0, 600.0)
+  low = tab.bounding_box(css(".lips"))
+  expect (low.x + low.width / 2.0).is_near(300.0, 1.0)
+  expect (low.y + low.height / 2.0).is_near(600.0, 1.0)
+  tab.press("up")
+  expect tab.bounding_box(css(".lips")).height > low.height
+}
+
+test "a press on the stage or a pad ends when it lifts, wherever it has slid to" {
+  tab = open_page()
+  tab.hover(each(css(".stage"), css(".pad:first-child")))
+  tab.pointer_down()
+  tab.point_at(css("h1"), 5.0, 5.0)
+  expect lit_pads(tab) == ["Space"]
+  tab.pointer_up()
+  expect lit_pads(tab).is_empty()
+}
+
+test "two fingers and a key play together, and an interrupted touch leaves just the key" {
+  tab = open_page()
+  tab.finger_down(css(".stage"), 200.0, 200.0)
+  tab.finger_down(css("[aria-label=Hoot]"), 10.0, 10.0, finger: 2)
+  tab.key_down("a")
+  expect lit_pads(tab) == ["Space", "A", "D"]
+  tab.cancel_touch()
+  expect lit_pads(tab) == ["A"]
+}
+
+test "leaving the tab lets go of the keys" {
+  tab = open_page()
+  tab.key_down("space")
+  tab.hide()
+  tab.show()
+  expect lit_pads(tab).is_empty()
+}
+
+test "rested termites eat nothing, and Space doesn't press their button again" {
+  tab = open_page()
+  tab.click("Rest the termites")
+  hold_for(tab, "space", 5s)
+  expect tiles_eaten(tab) == 0 and tab.is_visible("Wake the termites")
+  tab.key_down("r")
+  tab.key_repeat("r")
+  tab.key_up("r")
+  hold_for(tab, "space", 5s)
+  expect tiles_eaten(tab) > 0
+}
