@@ -72,7 +72,19 @@ main {
   pointer-events: none;
 }
 
+.hint {
+  position: absolute;
+  inset: auto auto 58px 12px;
+  max-width: calc(50% - 150px);
+  margin: 0;
+  color: var(--cream);
+  font: italic 1.15rem / 1.2 var(--font-heading);
+  text-shadow: 0 0 4px var(--night), 0 0 8px var(--night);
+  pointer-events: none;
+}
+
 @container (max-width: 680px) {
+  .hint { inset: auto 8px 52px; max-width: none; font-size: 0.9rem; text-align: center; }
   .ladder .long { display: none; }
 }
 

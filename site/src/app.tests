@@ -1,4 +1,5 @@
 import test_tabs { css, open_tab }
+import ./playing { hold_for, open_page, text_of }
 
 with test_tabs
 
@@ -16,4 +17,13 @@ test "a young trunk has the notes of a plain pipe" {
     == ["Thin and stuffy", "G2 · 98 Hz", "0 tiles eaten · 0%"]
   expect tab.texts(css(".ladder small"))
     == [98, 294, 490, 686, 882, 1078, 1274, 1470].map(hz => "{hz} Hz")
+}
+
+test "the hint follows the playing" {
+  tab = open_page()
+  expect text_of(tab, ".hint") == "Hold Space, or press and hold the picture."
+  hold_for(tab, "space", 4s)
+  expect text_of(tab, ".hint").starts_with("Keep blowing.")
+  tab.press("r")
+  expect text_of(tab, ".hint").starts_with("The termites are resting")
 }

@@ -1,5 +1,6 @@
 // The picture of the grove, which is also where the pointer shapes the mouth.
 import browser
+import ./hint
 import ./input
 import ./ladder
 import ./picture/layout { Stage }
@@ -11,6 +12,7 @@ fn measure(canvas: HTMLCanvasElement) -> Stage {
     width: F64(canvas.client_width),
     height: F64(canvas.client_height),
     pixel_ratio: min(window.device_pixel_ratio, 2.0),
+    is_calm: Window.matches_media("(prefers-reduced-motion: reduce)"),
   }
 }
 
@@ -31,9 +33,9 @@ fn animate(canvas: HTMLCanvasElement) {
     // A hidden tab gets no frames, and nothing is eaten that nobody could have watched.
     seconds = min(now - last_frame, 250.0) / 1000.0
     last_frame = now
-    _ = session.advance(seconds)
+    bites = session.advance(seconds)
     if measure(canvas) != picture.stage { picture = set_scene(canvas) }
-    picture.advance(session.front)
+    picture.advance(session.front, session.breath(), bites, seconds)
     picture.draw(pen, session.front)
   }
 }
@@ -53,6 +55,7 @@ pub view Clearing() {
       aria-label="A eucalyptus trunk, cut open"
       on.mount={await animate(element)}
     ></canvas>
+    <hint.Hint/>
     <ladder.Ladder/>
     <ladder.Lips/>
   </div>

@@ -1,13 +1,22 @@
 // One tree as it appears on the stage.
 import browser
-import ../rules/tree { Tree }
+import ../rules/gesture { Gesture }
+import ../rules/tree { Bite, Tree }
 import ../rules/trunk { Side, Spot, ring_count }
+import ./chips { Chip }
 import ./enamel { Sheet }
-import ./hollow
+import ./hollow { Air }
 import ./layout { Place, outward }
+import ./termites
 import ./timber
 
-pub type Figure { place: Place, bends: List<F64>, sheets: Sheets }
+pub type Figure {
+  place: Place,
+  bends: List<F64>,
+  sheets: Sheets,
+  air: Air = Air { ringing: List.filled(ring_count, 0.0) },
+  falling: List<Chip> = [],
+}
 
 type Sheets { pixels_a_tile: F64, wood: Sheet, boughs: List<Sheet> }
 
@@ -23,12 +32,37 @@ pub fn Figure.new(tree: Tree, place: Place, pixel_ratio: F64) -> Figure {
   Figure { place, bends: layout.bends(tree.seed), sheets: Sheets(tree, place.tile * pixel_ratio) }
 }
 
+// The glow eases toward what the breath is doing, so that it never flashes.
+pub fn Figure.breathe(edit self, tree: Tree, breath: Gesture, seconds: F64, is_calm: Bool) {
+  share = 1.0 - (-seconds * (if is_calm { 3.0 } else { 11.0 })).exp()
+  @air.loudness += (breath.force() - @air.loudness) * share
+  for ring, ringing in breath.ringing(tree.voice) {
+    @air.ringing[ring] += (ringing - @air.ringing[ring]) * share
+  }
+
+  if not is_calm { @air.seconds += seconds }
+}
+
+// The tree has already lost these tiles.
+pub fn Figure.shed(edit self, tree: Tree, bites: [Bite], seconds: F64) {
+  for edit chip in @falling { chip.seconds += seconds }
+  @falling.retain(chip => not chip.has_landed())
+  for i, bite in bites {
+    @falling.push(Chip.of(bite, tree.trunk.tiles_eaten() - bites.size + i, @bends))
+  }
+}
+
 pub fn Figure.draw_crown(self, pen: CanvasRenderingContext2D, tree: Tree) {
   top = ring_count - 1
+  tremble = @air.loudness * (0.002 + 0.009 * tree.voice.openness) * (@air.seconds * 31.0).sin()
+  @in_tiles(pen, () => hollow.draw_ripples(pen, @bends[top], tree.voice.openness, @air))
   for side in Side.all {
     reach = tree.trunk.span(Spot { ring: top, side }).reach
     @in_tiles(pen, () => {
       pen.translate(@bends[top] + outward(side) * (F64(reach) - 1.5), -ring_count)
+      pen.rotate(
+        0.014 * (@air.seconds * 0.8 + F64(tree.seed + Int(side))).sin() + outward(side) * tremble
+      )
       @sheets.boughs[Int(side)].draw(pen)
     })
   }
@@ -37,7 +71,10 @@ pub fn Figure.draw_crown(self, pen: CanvasRenderingContext2D, tree: Tree) {
 pub fn Figure.draw_trunk(self, pen: CanvasRenderingContext2D, tree: Tree) {
   @in_tiles(pen, () => {
     @sheets.wood.draw(pen)
-    hollow.draw(pen, tree.trunk, @bends)
+    hollow.draw(pen, tree.trunk, @bends, @air)
+    chips.draw_fallen(pen, tree.trunk.tiles_eaten(), @falling)
+    termites.draw(pen, tree, @bends, @air)
+    for chip in @falling { chip.draw(pen, @bends) }
   })
 }
 

@@ -9,8 +9,14 @@ const apron_pixels = 104.0
 // The room over it, for its crown.
 const crown_tiles = 10.0
 
-// In CSS pixels, each of which is `pixel_ratio` of the screen's.
-pub data Stage { width: F64, height: F64, pixel_ratio: F64 = 1.0 }
+pub data Stage {
+  // In CSS pixels, each of which is `pixel_ratio` of the screen's.
+  width: F64,
+  height: F64,
+  pixel_ratio: F64 = 1.0,
+  // Whether the person has asked for less motion.
+  is_calm: Bool = false,
+}
 
 // Where a tree's foot is, and how large its tiles are.
 pub data Place { x: F64, y: F64, tile: F64 }

@@ -1,6 +1,7 @@
 // The whole picture.
 import browser
-import ../rules/tree { Tree }
+import ../rules/gesture { Gesture }
+import ../rules/tree { Bite, Tree }
 import ./backdrop
 import ./enamel { Sheet }
 import ./figure { Figure }
@@ -11,10 +12,14 @@ pub type Scene { pub readonly stage: Stage, wall: Sheet, figures: Map<Int, Figur
 
 pub fn Scene.new(stage: Stage) -> Scene { Scene { stage, wall: backdrop.paint(stage) } }
 
-pub fn Scene.advance(edit self, tree: Tree) {
+pub fn Scene.advance(edit self, tree: Tree, breath: Gesture, bites: [Bite], seconds: F64) {
   if not @figures.has(tree.seed) {
     @figures[tree.seed] = Figure(tree, @stage.front(), @stage.pixel_ratio)
   }
+
+  edit shown = @figures.get(tree.seed) else panic("the tree has just been given a figure")
+  shown.breathe(tree, breath, seconds, @stage.is_calm)
+  shown.shed(tree, bites, seconds)
 }
 
 pub fn Scene.draw(self, pen: CanvasRenderingContext2D, tree: Tree) {

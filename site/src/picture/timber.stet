@@ -7,7 +7,7 @@ import ./layout { outward, ring_y, tile_x }
 
 pub fn paint_wood(seed: Int, wood: Trunk, pixels_a_tile: F64) -> Sheet {
   bends = layout.bends(seed)
-  bounds = Bounds { left: -17.0, top: -F64(ring_count), width: 34.0, height: F64(ring_count) }
+  bounds = Bounds { left: -17.0, top: -F64(ring_count), width: 34.0, height: F64(ring_count + 1) }
   Sheet(bounds, pixels_a_tile, pen => {
     var rng = random.stream(seed, 3)
     for ring in 0..ring_count {
@@ -22,7 +22,18 @@ pub fn paint_wood(seed: Int, wood: Trunk, pixels_a_tile: F64) -> Sheet {
         }
       }
     }
+
+    lay_sill(pen, wood)
   })
+}
+
+// The foot is sealed, apart from the gap that the breath comes in by.
+fn lay_sill(pen: CanvasRenderingContext2D, wood: Trunk) {
+  for side in Side.all {
+    for depth in 1..=wood.span(Spot { ring: 0, side }).reach {
+      enamel.lay_tile(pen, tile_x(0.0, side, depth), 0.5, mint.toward(jade, F64(depth) / 20.0))
+    }
+  }
 }
 
 // Peach heartwood pales to cream sapwood, inside mint bark. No two tiles are fired quite alike.

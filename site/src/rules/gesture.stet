@@ -12,7 +12,7 @@ pub type Tongue = Int where 0 <= it <= highest_tongue
 // From pursed at 0 to wide open at 100.
 pub type Jaw = Int where 0 <= it <= 100
 
-pub data Mouth { tongue: Tongue = 300, jaw: Jaw = 40 }
+pub data Mouth { tongue: Tongue = 200, jaw: Jaw = 40 }
 
 pub type Pulse = off | slow | quick
 pub type Hoot = off | low | high
