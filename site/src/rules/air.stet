@@ -8,8 +8,18 @@ const crossing_seconds = 0.875 / 343.0
 // The drone and its first seven overtones.
 pub const mode_count = 8
 
-// A note at which the hollow rings. `ringing` says how hard at each ring, where the hardest is 1.
-pub data Mode { hz: F64, ringing: List<F64> }
+// A buzz has harmonics up to this pitch, or until there are this many.
+pub const highest_hz = 3600.0
+pub const most_harmonics = 72
+
+// A note at which the hollow rings.
+pub data Mode {
+  hz: F64,
+  // How hard it rings at each ring, where the hardest is 1.
+  ringing: List<F64>,
+  // How well the hollow carries each harmonic of a buzz on this note.
+  gains: List<F64>,
+}
 
 // The air at one height. `turns` counts how often the flow has changed direction above it.
 data Wave { pressure: F64 = 0.0, flow: F64 = 1.0, turns: Int = 0 }
@@ -55,11 +65,13 @@ pub fn mode(widths: [Int], overtone: Int) -> Mode {
   hz = mode_hz(widths, overtone)
   var squares = List<F64>()
   _ = descend(widths, hz, pressure => squares.push(pressure * pressure))
-  Mode { hz, ringing: scaled_to_one(squares.reversed()) }
+  harmonics = (highest_hz / hz).to_int_clamped(1, most_harmonics)
+  gains = List.filled_by(harmonics, i => gain(widths, hz * F64(i + 1)))
+  Mode { hz, ringing: scaled_to_one(squares.reversed()), gains }
 }
 
 // How strongly a tone at the lips comes out of the crown. A plain pipe gives 1 between its notes.
-pub fn gain(widths: [Int], hz: F64) -> F64 {
+fn gain(widths: [Int], hz: F64) -> F64 {
   leak_at_lips = 0.22 * ease(widths[0])
   wave = descend(widths, hz, _ => {})
   1.0 / wave.flow.hypot(leak_at_lips * wave.pressure)

@@ -1,24 +1,19 @@
 // A voice is all that the sound and the termites know about a hollow.
 import ./air { Mode }
 
-pub const harmonic_count = 64
-
 // A hollow that's this many tiles wide on average has opened as far as a voice can.
 const huge_width = 10.5
 
 pub data Voice {
   modes: List<Mode>,
-  // How well the hollow carries each harmonic of the drone.
-  gains: List<F64>,
   // From 0 for a young trunk to 1 for a cavern.
   openness: F64,
 }
 
 pub fn Voice.of(widths: [Int]) -> Voice {
   modes = List.filled_by(air.mode_count, overtone => air.mode(widths, overtone))
-  gains = List.filled_by(harmonic_count, i => air.gain(widths, modes[0].hz * F64(i + 1)))
   mean_width = F64(widths.sum()) / F64(widths.size)
-  Voice { modes, gains, openness: ((mean_width - 2.0) / (huge_width - 2.0)).clamp(0.0, 1.0) }
+  Voice { modes, openness: ((mean_width - 2.0) / (huge_width - 2.0)).clamp(0.0, 1.0) }
 }
 
 pub fn Voice.drone_hz(self) -> F64 { @modes[0].hz }

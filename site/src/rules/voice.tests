@@ -13,7 +13,7 @@ test "a single tile changes the voice, wherever it's eaten" {
   var widths = List.filled(48, 2)
   before = Voice.of(widths)
   widths[each(0..48)] += 1
-  expect Voice.of(widths).gains != before.gains
+  expect Voice.of(widths).modes[0].gains != before.modes[0].gains
 }
 
 test "a chamber deepens the drone at the foot, and raises it at the crown" {
