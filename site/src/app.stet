@@ -1,14 +1,22 @@
 import ./input
 import ./pads
 import ./readout
+import ./speaker
 import ./stage
 
 view Page() {
   <main
     class="dark"
-    on.keydown={input.key_down(event)}
+    on.keydown={
+      speaker.wake()
+      input.key_down(event)
+    }
     on.keyup={input.key_up(event)}
-    on.pointerup={input.let_go(:pointer(event.id))}
+    on.pointerdown={speaker.wake()}
+    on.pointerup={
+      speaker.wake()
+      input.let_go(:pointer(event.id))
+    }
     on.pointercancel={input.let_go(:pointer(event.id))}
   >
     <stage.Clearing/>

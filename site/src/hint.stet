@@ -1,10 +1,17 @@
 // One line over the picture, which says what to try next.
 import ./rules/colony
 import ./session
+import ./speaker
 
 live advice = next_step()
 
 fn next_step() -> Text {
+  if speaker.is_unavailable {
+    return "This browser can't make the sound here. It needs Web Audio and https."
+  }
+
+  if speaker.is_held_back { return "Tap once to let the sound in." }
+
   tree = session.front
   eaten = tree.trunk.tiles_eaten()
   held = session.player.gesture_at(0)

@@ -1,0 +1,69 @@
+// Starts the choir on the browser's audio thread, and keeps it told of the trees and the player.
+import browser
+import sound
+import ./audio/choir { Choir, News, Part }
+import ./session
+
+pub var is_unavailable = false
+
+// A phone holds the sound back until the first finger has lifted.
+pub live is_held_back = resume.running and @has_waited
+var has_waited = false
+
+var audio: AudioContext? = none
+
+live parts: List<Part> = [
+  Part { seed: session.front.seed, voice: session.front.voice, source: :player },
+]
+
+// A browser allows sound only in answer to a key or a press, so each of those calls this.
+pub fn wake() {
+  if not window.supports("AudioContext") {
+    @is_unavailable = true
+    return
+  }
+
+  context = @audio else AudioContext()
+  @audio = context
+  if context.state != :running { resume(context) }
+}
+
+action resume(context: AudioContext) {
+  restart if running
+
+  await context.resume() catch _ { @is_unavailable = true }
+}
+
+task notice_delay {
+  run while resume.running
+
+  @has_waited = false
+  await sleep(600ms)
+  @has_waited = true
+}
+
+task perform {
+  run while @audio is not none
+
+  context = @audio else return
+  sample_rate = context.sample_rate
+  var (node, singers) = await sound.keep(
+    context,
+    () => Choir(sample_rate),
+    Choir.fill,
+    channels: 2,
+  ) else {
+    @is_unavailable = true
+    return
+  }
+
+  node.connect(context.destination)
+  var told = List<Part>()
+  loop {
+    news = News.between(told, @parts, session.breath(), session.now_ms())
+    told = @parts
+    hands = copy session.player
+    await singers.run((edit them) => them.hear(news))
+    await until @parts != told or session.player != hands
+  }
+}
