@@ -2,7 +2,7 @@
 // clock, so the phrases stay in time however busy the page is.
 import math { tau }
 import ../rules/gesture { Gesture }
-import ../rules/phrase { Phrase }
+import ../rules/phrase { Source }
 import ../rules/voice { Voice }
 import ./echo { Echo }
 import ./singer { Singer }
@@ -20,8 +20,6 @@ pub data Part {
   // From -1 on the left to 1 on the right. A trunk that's further out is further off too.
   pan: F64 = 0.0,
 }
-
-pub type Source = player | repeating(Phrase) | nobody
 
 // `chink` is the level of a falling tile's little ring, and `chink_phase` is its angle.
 type Seat { part: Part, singer: Singer, pan: F64, chink: F64 = 0.0, chink_phase: F64 = 0.0 }
@@ -92,14 +90,6 @@ pub fn Choir.fill(edit self, edit block: [F32]) {
   @finish(edit block, to_valley)
   @clock_ms += F64(frames) * 1000.0 / @sample_rate
   @breath_age_ms += F64(frames) * 1000.0 / @sample_rate
-}
-
-pub fn Source.gesture_at(self, clock_ms: Int, played: Gesture) -> Gesture {
-  match self {
-    :player => played
-    :repeating(phrase) => phrase.gesture_at(clock_ms)
-    :nobody => Gesture {}
-  }
 }
 
 // A tile rings an octave over the top overtone, so these deepen with the hollow too.

@@ -1,4 +1,4 @@
-import ../rules/phrase { Cue }
+import ../rules/phrase { Cue, Phrase }
 import ./listening { cavern, loudness, pitch, rate, young }
 
 const drone = Gesture { is_droning: true }

@@ -30,6 +30,17 @@ fn held_at(cues: [Cue], ms: Int) -> Gesture {
   cue.gesture.after(ms - cue.at_ms)
 }
 
+// Who is blowing through a trunk. The sound and the termites both go by this.
+pub type Source = player | repeating(Phrase) | nobody
+
+pub fn Source.gesture_at(self, clock_ms: Int, played: Gesture) -> Gesture {
+  match self {
+    :player => played
+    :repeating(last) => last.gesture_at(clock_ms)
+    :nobody => Gesture {}
+  }
+}
+
 // Listens to the player all the time, and remembers only their last phrase.
 pub type Recorder { cues: List<Cue> }
 

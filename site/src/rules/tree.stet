@@ -1,8 +1,14 @@
 // A tree is a trunk, the voice of its hollow and the termites that live in it.
 import ./colony { Colony }
 import ./gesture { Gesture }
+import ./phrase { Phrase }
 import ./trunk { Spot, Trunk, no_wood_returned }
 import ./voice { Voice }
+
+const names: List<Text> = [
+  "Woollybutt", "Stringybark", "Bloodwood", "Ghost gum", "Ironbark", "Salmon gum", "Yellow box",
+  "Snow gum", "Peppermint", "Scribbly gum", "Tallowwood", "River gum",
+]
 
 pub type Tree {
   // The seed gives the tree its shape, and tells it from the others.
@@ -11,6 +17,9 @@ pub type Tree {
   pub readonly voice: Voice,
   pub readonly colony: Colony,
   pub is_resting: Bool = false,
+  // The last that was played on it.
+  pub phrase: Phrase? = none,
+  pub is_repeating: Bool = false,
 }
   // The voice is always that of the hollow as it is now.
   claim identical(@voice, voice_of(@trunk))
@@ -25,6 +34,10 @@ pub fn Tree.new(seed: Int, wood: Trunk) -> Tree {
 }
 
 pub fn Tree.grow(seed: Int) -> Tree { Tree(seed, Trunk.grow(seed)) }
+
+pub fn name_of(seed: Int) -> Text { names[seed.floor_mod(names.size)] }
+
+pub fn Tree.name(self) -> Text { name_of(@seed) }
 
 // Blows through the tree for a moment, and returns the tiles that fell.
 pub fn Tree.sound(edit self, breath: Gesture, seconds: F64) -> List<Bite> {

@@ -1,0 +1,80 @@
+const drone = Gesture { is_droning: true }
+const hoot = Gesture { hoot: :low }
+const silence = Gesture {}
+
+fn play_and_leave(edit grove: Grove, played: Gesture) {
+  grove.hear(0, played)
+  grove.hear(900, silence)
+  grove.leave()
+}
+
+fn grove_of(count: Int) -> Grove {
+  var grove = Grove(100)
+  for _ in 1..count { play_and_leave(edit grove, drone) }
+  grove
+}
+
+// Lets ten seconds pass with nobody playing, and says which trees lost wood.
+fn eaten_alone(edit grove: Grove) -> List<Bool> {
+  before = grove.trees.map(one => one.trunk)
+  for step in 0..50 { _ = grove.sound(grove.breaths(step * 200, silence), 0.2) }
+  List.filled_by(before.size, i => grove.trees[i].trunk != before[i])
+}
+
+test "each trunk that's left repeats its own phrase, and the player has the new one" {
+  var grove = Grove(100)
+  play_and_leave(edit grove, drone)
+  play_and_leave(edit grove, hoot)
+  pulse = Gesture { pulse: :slow }
+  expect grove.breaths(9700, pulse) == [drone, hoot, pulse]
+  expect grove.breaths(9590, silence) == [silence, silence, silence]
+}
+
+test "a trunk that hasn't been played can't be left, or set repeating" {
+  var grove = grove_of(2)
+  grove.hear(1000, silence)
+  grove.leave()
+  grove.toggle_repeat(101)
+  expect grove.trees.map(one => one.is_repeating) == [true, false]
+}
+
+test "a repeating trunk goes on being eaten, unless it's rested, hushed or paused" {
+  var grove = grove_of(4)
+  grove.toggle_rest(101)
+  grove.toggle_repeat(102)
+  expect eaten_alone(edit grove) == [true, false, false, false]
+  grove.is_paused = true
+  expect eaten_alone(edit grove) == [false, false, false, false]
+}
+
+test "the last trunk of a full grove joins in, and no other begins" {
+  var grove = grove_of(7)
+  play_and_leave(edit grove, drone)
+  expect grove.breaths(0, silence) == List.filled(7, drone)
+}
+
+test "a trunk that's taken up again repeats until it's played" {
+  var grove = grove_of(2)
+  grove.hear(0, hoot)
+  grove.take_up(100)
+  grove.hear(100, silence)
+  expect grove.breaths(0, silence) == [drone, silence]
+  grove.hear(200, hoot)
+  expect grove.breaths(0, hoot) == [hoot, silence]
+}
+
+test "felling keeps the same tree in front, and that one can't be felled" {
+  var grove = grove_of(4)
+  grove.take_up(102)
+  for seed in [100, 100, 102] { grove.fell(seed) }
+  expect grove.trees.map(one => one.seed) == [101, 102, 103] and grove.front == 1
+}
+
+test "no two trees share a name, however many have been felled" {
+  var grove = grove_of(7)
+  for _ in 0..20 {
+    grove.fell(grove.trees[5].seed)
+    play_and_leave(edit grove, drone)
+    expect Set.of(grove.trees.map(one => one.name())).size == 7
+  }
+}
