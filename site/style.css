@@ -149,9 +149,24 @@ kbd {
 .command kbd { margin-left: auto; }
 .command.on { color: var(--night); background: var(--mint); }
 
+.roster header { display: flex; align-items: center; justify-content: space-between; }
+.roster h2 { margin: 0; font-size: 1.1rem; font-weight: 400; }
+.roster small { color: var(--mist); font: 0.75rem var(--font-sans); letter-spacing: 0; }
+.roster ul { margin: 0.35rem 0 0; padding: 0; list-style: none; outline: 0; }
+.roster li { display: flex; gap: 3px; margin: 0; padding: 2px; border-radius: var(--radius); }
+.roster li[aria-current="true"] { background: var(--slate); }
+.roster .name { display: flex; flex: 1; align-items: center; gap: 0.5rem; padding-left: 0.5rem; }
+.roster .name:hover span { text-decoration: underline; }
+
+.toggle { display: grid; place-items: center; width: 2rem; height: 1.55rem; border-radius: 5px; color: var(--mist); }
+.toggle:hover:enabled { outline: 1px solid var(--mist); }
+.toggle:disabled { opacity: 0.3; }
+.toggle[aria-pressed="true"] { color: var(--night); background: var(--mint); }
+
 @media (hover: none) {
   kbd { display: none; }
   .pad { min-height: 2.9rem; }
+  .toggle { width: 2.6rem; height: 2.4rem; }
 }
 
 @media (max-width: 760px) and (orientation: portrait) {

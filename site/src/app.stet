@@ -1,6 +1,10 @@
+import widgets/dialog
+import widgets/tooltips
+import ./commands
 import ./input
 import ./pads
 import ./readout
+import ./roster
 import ./speaker
 import ./stage
 
@@ -10,6 +14,7 @@ view Page() {
     on.keydown={
       speaker.wake()
       input.key_down(event)
+      commands.key_down(event)
     }
     on.keyup={input.key_up(event)}
     on.pointerdown={speaker.wake()}
@@ -27,14 +32,15 @@ view Page() {
         "The pointer or the arrow keys shape your mouth: across to lean on an overtone, up to open wide."
       </p>
       <readout.Readout/>
-      <div class="commands">
-        <readout.RestButton/>
-      </div>
+      <commands.TrunkCommands/>
+      <roster.Roster/>
       <footer>
         "Inspired by the didgeridoo, an instrument of the Aboriginal peoples of northern Australia, "
         "who make it from eucalyptus that termites have hollowed. These termites are imaginary, and "
         "the piece borrows no traditional designs or songs."
       </footer>
     </div>
+    <dialog.ConfirmDialog/>
+    <tooltips.Tooltips/>
   </main>
 }

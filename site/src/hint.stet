@@ -12,8 +12,24 @@ fn next_step() -> Text {
 
   if speaker.is_held_back { return "Tap once to let the sound in." }
 
+  grove_advice() else trunk_advice()
+}
+
+fn grove_advice() -> Text? {
+  if session.grove.is_paused and session.grove.trees.any(tree => tree.is_repeating) {
+    return "The grove is paused. Resume it to hear its phrases."
+  }
+
+  if not session.front.is_repeating { return none }
+  if session.grove.is_full() {
+    return "The grove is full. Play any tree again, or fell one."
+  }
+
+  "This trunk is repeating. Play to take over."
+}
+
+fn trunk_advice() -> Text {
   tree = session.front
-  eaten = tree.trunk.tiles_eaten()
   held = session.player.gesture_at(0)
   if tree.is_resting { return "The termites are resting, so this voice will keep." }
   if tree.trunk.percent_eaten() == 100 {
@@ -24,13 +40,18 @@ fn next_step() -> Text {
     return "They've eaten all that rings here. Lean on another overtone."
   }
 
-  match eaten {
-    0 => "Hold Space, or press and hold the picture."
-    1..=29 => "Keep blowing. The termites gather where the air glows."
-    30..=69 => "Move left and right. Each overtone carves its own chambers."
-    70..=119 => "Add pulses and hoots as you drone."
-    else => ""
-  }
+  lesson(session.grove.trees.size, tree.trunk.tiles_eaten())
+}
+
+table lesson(trees: Int, tiles_eaten: Int) -> Str {
+  1 | 0         => "Hold Space, or press and hold the picture."
+  _ | 0         => "A fresh trunk. Try another overtone on this one."
+  1 | 1..=49    => "Keep blowing. The termites gather where the air glows."
+  1 | 50..=99   => "Move left and right. Each overtone carves its own chambers."
+  1 | 100..=159 => "Add pulses and hoots as you drone."
+  1 | _         => "When you like a phrase, leave it repeating and begin another."
+  2 | 1..=49    => "Termites go on eating a trunk that repeats, until you rest them."
+  _ | _         => ""
 }
 
 pub view Hint() {

@@ -4,6 +4,8 @@ import ./rules/gesture { Mouth, highest_tongue }
 import ./rules/hands { Control, Holder }
 import ./session
 
+var has_taken_space = false
+
 pub fn hold(holder: Holder, control: Control) {
   now_ms = session.now_ms()
   session.move_hands(player => player.hold(holder, control, now_ms))
@@ -27,6 +29,7 @@ fn control_for(event: KeyEvent) -> Control? {
     if event.key.equals_no_case_ascii(control.key_cap) { return control }
   }
 
+  if event.key.lower_ascii().bytes is ['a'..='z'] { return none }
   Control.all.first_where(control => control.code == event.code)
 }
 
@@ -39,19 +42,20 @@ pub fn key_down(event: KeyEvent) {
     "ArrowRight" => nudge_mouth(1, 0)
     "ArrowUp" => nudge_mouth(0, 20)
     "ArrowDown" => nudge_mouth(0, -20)
-    "r" | "R" => if not event.repeat { session.toggle_rest() }
     else => {
       control = control_for(event) else return
       if not event.repeat { hold(:keyboard(event.code), control) }
     }
   }
 
+  if event.code == "Space" { @has_taken_space = true }
   event.prevent_default()
 }
 
 pub fn key_up(event: KeyEvent) {
-  // Space is always the drone, and mustn't also press the button that was last clicked.
-  if event.code == "Space" { event.prevent_default() }
+  // Outside a dialog Space is the drone, and mustn't also press the button that was last clicked.
+  if event.code == "Space" and @has_taken_space { event.prevent_default() }
+  if event.code == "Space" { @has_taken_space = false }
   let_go(:keyboard(event.code))
 }
 

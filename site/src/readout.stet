@@ -1,5 +1,4 @@
-// What has become of the front trunk's voice, and the switch that keeps it that way.
-import icons { Icon }
+// What has become of the front trunk's voice.
 import ./session
 
 pub view Readout() {
@@ -16,17 +15,4 @@ pub view Readout() {
       </span>
     </p>
   </section>
-}
-
-pub view RestButton() {
-  <button
-    class="command"
-    class.on={session.front.is_resting}
-    aria-keyshortcuts="R"
-    on.click={session.toggle_rest()}
-  >
-    <Icon name={icons.moon}/>
-    if session.front.is_resting { "Wake the termites" } else { "Rest the termites" }
-    <kbd aria-hidden="true">"R"</kbd>
-  </button>
 }

@@ -1,21 +1,52 @@
 // What the page knows about the trees and the player.
 import ./rules/gesture { Gesture }
+import ./rules/grove { Grove }
 import ./rules/hands { Hands }
-import ./rules/tree { Bite, Tree }
+import ./rules/tree { Bite }
 
-pub var front = Tree.grow(new_seed())
+pub var grove = Grove(Random.below(1_000_000_000))
 pub var player = Hands()
 
-fn new_seed() -> Int { Random.below(1_000_000_000) }
+pub live front = @grove.trees[@grove.front]
 
 // The grove's clock.
 pub fn now_ms() -> Int { Clock.monotonic_micros() / 1000 }
 
 pub fn breath() -> Gesture { @player.gesture_at(now_ms()) }
 
-pub fn move_hands(change: fn(edit Hands)) { change(edit @player) }
+pub fn breaths() -> List<Gesture> { @grove.breaths(now_ms(), breath()) }
 
-// Lets time pass, and returns the tiles that fell.
-pub fn advance(seconds: F64) -> List<Bite> { @front.sound(breath(), seconds) }
+pub fn move_hands(change: fn(edit Hands)) {
+  change(edit @player)
+  @grove.hear(now_ms(), breath())
+}
 
-pub fn toggle_rest() { @front.is_resting = not @front.is_resting }
+// Lets time pass, and returns the tiles that fell from each tree.
+pub fn advance(seconds: F64) -> List<List<Bite>> { @grove.sound(breaths(), seconds) }
+
+// A key that's still down mustn't carry over to another trunk, or play over its own phrase.
+fn stop_playing() {
+  @grove.end_phrase(now_ms())
+  @player.let_go_of_all()
+}
+
+pub fn leave() {
+  stop_playing()
+  @grove.leave()
+}
+
+pub fn take_up(seed: Int) {
+  stop_playing()
+  @grove.take_up(seed)
+}
+
+pub fn toggle_repeat(seed: Int) {
+  if seed == @front.seed { stop_playing() }
+  @grove.toggle_repeat(seed)
+}
+
+pub fn toggle_rest(seed: Int) { @grove.toggle_rest(seed) }
+
+pub fn toggle_pause() { @grove.is_paused = not @grove.is_paused }
+
+pub fn fell(seed: Int) { @grove.fell(seed) }

@@ -2,6 +2,7 @@
 import browser
 import sound
 import ./audio/choir { Choir, News, Part }
+import ./picture/layout { Stage }
 import ./session
 
 pub var is_unavailable = false
@@ -12,9 +13,18 @@ var has_waited = false
 
 var audio: AudioContext? = none
 
-live parts: List<Part> = [
-  Part { seed: session.front.seed, voice: session.front.voice, source: :player },
-]
+live parts = List.filled_by(session.grove.trees.size, index => Part {
+  seed: session.grove.trees[index].seed,
+  voice: session.grove.trees[index].voice,
+  source: session.grove.source(index),
+  pan: pan_of(index, session.grove.front),
+})
+
+// Each tree is heard from where it would stand on a square stage.
+fn pan_of(index: Int, front: Int) -> F64 {
+  square = Stage { width: 1000.0, height: 1000.0 }
+  square.place(index, front).x / square.width * 2.0 - 1.0
+}
 
 // A browser allows sound only in answer to a key or a press, so each of those calls this.
 pub fn wake() {

@@ -35,8 +35,8 @@ fn animate(canvas: HTMLCanvasElement) {
     last_frame = now
     bites = session.advance(seconds)
     if measure(canvas) != picture.stage { picture = set_scene(canvas) }
-    picture.advance(session.front, session.breath(), bites, seconds)
-    picture.draw(pen, session.front)
+    picture.advance(session.grove, session.breaths(), bites, seconds)
+    picture.draw(pen, session.grove)
   }
 }
 

@@ -6,7 +6,7 @@ import ../rules/trunk { Side, Spot, ring_count }
 import ./chips { Chip }
 import ./enamel { Sheet }
 import ./hollow { Air }
-import ./layout { Place, outward }
+import ./layout { Place, Stage, outward }
 import ./termites
 import ./timber
 
@@ -30,6 +30,16 @@ fn Sheets.new(tree: Tree, pixels_a_tile: F64) -> Sheets {
 
 pub fn Figure.new(tree: Tree, place: Place, pixel_ratio: F64) -> Figure {
   Figure { place, bends: layout.bends(tree.seed), sheets: Sheets(tree, place.tile * pixel_ratio) }
+}
+
+pub fn Figure.move_toward(edit self, tree: Tree, home: Place, stage: Stage, seconds: F64) {
+  pixels_a_tile = home.tile * stage.pixel_ratio
+  if @sheets.pixels_a_tile != pixels_a_tile { @sheets = Sheets(tree, pixels_a_tile) }
+
+  share = if stage.is_calm { 1.0 } else { 1.0 - (-seconds * 5.0).exp() }
+  @place.x += (home.x - @place.x) * share
+  @place.y += (home.y - @place.y) * share
+  @place.tile += (home.tile - @place.tile) * share
 }
 
 // The glow eases toward what the breath is doing, so that it never flashes.

@@ -21,6 +21,15 @@ pub data Stage {
 // Where a tree's foot is, and how large its tiles are.
 pub data Place { x: F64, y: F64, tile: F64 }
 
+// `out` is a share of the room beside the front tree, and `size` is about a share of its size.
+data Plot { out: F64, uphill_tiles: F64, size: F64 }
+
+const plots = [
+  Plot { out: 0.2, uphill_tiles: 5.0, size: 0.5 },
+  Plot { out: 0.56, uphill_tiles: 9.0, size: 0.4 },
+  Plot { out: 0.85, uphill_tiles: 12.0, size: 0.31 },
+]
+
 pub fn Stage.front(self) -> Place {
   ground = @height - apron_pixels
   fit = min(ground / (F64(ring_count) + crown_tiles), @width / 52.0)
@@ -28,6 +37,22 @@ pub fn Stage.front(self) -> Place {
   // A whole number of the screen's pixels keeps the grout sharp.
   tile = max((fit * @pixel_ratio).floor(), 2.0) / @pixel_ratio
   Place { x: (@width / 2.0).round(), y: ground, tile }
+}
+
+// The trees that aren't being played stand up the hill, by turns on the left and the right. Each
+// has its own plot, apart from the seventh, which borrows that of the tree in front.
+pub fn Stage.place(self, index: Int, front_index: Int) -> Place {
+  near = @front()
+  if index == front_index { return near }
+  number = if index < 2 * plots.size { index } else { front_index }
+  plot = plots[number / 2]
+  clearance = 12.0 * near.tile
+  room = @width / 2.0 - clearance
+  Place {
+    x: (near.x + outward(Side.all[number % 2]) * (clearance + room * plot.out)).round(),
+    y: (near.y - near.tile * plot.uphill_tiles).round(),
+    tile: max(plot.size * min(room / 28.0, near.tile * 1.2), 1.0),
+  }
 }
 
 // No trunk is straight. This is how far the middle of each ring lies to the right of the foot's.
