@@ -155,7 +155,7 @@ kbd {
 .roster ul { margin: 0.35rem 0 0; padding: 0; list-style: none; outline: 0; }
 .roster li { display: flex; gap: 3px; margin: 0; padding: 2px; border-radius: var(--radius); }
 .roster li[aria-current="true"] { background: var(--slate); }
-.roster .name { display: flex; flex: 1; align-items: center; gap: 0.5rem; padding-left: 0.5rem; }
+.roster .name { display: flex; flex: 1; align-items: center; justify-content: space-between; padding: 0 0.5rem; }
 .roster .name:hover span { text-decoration: underline; }
 
 .toggle { display: grid; place-items: center; width: 2rem; height: 1.55rem; border-radius: 5px; color: var(--mist); }

@@ -61,6 +61,16 @@ pub fn Sheet.new(bounds: Bounds, pixels_a_tile: F64, paint: fn(CanvasRenderingCo
   Sheet { canvas, bounds }
 }
 
+// Washes the color of the sky over what's been painted.
+pub fn Sheet.dimmed(self, haze: F64) -> Sheet {
+  pen = @canvas.get_context("2d") else panic("a sheet has a 2D context")
+  pen.reset_transform()
+  pen.global_composite_operation = :source_atop
+  pen.fill_style = "rgb(44 66 92 / {haze})"
+  pen.fill_rect(0, 0, @canvas.width, @canvas.height)
+  self
+}
+
 pub fn Sheet.draw(self, pen: CanvasRenderingContext2D) {
   pen.draw_image(@canvas, @bounds.left, @bounds.top, @bounds.width, @bounds.height)
 }

@@ -18,23 +18,24 @@ pub type Figure {
   falling: List<Chip> = [],
 }
 
-type Sheets { pixels_a_tile: F64, wood: Sheet, boughs: List<Sheet> }
+// These are painted for the place where the tree belongs.
+type Sheets { home: Place, wood: Sheet, boughs: List<Sheet> }
 
-fn Sheets.new(tree: Tree, pixels_a_tile: F64) -> Sheets {
+fn Sheets.new(tree: Tree, home: Place, stage: Stage) -> Sheets {
+  pixels_a_tile = home.tile * stage.pixel_ratio
   Sheets {
-    pixels_a_tile,
-    wood: timber.paint_wood(tree.seed, tree.trunk, pixels_a_tile),
-    boughs: Side.all.map(side => timber.paint_bough(tree.seed, side, pixels_a_tile)),
+    home,
+    wood: timber.paint_wood(tree.seed, tree.trunk, pixels_a_tile).dimmed(home.haze),
+    boughs: Side.all.map(side => timber.paint_bough(tree.seed, side, pixels_a_tile).dimmed(home.haze)),
   }
 }
 
-pub fn Figure.new(tree: Tree, place: Place, pixel_ratio: F64) -> Figure {
-  Figure { place, bends: layout.bends(tree.seed), sheets: Sheets(tree, place.tile * pixel_ratio) }
+pub fn Figure.new(tree: Tree, place: Place, home: Place, stage: Stage) -> Figure {
+  Figure { place, bends: layout.bends(tree.seed), sheets: Sheets(tree, home, stage) }
 }
 
 pub fn Figure.move_toward(edit self, tree: Tree, home: Place, stage: Stage, seconds: F64) {
-  pixels_a_tile = home.tile * stage.pixel_ratio
-  if @sheets.pixels_a_tile != pixels_a_tile { @sheets = Sheets(tree, pixels_a_tile) }
+  if @sheets.home != home { @sheets = Sheets(tree, home, stage) }
 
   share = if stage.is_calm { 1.0 } else { 1.0 - (-seconds * 5.0).exp() }
   @place.x += (home.x - @place.x) * share
@@ -86,6 +87,15 @@ pub fn Figure.draw_trunk(self, pen: CanvasRenderingContext2D, tree: Tree) {
     termites.draw(pen, tree, @bends, @air)
     for chip in @falling { chip.draw(pen, @bends) }
   })
+}
+
+// The name ties a tree to its row in the list. A small stage has no room for it.
+pub fn Figure.draw_name(self, pen: CanvasRenderingContext2D, tree: Tree) {
+  if @place.tile < 3.0 { return }
+  pen.font = "italic 13px Georgia, serif"
+  pen.text_align = :center
+  pen.fill_style = enamel.cream.css(opacity: 0.8)
+  pen.fill_text(tree.name(), @place.x, @place.y + @place.tile * 4.5 + 12.0)
 }
 
 fn Figure.in_tiles(self, pen: CanvasRenderingContext2D, draw: fn()) {

@@ -18,8 +18,8 @@ pub data Stage {
   is_calm: Bool = false,
 }
 
-// Where a tree's foot is, and how large its tiles are.
-pub data Place { x: F64, y: F64, tile: F64 }
+// Where a tree's foot is, how large its tiles are, and how much the dusk dims it.
+pub data Place { x: F64, y: F64, tile: F64, haze: F64 = 0.0 }
 
 // `out` is a share of the room beside the front tree, and `size` is about a share of its size.
 data Plot { out: F64, uphill_tiles: F64, size: F64 }
@@ -52,6 +52,7 @@ pub fn Stage.place(self, index: Int, front_index: Int) -> Place {
     x: (near.x + outward(Side.all[number % 2]) * (clearance + room * plot.out)).round(),
     y: (near.y - near.tile * plot.uphill_tiles).round(),
     tile: max(plot.size * min(room / 28.0, near.tile * 1.2), 1.0),
+    haze: 0.68 - plot.size,
   }
 }
 

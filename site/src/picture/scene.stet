@@ -28,7 +28,7 @@ pub fn Scene.advance(
     if not @figures.has(tree.seed) {
       // A tree that's begun later grows up out of the ground.
       start = if is_opening { home } else { Place { ..home, tile: 0.0 } }
-      @figures[tree.seed] = Figure(tree, start, home.tile * @stage.pixel_ratio)
+      @figures[tree.seed] = Figure(tree, start, home, @stage)
     }
 
     edit shown = @figures.get(tree.seed) else panic("the tree has just been given a figure")
@@ -50,7 +50,9 @@ pub fn Scene.draw(self, pen: CanvasRenderingContext2D, grove: Grove) {
   }
 
   for i in far_to_near {
-    @figure_of(grove.trees[i].seed).draw_trunk(pen, grove.trees[i])
+    shown = @figure_of(grove.trees[i].seed)
+    shown.draw_trunk(pen, grove.trees[i])
+    if i != grove.front { shown.draw_name(pen, grove.trees[i]) }
   }
 }
 

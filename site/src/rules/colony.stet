@@ -57,19 +57,23 @@ pub fn has_food(wood: Trunk, ringing: [F64]) -> Bool {
 // Lets the termites follow the ringing for a moment, and returns where they've chewed through.
 pub fn Colony.work(edit self, wood: Trunk, ringing: [F64], seconds: F64) -> List<Spot> {
   var bites = List<Spot>()
-  for edit termite in @termites {
+  var restless = List<Int>()
+  for i in 0..@termites.size {
+    edit termite = @termites[i]
     spot = Spot { ring: termite.goal, side: termite.side }
     can_chew = yields(wood.span(spot), ringing[spot.ring])
     boredom = if can_chew { (1.0 - ringing[spot.ring]).powi(2) } else { 1.0 }
     if not termite.has_arrived() {
       termite.walk(seconds)
     } else if @rng.chance(boredom * seconds / patience_seconds) {
-      termite.choose_goal(wood, ringing, edit @rng)
+      restless.push(i)
     } else if can_chew and termite.chew(seconds) {
       bites.push(spot)
-      termite.choose_goal(wood, ringing, edit @rng)
+      restless.push(i)
     }
   }
+
+  for i in restless { @choose_goal(i, wood, ringing) }
 
   bites
 }
@@ -87,14 +91,25 @@ fn Termite.chew(edit self, seconds: F64) -> Bool {
   true
 }
 
-// A termite much prefers a loud ring, and of those one that's near and has soft wood.
-fn Termite.choose_goal(edit self, wood: Trunk, ringing: [F64], edit rng: random.Rng) {
+// A termite much prefers a loud ring, and of those one that's near, has soft wood and isn't
+// crowded.
+fn Colony.choose_goal(edit self, index: Int, wood: Trunk, ringing: [F64]) {
+  termite = @termites[index]
   appeal = List.filled_by(ring_count, ring => {
-    span = wood.span(Spot { ring, side: @side })
+    span = wood.span(Spot { ring, side: termite.side })
     softness = 0.2 + ringing[ring] - hardness(span)
     food = if yields(span, ringing[ring]) { softness.powi(3) } else { 0.0001 }
-    food * ringing[ring].powi(5) / (6.0 + (F64(ring) - @height).abs())
+    trouble =
+      (10.0 + (F64(ring) - termite.height).abs()) * @crowding(Spot { ring, side: termite.side })
+    food * ringing[ring].powi(6) / trouble
   })
 
-  @goal = rng.weighted(appeal) else @goal
+  @termites[index].goal = @rng.weighted(appeal) else return
+}
+
+// This is 1 where no termite is bound. Without it they'd all heap up in one chamber at a time.
+fn Colony.crowding(self, spot: Spot) -> F64 {
+  on_it = @termites.count(other => other.side == spot.side and other.goal == spot.ring)
+  near = @termites.count(other => other.side == spot.side and (other.goal - spot.ring).abs() <= 2)
+  F64(1 + 3 * on_it + near)
 }

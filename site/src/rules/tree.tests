@@ -39,6 +39,14 @@ test "the termites gather where the air rings hardest" {
   expect tree.colony.termites.all(termite => termite.height < 24.0)
 }
 
+test "the termites share themselves out among the places that ring" {
+  var tree = Tree.grow(each(1, 2, 3))
+  play(edit tree, drone_on(3), 30)
+  for peak in [0, 13, 27, 41] {
+    expect tree.colony.termites.any(termite => (termite.goal - peak).abs() <= 4)
+  }
+}
+
 test "the first tile falls within seconds, and minutes open the voice into something huge" {
   var tree = Tree.grow(each(1, 2, 3))
   play(edit tree, drone_on(3), 3)
