@@ -2,6 +2,7 @@ import widgets/dialog
 import widgets/tooltips
 import ./commands
 import ./input
+import ./keeping
 import ./pads
 import ./readout
 import ./roster
@@ -40,6 +41,7 @@ view Page() {
         "the piece borrows no traditional designs or songs."
       </footer>
     </div>
+    <keeping.Keeper/>
     <dialog.ConfirmDialog/>
     <tooltips.Tooltips/>
   </main>

@@ -20,7 +20,7 @@ live pause_label = if session.grove.is_paused { "Resume" } else { "Pause" }
 live can_leave =
   session.front.phrase is not none and not (session.grove.is_full() and session.front.is_repeating)
 
-live can_pause = session.grove.trees.any(tree => tree.is_repeating)
+live can_pause = session.grove.has_repeats()
 
 live keys = [
   Command { id: Order.rest, label: @rest_label, keys: "r" },

@@ -16,7 +16,7 @@ fn next_step() -> Text {
 }
 
 fn grove_advice() -> Text? {
-  if session.grove.is_paused and session.grove.trees.any(tree => tree.is_repeating) {
+  if session.grove.is_paused and session.grove.has_repeats() {
     return "The grove is paused. Resume it to hear its phrases."
   }
 

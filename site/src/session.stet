@@ -2,6 +2,7 @@
 import ./rules/gesture { Gesture }
 import ./rules/grove { Grove }
 import ./rules/hands { Hands }
+import ./rules/snapshot { Snapshot }
 import ./rules/tree { Bite }
 
 pub var grove = Grove(Random.below(1_000_000_000))
@@ -50,3 +51,11 @@ pub fn toggle_rest(seed: Int) { @grove.toggle_rest(seed) }
 pub fn toggle_pause() { @grove.is_paused = not @grove.is_paused }
 
 pub fn fell(seed: Int) { @grove.fell(seed) }
+
+pub fn take_in(saved: Snapshot) { @grove.take_in(saved) }
+
+// A page can't make a sound until it's touched, so a grove from an earlier visit begins paused.
+pub fn open(saved: Snapshot) {
+  take_in(saved)
+  @grove.is_paused = @grove.has_repeats()
+}

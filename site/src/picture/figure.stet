@@ -26,7 +26,9 @@ fn Sheets.new(tree: Tree, home: Place, stage: Stage) -> Sheets {
   Sheets {
     home,
     wood: timber.paint_wood(tree.seed, tree.trunk, pixels_a_tile).dimmed(home.haze),
-    boughs: Side.all.map(side => timber.paint_bough(tree.seed, side, pixels_a_tile).dimmed(home.haze)),
+    boughs: Side.all.map(
+      side => timber.paint_bough(tree.seed, side, pixels_a_tile).dimmed(home.haze)
+    ),
   }
 }
 

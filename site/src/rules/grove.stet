@@ -1,6 +1,7 @@
 // All the trees. The one in front is played, and each of the others may repeat its last phrase.
 import ./gesture { Gesture }
 import ./phrase { Recorder, Source }
+import ./snapshot { Snapshot }
 import ./tree { Bite, Tree }
 import ./trunk { no_wood_returned }
 
@@ -15,7 +16,7 @@ pub type Grove {
   recorder: Recorder = Recorder(),
 }
   claim 0 <= @front < @trees.size <= most_trees
-  // No seed is used twice, so a young tree can never pass for one that was eaten.
+  // No two trees have the same seed, and nor will the next.
   claim every i in 0..@trees.size { @trees[i].seed < @next_seed }
   claim every i in 0..@trees.size {
     every j in 0..i { @trees[j].seed != @trees[i].seed }
@@ -42,6 +43,8 @@ pub fn Grove.new(seed: Int) -> Grove {
 }
 
 pub fn Grove.is_full(self) -> Bool { @trees.size == most_trees }
+
+pub fn Grove.has_repeats(self) -> Bool { @trees.any(one => one.is_repeating) }
 
 pub fn Grove.index_of(self, seed: Int) -> Int? { @trees.find_where(one => one.seed == seed) }
 
@@ -143,4 +146,42 @@ pub fn Grove.fell(edit self, seed: Int) {
   if index == @front { return }
   _ = @trees.remove(index)
   if index < @front { @front -= 1 }
+}
+
+pub fn Grove.snapshot(self) -> Snapshot {
+  Snapshot {
+    trees: @trees.map(one => one.snapshot()),
+    front: @front,
+    next_seed: @next_seed,
+    was_sounding: @has_repeats() and not @is_paused,
+  }
+}
+
+// Becomes the grove that was saved, by an earlier visit or another tab. However old that is, it
+// brings back no wood. If the other tab is sounding this one pauses, so the grove is heard only
+// once.
+pub fn Grove.take_in(edit self, saved: Snapshot) {
+  claim hollows_kept(old @trees, @trees)
+
+  var trees = List<Tree>(), next_seed = saved.next_seed
+  for kept in saved.trees {
+    if trees.size == most_trees or trees.any(one => one.seed == kept.seed) { continue }
+    var member = if @index_of(kept.seed) is some(i) {
+      @trees[i]
+    } else {
+      Tree(kept.seed, kept.trunk)
+    }
+
+    member.take_in(kept)
+    trees.push(member)
+    next_seed = max(next_seed, kept.seed + 1)
+  }
+
+  if trees.is_empty() { return }
+  front = saved.front.clamp(0, trees.size - 1)
+  if trees[front].seed != @trees[@front].seed { @recorder = Recorder() }
+  @trees = trees
+  @front = front
+  @next_seed = next_seed
+  if saved.was_sounding { @is_paused = true }
 }

@@ -78,3 +78,21 @@ test "no two trees share a name, however many have been felled" {
     expect Set.of(grove.trees.map(one => one.name())).size == 7
   }
 }
+
+test "a snapshot brings the whole grove to another tab, which pauses" {
+  var grove = grove_of(3), other = Grove(5)
+  _ = eaten_alone(edit grove)
+  grove.toggle_rest(101)
+  other.take_in(grove.snapshot())
+  expect other.is_paused and other.trees.map(one => one.voice) == grove.trees.map(one => one.voice)
+  expect other.snapshot() == Snapshot { ..grove.snapshot(), was_sounding: false }
+}
+
+test "an old snapshot brings back no wood" {
+  var grove = grove_of(2)
+  earlier = grove.snapshot()
+  _ = eaten_alone(edit grove)
+  eaten = copy grove.trees[0].trunk
+  grove.take_in(earlier)
+  expect grove.trees[0].trunk == eaten
+}

@@ -2,6 +2,7 @@
 import ./colony { Colony }
 import ./gesture { Gesture }
 import ./phrase { Phrase }
+import ./snapshot { TreeSnapshot }
 import ./trunk { Spot, Trunk, no_wood_returned }
 import ./voice { Voice }
 
@@ -59,4 +60,25 @@ fn Tree.eat(edit self, spot: Spot) -> Bite? {
   if not @trunk.bite(spot) { return none }
   @voice = voice_of(@trunk)
   Bite { spot, depth }
+}
+
+pub fn Tree.snapshot(self) -> TreeSnapshot {
+  TreeSnapshot {
+    seed: @seed,
+    trunk: @trunk,
+    is_resting: @is_resting,
+    phrase: @phrase,
+    is_repeating: @is_repeating,
+  }
+}
+
+// Takes on a snapshot's switches and its bites, and keeps its own bites too.
+pub fn Tree.take_in(edit self, saved: TreeSnapshot) {
+  claim @seed == old @seed and no_wood_returned(old @trunk, @trunk)
+
+  @trunk.catch_up(saved.trunk)
+  @voice = voice_of(@trunk)
+  @is_resting = saved.is_resting
+  @phrase = saved.phrase
+  @is_repeating = saved.is_repeating
 }

@@ -98,3 +98,17 @@ pub fn Trunk.bite(edit self, spot: Spot) -> Bool {
 
   true
 }
+
+// Also takes the tiles that have gone from another copy of this trunk.
+pub fn Trunk.catch_up(edit self, other: Trunk) {
+  claim no_wood_returned(old self, self)
+
+  @rings = List.filled_by(ring_count, i => Ring {
+    left: @rings[i].left.deepened_to(other.rings[i].left.gone),
+    right: @rings[i].right.deepened_to(other.rings[i].right.gone),
+  })
+}
+
+fn Span.deepened_to(self, gone: Int) -> Span {
+  Span { ..self, gone: gone.clamp(@gone, @reach - bark) }
+}

@@ -1,0 +1,84 @@
+import json
+import test_tabs { css, wait }
+import ./playing { hold_for, open_page, text_of, tiles_eaten }
+import ./rules/trunk { Spot }
+
+with test_tabs
+
+test "a reload brings back no wood, and the grove waits to be resumed" {
+  tab = open_page()
+  hold_for(tab, "space", 1s)
+  tab.press("n")
+  hold_for(tab, "d", 3900ms)
+  rows = text_of(tab, ".roster li")
+  eaten = tiles_eaten(tab)
+  tab.reload()
+  wait(4s)
+  expect text_of(tab, ".roster li") == rows and tiles_eaten(tab) == eaten
+  tab.click("Resume")
+  wait(5s)
+  expect text_of(tab, ".roster li") != rows
+}
+
+test "rested termites are still resting after a reload" {
+  tab = open_page()
+  tab.press("r")
+  tab.reload()
+  expect tab.is_visible("Wake the termites")
+}
+
+test "two tabs that play at once lose none of each other's bites, and end up agreeing" {
+  (first, second) = (open_page(), open_page())
+  first.press("left")
+  first.key_down("space")
+  second.key_down("f")
+  var most = (0, 0)
+  for _ in 0..10 {
+    wait(500ms)
+    now = (tiles_eaten(first), tiles_eaten(second))
+    expect now.0 >= most.0 and now.1 >= most.1
+    most = now
+  }
+
+  first.key_up("space")
+  second.key_up("f")
+  wait(5s)
+  expect tiles_eaten(first) > 0
+    and text_of(first, ".ladder, .eaten") == text_of(second, ".ladder, .eaten")
+}
+
+test "a tab that missed another's save doesn't write over it" {
+  tab = open_page()
+  var elsewhere = json.decode<Snapshot>(tab.stored(:local, "grove") else "")
+  for ring in 0..48 {
+    _ = elsewhere.trees[0].trunk.bite(Spot { ring, side: :left })
+  }
+
+  tab.store(:local, "grove", json.encode(elsewhere), is_heard: false)
+  tab.press("r")
+  tab.reload()
+  expect tiles_eaten(tab) == 48
+}
+
+test "a saved trunk whose wall is breached isn't believed" {
+  tab = open_page()
+  whole = tab.stored(:local, "grove") else ""
+  tab.store(:local, "grove", whole.replace(`"gone":1}`, `"gone":14}`))
+  tab.reload()
+  expect tiles_eaten(tab) == 0 and tab.count(css(".roster li")) == 1
+  tab.store(:local, "grove", whole.replace(`"gone":1}`, `"gone":2}`))
+  expect tiles_eaten(tab) == 96
+}
+
+test "a grove that can't be saved can still be played" {
+  tab = open_page()
+  tab.set_storage_full(true)
+  hold_for(tab, "space", 1s)
+  tab.press("n")
+  wait(5s)
+  expect tab.count(css(".roster li")) == 2
+  tab.set_storage_full(false)
+  wait(3s)
+  tab.reload()
+  expect tab.count(css(".roster li")) == 2
+}

@@ -1,0 +1,25 @@
+// What's saved of a grove. It has no voices, since those are always worked out from the trunks.
+import json { Json }
+import ./phrase { Phrase }
+import ./trunk { Trunk }
+
+// A larger one can only come from a damaged save, and would leave no room for the next.
+pub type Seed = Int where 0 <= it < 1 << 53
+
+pub data TreeSnapshot {
+  seed: Seed,
+  trunk: Trunk,
+  is_resting: Bool = false,
+  phrase: Phrase? = none,
+  is_repeating: Bool = false,
+}
+
+pub data Snapshot {
+  trees: List<TreeSnapshot> = [],
+  front: Int = 0,
+  next_seed: Seed = 0,
+  // Whether phrases were repeating in the tab that saved it.
+  was_sounding: Bool = false,
+}
+
+pub Snapshot is Json
