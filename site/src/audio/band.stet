@@ -17,3 +17,6 @@ pub fn Band.pass(edit self, sample: F64) -> F64 {
   @low += 2.0 * @tuning * band
   band * @damping
 }
+
+// Lets every pitch through at its own level, but those near the center come out late.
+pub fn Band.delay(edit self, sample: F64) -> F64 { sample - 2.0 * @pass(sample) }

@@ -107,7 +107,7 @@ fn Seat.add_chink(edit self, edit solo: [F64], sample_rate: F64) {
 fn Seat.mix(edit self, solo: [F64], edit block: [F32], edit to_valley: [F64]) {
   @pan += (@part.pan - @pan) * 0.01
   nearness = 1.0 - 0.4 * @pan.abs()
-  (left, right) = (nearness * (1.0 - 0.8 * @pan).sqrt(), nearness * (1.0 + 0.8 * @pan).sqrt())
+  (left, right) = (nearness * (1.0 - 0.9 * @pan).sqrt(), nearness * (1.0 + 0.9 * @pan).sqrt())
   carry = 0.02 + 0.15 * @part.voice.openness
   for i, sample in solo {
     block[2 * i] += F32(sample * left)

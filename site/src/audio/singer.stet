@@ -5,6 +5,8 @@ import ../rules/voice { Voice }
 import ./band { Band }
 import ./buzz { Buzz, Drive }
 
+const lag_count = 8
+
 // White noise, which is much quicker to read than to draw afresh for each sample.
 const hiss = List.filled_by(4099, i => noise_at(i))
 
@@ -39,6 +41,8 @@ pub type Singer {
   voice: Voice,
   // One for the drone, and one for each hoot.
   buzzes: List<Buzz>,
+  // These hold the low harmonics back behind the high, which rounds off the lips' sharp clicks.
+  lags: List<Band> = List.filled(lag_count, Band()),
   overtone: Formant = Formant {},
   vowel: Formant = Formant {},
   // No player holds a pitch perfectly. This is how far it has wandered.
@@ -55,7 +59,11 @@ pub fn Singer.new(voice: Voice, seed: Int, sample_rate: F64) -> Singer {
 
 pub fn Singer.follow(edit self, voice: Voice) {
   for i in 0..@buzzes.size {
-    @buzzes[i].tune(voice.modes[i], voice.openness, if i == 0 { 0.7 } else { 1.7 })
+    @buzzes[i].tune(voice.modes[i], voice.openness, if i == 0 { 0.8 } else { 1.7 })
+  }
+
+  for i in 0..lag_count {
+    @lags[i].tune(voice.drone_hz() * 1.4.powi(i + 3), 2.0, @sample_rate)
   }
 
   @voice = voice
@@ -77,9 +85,11 @@ pub fn Singer.sing(edit self, breath: Gesture, edit samples: [F64]) {
     }
   }
 
-  loudness = 0.04 + 0.075 * @voice.openness
+  loudness = 0.04 + 0.06 * @voice.openness
+  body = 0.6 + 0.25 * @voice.openness
   for edit sample in samples {
-    sample = loudness * (0.8 * sample + @overtone.pass(sample) + @vowel.pass(sample))
+    for edit lag in @lags { sample = lag.delay(sample) }
+    sample = loudness * (body * sample + @overtone.pass(sample) + @vowel.pass(sample))
   }
 }
 
@@ -104,7 +114,8 @@ fn Singer.shape(edit self, breath: Gesture, seconds: F64) {
   leaned_hz = overtone_hz(@voice, breath.mouth.tongue)
   brightness = (0.05 + 0.5 * jaw * jaw) * (0.55 + 0.45 * @voice.openness)
   source = @buzzes[buzzing_overtone(breath.hoot)]
-  @overtone.aim(source, leaned_hz, 7.0 / (1.0 + 1.5 * jaw), 0.9, share, @sample_rate)
+  sharpness = (5.0 + leaned_hz / 100.0) / (1.0 + 1.5 * jaw)
+  @overtone.aim(source, leaned_hz, sharpness, 1.05, share, @sample_rate)
   @vowel.aim(source, 900.0 + 1200.0 * forward + 250.0 * jaw, 5.0, brightness, share, @sample_rate)
 }
 

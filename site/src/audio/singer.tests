@@ -60,6 +60,11 @@ test "a pulse is loud as it lands, and soft before the next" {
   expect loudness(heard[7600..8000]) > 2.0 * loudness(heard[6800..7200])
 }
 
+test "a cavern's drone leaves its pulses room below the limiter" {
+  mouth = Mouth { tongue: each(0, 300, 700), jaw: 40 }
+  expect sound_of(cavern(), Gesture { ..drone, mouth }).all(sample => sample.abs() < 0.7)
+}
+
 test "the sound stops when the breath does" {
   var singer = Singer(young(), 1, rate)
   _ = hear(edit singer, drone)
