@@ -75,12 +75,25 @@ main {
 .hint {
   position: absolute;
   inset: auto auto 58px 12px;
-  max-width: calc(50% - 150px);
+  max-width: max(50% - 27vh, 12rem);
   margin: 0;
   color: var(--cream);
   font: italic 1.15rem / 1.2 var(--font-heading);
   text-shadow: 0 0 4px var(--night), 0 0 8px var(--night);
   pointer-events: none;
+}
+
+.hint.invitation {
+  inset: auto 8px 55px;
+  width: fit-content;
+  max-width: none;
+  margin: auto;
+  padding: 0.3em 0.9em 0.35em;
+  border-radius: var(--radius);
+  color: var(--night);
+  background: var(--peach);
+  box-shadow: var(--gloss);
+  text-shadow: none;
 }
 
 @container (max-width: 680px) {
@@ -144,14 +157,15 @@ kbd {
 .gauge div { height: 100%; background: var(--peach); }
 
 .commands { display: grid; gap: 5px; }
-.command { justify-content: start; border: 0; color: var(--cream); background: var(--slate); }
+.command { justify-content: start; border: 0; color: var(--cream); background: var(--slate); font-size: 0.875rem; }
 .command:hover:enabled { filter: brightness(1.15); }
 .command kbd { margin-left: auto; }
 .command.on { color: var(--night); background: var(--mint); }
 
 .roster header { display: flex; align-items: center; justify-content: space-between; }
 .roster h2 { margin: 0; font-size: 1.1rem; font-weight: 400; }
-.roster small { color: var(--mist); font: 0.75rem var(--font-sans); letter-spacing: 0; }
+.roster small { color: var(--mist); font: 0.75rem var(--font-sans); letter-spacing: 0; white-space: nowrap; }
+.roster p { margin-top: 0.6rem; }
 .roster ul { margin: 0.35rem 0 0; padding: 0; list-style: none; outline: 0; }
 .roster li { display: flex; gap: 3px; margin: 0; padding: 2px; border-radius: var(--radius); }
 .roster li[aria-current="true"] { background: var(--slate); }
@@ -163,10 +177,18 @@ kbd {
 .toggle:disabled { opacity: 0.3; }
 .toggle[aria-pressed="true"] { color: var(--night); background: var(--mint); }
 
-@media (hover: none) {
+dialog { color: var(--cream); background: var(--slate); }
+dialog p { color: var(--mist); }
+dialog button { color: var(--cream); background: var(--night); }
+dialog button.danger { color: var(--night); background: var(--peach); }
+
+@media (pointer: coarse) and (max-width: 760px) {
   kbd { display: none; }
+}
+
+@media (pointer: coarse) {
   .pad { min-height: 2.9rem; }
-  .toggle { width: 2.6rem; height: 2.4rem; }
+  .toggle { width: 2.2rem; height: 2.4rem; }
 }
 
 @media (max-width: 760px) and (orientation: portrait) {

@@ -32,11 +32,11 @@ fn trunk_advice() -> Text {
   tree = session.front
   held = session.player.gesture_at(0)
   if tree.is_resting { return "The termites are resting, so this voice will keep." }
-  if tree.trunk.percent_eaten() == 100 {
-    return "Only the bark is left, and they'll never eat that."
-  }
-
   if not colony.has_food(tree.trunk, held.ringing(tree.voice)) {
+    if tree.is_eaten_out() {
+      return "They've eaten all that rings, and they'll never touch the bark."
+    }
+
     return "They've eaten all that rings here. Lean on another overtone."
   }
 
@@ -55,5 +55,7 @@ table lesson(trees: Int, tiles_eaten: Int) -> Str {
 }
 
 pub view Hint() {
-  <p class="hint" role="status">{@advice}</p>
+  live is_invitation = session.grove.trees.size == 1 and session.front.trunk.tiles_eaten() == 0
+
+  <p class="hint" class.invitation={@is_invitation} role="status">{@advice}</p>
 }

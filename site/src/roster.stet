@@ -16,6 +16,13 @@ pub view Roster() {
     <ul tabindex="-1">
       for member in session.grove.trees key member.seed { <Row member={member}/> }
     </ul>
+    if session.grove.trees.size == 1 {
+      <p>
+        "Termites eat wherever your breath makes the air ring, and the voice follows the hollow. "
+        "Eaten wood never returns, so rest them when you love the sound. Each trunk that you leave "
+        "repeating joins the grove."
+      </p>
+    }
   </section>
 }
 

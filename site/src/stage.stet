@@ -52,7 +52,7 @@ pub view Clearing() {
   >
     <canvas
       role="img"
-      aria-label="A eucalyptus trunk, cut open"
+      aria-label="{session.grove.trees.size.with_noun("tiled trunk", "tiled trunks")}, cut open"
       on.mount={await animate(element)}
     ></canvas>
     <hint.Hint/>

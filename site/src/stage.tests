@@ -82,7 +82,7 @@ test "with only bark left, playing eats nothing and the page says why" {
   tab = open_with(Trunk { rings: List.filled(48, Ring { left: shell, right: shell }) })
   hold_for(tab, "space", 5s)
   expect text_of(tab, ".eaten") == "576 tiles eaten · 100%"
-  expect text_of(tab, ".hint").starts_with("Only the bark is left")
+  expect text_of(tab, ".hint").ends_with("never touch the bark.")
 }
 
 test "on a phone, the picture and the pads fit on the first screen" {

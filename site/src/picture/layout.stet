@@ -52,7 +52,7 @@ pub fn Stage.place(self, index: Int, front_index: Int) -> Place {
     x: (near.x + outward(Side.all[number % 2]) * (clearance + room * plot.out)).round(),
     y: (near.y - near.tile * plot.uphill_tiles).round(),
     tile: max(plot.size * min(room / 28.0, near.tile * 1.2), 1.0),
-    haze: 0.68 - plot.size,
+    haze: 0.62 - plot.size,
   }
 }
 

@@ -40,6 +40,12 @@ pub fn name_of(seed: Int) -> Text { names[seed.floor_mod(names.size)] }
 
 pub fn Tree.name(self) -> Text { name_of(@seed) }
 
+// Whether no overtone rings hard enough to loosen any wood that's left. The air at the open crown
+// hardly rings, so some always is left.
+pub fn Tree.is_eaten_out(self) -> Bool {
+  @voice.modes.all(mode => not colony.has_food(@trunk, mode.ringing))
+}
+
 // Blows through the tree for a moment, and returns the tiles that fell.
 pub fn Tree.sound(edit self, breath: Gesture, seconds: F64) -> List<Bite> {
   claim @seed == old @seed and no_wood_returned(old @trunk, @trunk)

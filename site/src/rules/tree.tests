@@ -86,3 +86,13 @@ test "one habit runs out of food with the necks still standing, and another find
   expect not colony.has_food(tree.trunk, drone_on(3).ringing(tree.voice)) and chambers(tree) == 4
   expect colony.has_food(tree.trunk, drone_on(0).ringing(tree.voice))
 }
+
+test "playing every overtone in turn eats a trunk out, apart from a lip at its crown" {
+  var tree = Tree.grow(1)
+  for turn in 0..24 {
+    if turn == 2 { expect not tree.is_eaten_out() }
+    play(edit tree, drone_on(turn % 8), 60)
+  }
+
+  expect tree.is_eaten_out() and 85 <= tree.trunk.percent_eaten() < 100
+}
