@@ -57,6 +57,15 @@ async function play({ send, run }) {
   await expect("silence while the grove is paused", now => now.decibels < -80)
   await key("keyDown", "p", "KeyP")
   await expect("the rested trunk to repeat its hoot", now => sounds(now, rested))
+
+  // A tab that's hidden gets no more frames, and the sound mustn't need one in order to stop.
+  await key("keyDown", "p", "KeyP")
+  await key("keyDown", "f", "KeyF")
+  await expect("a high hoot on the new trunk", now => sounds(now, now.shown[2]))
+  await run(() => { window.requestAnimationFrame = () => 0 })
+  await sleep(300)
+  await run(() => dispatchEvent(new Event("blur")))
+  await expect("silence once the player has gone away", now => now.decibels < -80)
 }
 
 const chromium = findChromium()

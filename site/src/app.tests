@@ -27,3 +27,8 @@ test "the hint follows the playing" {
   tab.press("r")
   expect text_of(tab, ".hint").starts_with("The termites are resting")
 }
+
+test "no run of clicks, keys and reloads breaks the page" {
+  set_time_limit(120s)
+  open_page().run_random_steps(40)
+}

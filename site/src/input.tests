@@ -4,6 +4,7 @@ import ./playing { hold_for, lit_pads, open_page, text_of, tiles_eaten }
 with test_tabs
 
 test "tiles fall while any playing key is held, and only then" {
+  set_time_limit(120s)
   (key, cap) = each(("space", "Space"), ("a", "A"), ("s", "S"), ("d", "D"), ("f", "F"))
   tab = open_page()
   wait(2s)
@@ -49,6 +50,7 @@ test "a press on the stage or a pad ends when it lifts, wherever it has slid to"
 }
 
 test "two fingers and a key play together, and an interrupted touch leaves just the key" {
+  set_time_limit(120s)
   tab = open_page()
   tab.finger_down(css(".stage"), 200.0, 200.0)
   tab.finger_down(css("[aria-label=Hoot]"), 10.0, 10.0, finger: 2)

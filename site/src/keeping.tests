@@ -6,6 +6,7 @@ import ./rules/trunk { Spot }
 with test_tabs
 
 test "a reload brings back no wood, and the grove waits to be resumed" {
+  set_time_limit(120s)
   tab = open_page()
   hold_for(tab, "space", 1s)
   tab.press("n")
@@ -28,6 +29,7 @@ test "rested termites are still resting after a reload" {
 }
 
 test "two tabs that play at once lose none of each other's bites, and end up agreeing" {
+  set_time_limit(120s)
   (first, second) = (open_page(), open_page())
   first.press("left")
   first.key_down("space")

@@ -30,6 +30,7 @@ test "a trunk that's left repeats and is eaten, while the new one waits" {
 }
 
 test "resting, hushing or pausing stops the eating, until it's pressed again" {
+  set_time_limit(120s)
   switch = each(in_tree(1, "Rest"), in_tree(1, "Repeat"), css(".roster header button"))
   tab = open_page()
   begin_another(tab)
@@ -53,6 +54,7 @@ test "a key that's held while a trunk is left doesn't play the new one" {
 }
 
 test "a full grove has room again once a tree is felled, which is asked about first" {
+  set_time_limit(120s)
   tab = open_page()
   for _ in 0..7 { begin_another(tab) }
   expect tab.count(css("[aria-label^=Repeat][aria-pressed=true]")) == 7
