@@ -92,3 +92,20 @@ test "on a phone, the picture and the pads fit on the first screen" {
   pads = tab.bounding_box(css(".pads"))
   expect pads.y + pads.height <= 640.0 and not tab.overflows_horizontally(css("html"))
 }
+
+test "a trunk that's left keeps its own figures, and glows with its own phrase" {
+  tab = open_with(stepped_trunk())
+  for key in ["r", "left", "left"] { tab.press(key) }
+  tab.key_down("space")
+  wait(1s)
+  tab.press("n")
+  wait(3s)
+  expect text_of(tab, ".name span, .name small") == "Ghost gum | C2 · 25% | Ironbark | G2 · 0%"
+
+  box = tab.bounding_box(css("canvas"))
+  plot = Stage { width: box.width, height: box.height }.place(0, 1)
+  expect tile_color(tab, plot, 4, 0).g > 150
+  tab.press("p")
+  wait(1s)
+  expect tile_color(tab, plot, 4, 0).g < 80
+}
