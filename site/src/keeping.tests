@@ -1,6 +1,6 @@
 import json
 import test_tabs { css, wait }
-import ./playing { hold_for, open_page, text_of, tiles_eaten }
+import ./playing { begin_another, hold_for, in_tree, open_page, text_of, tiles_eaten }
 import ./rules/trunk { Spot }
 
 with test_tabs
@@ -65,10 +65,12 @@ test "a tab that missed another's save doesn't write over it" {
 test "a saved trunk whose wall is breached isn't believed" {
   tab = open_page()
   whole = tab.stored(:local, "grove") else ""
+  name = text_of(tab, ".name span")
   tab.store(:local, "grove", whole.replace(`"gone":1}`, `"gone":14}`))
   tab.reload()
   expect tiles_eaten(tab) == 0 and tab.count(css(".roster li")) == 1
   tab.store(:local, "grove", whole.replace(`"gone":1}`, `"gone":2}`))
+  tab.click("Play {name}")
   expect tiles_eaten(tab) == 96
 }
 
@@ -83,4 +85,31 @@ test "a grove that can't be saved can still be played" {
   wait(3s)
   tab.reload()
   expect tab.count(css(".roster li")) == 2
+}
+
+test "late saves from another tab don't take a tree away and bring it back whole" {
+  tab = open_page()
+  one_tree = tab.stored(:local, "grove") else ""
+  begin_another(tab)
+  two_trees = tab.stored(:local, "grove") else ""
+  hold_for(tab, "space", 4s)
+  eaten = tiles_eaten(tab)
+  for late in [one_tree, two_trees] {
+    tab.store(:local, "grove", late)
+    expect tab.count(css(".roster li")) == 2 and tiles_eaten(tab) == eaten and eaten > 0
+  }
+}
+
+test "a felled tree goes from every tab, and a late save can't bring it back after a reload" {
+  (tab, other) = (open_page(), open_page())
+  begin_another(tab)
+  two_trees = tab.stored(:local, "grove") else ""
+  names = other.texts(css(".name span"))
+  tab.click(in_tree(1, "Fell"))
+  tab.click("Fell it")
+  expect other.texts(css(".name span")) == names[1..]
+  other.close()
+  tab.reload()
+  tab.store(:local, "grove", two_trees)
+  expect tab.texts(css(".name span")) == names[1..]
 }

@@ -1,12 +1,30 @@
 // Steps that the page tests share.
 import test_tabs { BrowserTab, css, open_blank_tab, wait }
 
-pub fn open_page() -> BrowserTab {
+pub fn open_page() -> BrowserTab { visit_page(open_blank_tab()) }
+
+// Opens the page on what an earlier visit saved.
+pub fn open_saved(text: Str) -> BrowserTab {
   tab = open_blank_tab()
+  tab.store(:local, "grove", text)
+  visit_page(tab)
+}
+
+fn visit_page(take tab: BrowserTab) -> BrowserTab {
   tab.set_frame_rate(5)
   tab.visit("/")
   wait(250ms)
   tab
+}
+
+// The button in a row, counted from 1, whose label begins with this word.
+pub fn in_tree(row: Int, verb: Str) -> Text {
+  css(".roster li:nth-child({row}) [aria-label^={verb}]")
+}
+
+pub fn begin_another(tab: BrowserTab) {
+  hold_for(tab, "space", 450ms)
+  tab.press("n")
 }
 
 pub fn hold_for(tab: BrowserTab, key: Str, time: Duration) {

@@ -1,15 +1,7 @@
 import test_tabs { BrowserTab, css, wait }
-import ./playing { hold_for, lit_pads, open_page, text_of, tiles_eaten }
+import ./playing { begin_another, hold_for, in_tree, lit_pads, open_page, text_of, tiles_eaten }
 
 with test_tabs
-
-// The button in a row, counted from 1, whose label begins with this word.
-fn in_tree(row: Int, verb: Str) -> Text { css(".roster li:nth-child({row}) [aria-label^={verb}]") }
-
-fn begin_another(tab: BrowserTab) {
-  hold_for(tab, "space", 450ms)
-  tab.press("n")
-}
 
 fn is_being_eaten(tab: BrowserTab) -> Bool {
   before = tiles_eaten(tab)

@@ -48,7 +48,7 @@ pub fn toggle_repeat(seed: Int) {
 
 pub fn toggle_rest(seed: Int) { @grove.toggle_rest(seed) }
 
-pub fn toggle_pause() { @grove.is_paused = not @grove.is_paused }
+pub fn toggle_pause() { @grove.set_paused(not @grove.is_paused) }
 
 pub fn fell(seed: Int) { @grove.fell(seed) }
 
@@ -56,6 +56,6 @@ pub fn take_in(saved: Snapshot) { @grove.take_in(saved) }
 
 // A page can't make a sound until it's touched, so a grove from an earlier visit begins paused.
 pub fn open(saved: Snapshot) {
-  take_in(saved)
-  @grove.is_paused = @grove.has_repeats()
+  @grove = Grove.open(saved, @front.seed)
+  @grove.set_paused(@grove.has_repeats())
 }

@@ -1,7 +1,7 @@
 import json
 import test_tabs { BrowserTab, css, wait }
 import ./picture/layout { Place }
-import ./playing { hold_for, open_page, text_of }
+import ./playing { hold_for, open_page, open_saved, text_of }
 import ./rules/snapshot { Snapshot, TreeSnapshot }
 import ./rules/trunk { Ring, Span, Trunk }
 
@@ -15,12 +15,7 @@ fn stepped_trunk() -> Trunk {
 }
 
 fn open_with(wood: Trunk) -> BrowserTab {
-  tab = open_page()
-  tab.store(:local, "grove", json.encode(Snapshot {
-    trees: [TreeSnapshot { seed: 3, trunk: wood }],
-  }))
-
-  tab.reload()
+  tab = open_saved(json.encode(Snapshot { trees: [TreeSnapshot { seed: 3, trunk: wood }] }))
   wait(1s)
   tab
 }

@@ -1,7 +1,7 @@
 // All the trees. The one in front is played, and each of the others may repeat its last phrase.
 import ./gesture { Gesture }
 import ./phrase { Recorder, Source }
-import ./snapshot { Snapshot }
+import ./snapshot { Seed, Snapshot }
 import ./tree { Bite, Tree }
 import ./trunk { no_wood_returned }
 
@@ -11,22 +11,47 @@ pub type Grove {
   pub readonly trees: List<Tree>,
   pub readonly front: Int,
   pub readonly next_seed: Int,
+  // The seeds of the trees that are gone for good. A save that lacks a tree may just be older than
+  // it, so only this says that it was felled.
+  pub readonly felled: Set<Int> = Set(),
   // While it's paused, no phrase repeats.
-  pub is_paused: Bool = false,
+  pub readonly is_paused: Bool = false,
   recorder: Recorder = Recorder(),
 }
   claim 0 <= @front < @trees.size <= most_trees
   // No two trees have the same seed, and nor will the next.
   claim every i in 0..@trees.size { @trees[i].seed < @next_seed }
-  claim every i in 0..@trees.size {
-    every j in 0..i { @trees[j].seed != @trees[i].seed }
-  }
+  claim is_in_order(@trees)
+  // A felled tree isn't standing, and won't be begun again.
+  claim every i in 0..@trees.size { not @felled.has(@trees[i].seed) }
+  claim every seed in @felled { seed < @next_seed }
+  claim every method { hollows_kept(old self, self) }
 
-// No tree that's in both groves has any of its wood back in the later.
-spec fn hollows_kept(earlier: [Tree], later: [Tree]) -> Bool {
-  every i in 0..earlier.size {
-    every j in 0..later.size {
-      if earlier[i].seed == later[j].seed { no_wood_returned(earlier[i].trunk, later[j].trunk) }
+// Trees stand in the order of their seeds, so that every tab lists them alike.
+spec fn is_in_order(trees: [Tree]) -> Bool {
+  every i in 0..trees.size {
+    every j in 0..i { trees[j].seed < trees[i].seed }
+  }
+}
+
+// Each tree of the earlier grove has either been felled, or still stands with none of its wood
+// back. A tree that had been felled still has been.
+spec fn hollows_kept(earlier: Grove, later: Grove) -> Bool {
+  (every seed in earlier.felled { later.felled.has(seed) }) and every was in earlier.trees {
+    later.felled.has(was.seed) or any now in later.trees {
+      now.seed == was.seed and no_wood_returned(was.trunk, now.trunk)
+    }
+  }
+}
+
+// So the rule holds over any number of calls, and a tree can't vanish in one to be whole in
+// another.
+pub proof fn wood_never_returns(first: Grove, between: Grove, last: Grove) {
+  require hollows_kept(first, between) and hollows_kept(between, last)
+  claim hollows_kept(first, last)
+  claim every was in first.trees {
+    every now in last.trees {
+      if now.seed == was.seed { no_wood_returned(was.trunk, now.trunk) }
     }
   }
 }
@@ -40,6 +65,19 @@ spec fn untouched(earlier: [Tree], later: [Tree]) -> Bool {
 
 pub fn Grove.new(seed: Int) -> Grove {
   Grove { trees: [Tree.grow(seed)], front: 0, next_seed: seed + 1 }
+}
+
+// The grove of an earlier visit. The seed is only used if that left no tree.
+pub fn Grove.open(saved: Snapshot, seed: Int) -> Grove {
+  first = if saved.trees.first() is some(kept) {
+    Tree(kept.seed, kept.trunk)
+  } else {
+    Tree.grow(seed)
+  }
+
+  var grove = Grove { next_seed: first.seed + 1, trees: [first], front: 0 }
+  grove.take_in(saved)
+  grove
 }
 
 pub fn Grove.is_full(self) -> Bool { @trees.size == most_trees }
@@ -64,7 +102,7 @@ pub fn Grove.breaths(self, now_ms: Int, played: Gesture) -> List<Gesture> {
 
 // Blows through each tree for a moment, and returns the tiles that fell from each.
 pub fn Grove.sound(edit self, breaths: [Gesture], seconds: F64) -> List<List<Bite>> {
-  claim @trees.size == old @trees.size and hollows_kept(old @trees, @trees)
+  claim @trees.size == old @trees.size
   claim every i in 0..@trees.size {
     if (old @trees)[i].is_resting { identical(@trees[i], (old @trees)[i]) }
   }
@@ -138,13 +176,14 @@ pub fn Grove.toggle_repeat(edit self, seed: Int) {
   if @trees[index].is_repeating { @is_paused = false }
 }
 
+pub fn Grove.set_paused(edit self, is_paused: Bool) { @is_paused = is_paused }
+
 // Takes a tree away for good. The one in front stays, so there's always one to play.
 pub fn Grove.fell(edit self, seed: Int) {
-  claim hollows_kept(old @trees, @trees)
-
   index = @index_of(seed) else return
   if index == @front { return }
   _ = @trees.remove(index)
+  @felled.add(seed)
   if index < @front { @front -= 1 }
 }
 
@@ -153,35 +192,80 @@ pub fn Grove.snapshot(self) -> Snapshot {
     trees: @trees.map(one => one.snapshot()),
     front: @front,
     next_seed: @next_seed,
+    felled: @felled.keys().sorted().map(seed => Seed(seed)),
     was_sounding: @has_repeats() and not @is_paused,
   }
 }
 
-// Becomes the grove that was saved, by an earlier visit or another tab. However old that is, it
-// brings back no wood. If the other tab is sounding this one pauses, so the grove is heard only
+// Adds what was saved by another tab. However old that is, it brings back no wood and takes away no
+// tree that wasn't felled. If the other tab is sounding this one pauses, so the grove is heard only
 // once.
 pub fn Grove.take_in(edit self, saved: Snapshot) {
-  claim hollows_kept(old @trees, @trees)
+  felled = felled_in_either(@felled, saved)
+  var next_seed = max(@next_seed, saved.first_unused_seed())
+  var trees = @trees.filter(one => not felled.has(one.seed))
+  add_newcomers(edit trees, saved, felled)
+  catch_up(edit trees, saved)
 
-  var trees = List<Tree>(), next_seed = saved.next_seed
-  for kept in saved.trees {
-    if trees.size == most_trees or trees.any(one => one.seed == kept.seed) { continue }
-    var member = if @index_of(kept.seed) is some(i) {
-      @trees[i]
-    } else {
-      Tree(kept.seed, kept.trunk)
-    }
-
-    member.take_in(kept)
-    trees.push(member)
-    next_seed = max(next_seed, kept.seed + 1)
+  // Two tabs can each fell the tree that the other is playing.
+  if trees.is_empty() {
+    trees.push(Tree.grow(next_seed))
+    next_seed += 1
   }
 
-  if trees.is_empty() { return }
-  front = saved.front.clamp(0, trees.size - 1)
-  if trees[front].seed != @trees[@front].seed { @recorder = Recorder() }
-  @trees = trees
-  @front = front
-  @next_seed = next_seed
+  played = @trees[@front].seed
+  front = front_after(trees, played, saved)
+  if trees[front].seed != played { @recorder = Recorder() }
+  (@trees, @front, @next_seed, @felled) = (trees, front, next_seed, felled)
   if saved.was_sounding { @is_paused = true }
+}
+
+fn felled_in_either(here: Set<Int>, saved: Snapshot) -> Set<Int> {
+  claim every seed: Int {
+    result.has(seed) == (here.has(seed) or any gone in saved.felled { gone == seed })
+  }
+
+  var felled = here
+  for seed in saved.felled { felled.add(seed) }
+  felled
+}
+
+// Adds the saved trees that are new here, for as long as there's room.
+fn add_newcomers(edit trees: List<Tree>, saved: Snapshot, felled: Set<Int>) {
+  proved require is_in_order(trees) and trees.size <= most_trees
+  claim is_in_order(trees) and trees.size <= most_trees
+  claim every was in old trees {
+    any now in trees { identical(now, was) }
+  }
+
+  claim every now in trees {
+    (any was in old trees { was.seed == now.seed })
+      or (not felled.has(now.seed) and any kept in saved.trees { kept.seed == now.seed })
+  }
+
+  for kept in saved.trees {
+    is_known = felled.has(kept.seed) or trees.any(one => one.seed == kept.seed)
+    if is_known or trees.size == most_trees { continue }
+    index = trees.find_where(one => one.seed > kept.seed) else trees.size
+    trees.insert(index, Tree(kept.seed, kept.trunk))
+  }
+}
+
+fn catch_up(edit trees: List<Tree>, saved: Snapshot) {
+  claim trees.size == old trees.size
+  claim every i in 0..trees.size {
+    trees[i].seed == (old trees)[i].seed and no_wood_returned((old trees)[i].trunk, trees[i].trunk)
+  }
+
+  for edit one in trees {
+    if saved.tree(one.seed) is some(kept) { one.take_in(kept) }
+  }
+}
+
+// The save chooses the tree in front, unless it doesn't know of the one that's being played.
+fn front_after(trees: [Tree], played: Int, saved: Snapshot) -> Int {
+  stay = trees.find_where(one => one.seed == played)
+  if stay is some(index) and saved.tree(played) is none { return index }
+  chosen = saved.trees.get(saved.front) else return stay else 0
+  trees.find_where(one => one.seed == chosen.seed) else stay else 0
 }

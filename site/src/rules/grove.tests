@@ -43,7 +43,7 @@ test "a repeating trunk goes on being eaten, unless it's rested, hushed or pause
   grove.toggle_rest(101)
   grove.toggle_repeat(102)
   expect eaten_alone(edit grove) == [true, false, false, false]
-  grove.is_paused = true
+  grove.set_paused(true)
   expect eaten_alone(edit grove) == [false, false, false, false]
 }
 
@@ -80,10 +80,15 @@ test "no two trees share a name, however many have been felled" {
 }
 
 test "a snapshot brings the whole grove to another tab, which pauses" {
-  var grove = grove_of(3), other = Grove(5)
+  var grove = grove_of(3), other = Grove(100)
   _ = eaten_alone(edit grove)
   grove.toggle_rest(101)
-  other.take_in(grove.snapshot())
+  if each(true, false) {
+    other.take_in(grove.snapshot())
+  } else {
+    other = Grove.open(grove.snapshot(), 5)
+  }
+
   expect other.is_paused and other.trees.map(one => one.voice) == grove.trees.map(one => one.voice)
   expect other.snapshot() == Snapshot { ..grove.snapshot(), was_sounding: false }
 }
@@ -95,4 +100,53 @@ test "an old snapshot brings back no wood" {
   eaten = copy grove.trees[0].trunk
   grove.take_in(earlier)
   expect grove.trees[0].trunk == eaten
+}
+
+test "a save from before a tree was begun doesn't take it away, to come back whole" {
+  var grove = Grove(100)
+  one_tree = grove.snapshot()
+  play_and_leave(edit grove, drone)
+  two_trees = grove.snapshot()
+  for _ in 0..100 { _ = grove.sound([silence, drone], 0.2) }
+  eaten = copy grove.trees[1].trunk
+  grove.take_in(one_tree)
+  expect grove.front == 1
+  grove.take_in(two_trees)
+  expect grove.trees[1].trunk == eaten and eaten.tiles_eaten() > 30
+}
+
+test "an old save neither brings back a felled tree, nor lets it be begun again" {
+  var grove = grove_of(3)
+  grove.fell(101)
+  grove.take_in(grove_of(each(1, 2, 3)).snapshot())
+  play_and_leave(edit grove, drone)
+  expect grove.trees.map(one => one.seed) == [100, 102, 103]
+}
+
+fn seeds_of(grove: Grove) -> List<Int> { grove.trees.map(one => one.seed) }
+
+test "a tree that's felled in another tab goes from this one, even if it's in front" {
+  var here = grove_of(3), there = grove_of(3)
+  there.take_up(101)
+  there.fell(102)
+  here.take_in(there.snapshot())
+  expect seeds_of(here) == [100, 101] and here.front == 1
+}
+
+test "two tabs that fell each other's last tree both begin the same new one" {
+  var here = grove_of(2), there = grove_of(2)
+  here.fell(100)
+  there.take_up(100)
+  there.fell(101)
+  sent = here.snapshot()
+  here.take_in(there.snapshot())
+  there.take_in(sent)
+  expect seeds_of(here) == [102] and here.snapshot() == there.snapshot()
+}
+
+test "a tab takes in as many strange trees as it has room for, and loses none of its own" {
+  var here = grove_of(6), there = Grove(5)
+  play_and_leave(edit there, drone)
+  here.take_in(there.snapshot())
+  expect seeds_of(here) == [5, 100, 101, 102, 103, 104, 105] and here.front == 6
 }

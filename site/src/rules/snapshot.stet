@@ -18,8 +18,24 @@ pub data Snapshot {
   trees: List<TreeSnapshot> = [],
   front: Int = 0,
   next_seed: Seed = 0,
+  felled: List<Seed> = [],
   // Whether phrases were repeating in the tab that saved it.
   was_sounding: Bool = false,
 }
 
 pub Snapshot is Json
+
+pub fn Snapshot.tree(self, seed: Int) -> read TreeSnapshot? {
+  @trees.first_where(kept => kept.seed == seed)
+}
+
+// This is `next_seed`, unless that has been damaged.
+pub fn Snapshot.first_unused_seed(self) -> Int {
+  claim every kept in @trees { kept.seed < result }
+  claim every seed in @felled { seed < result }
+
+  var unused: Int = @next_seed
+  for kept in @trees { unused = max(unused, kept.seed + 1) }
+  for seed in @felled { unused = max(unused, seed + 1) }
+  unused
+}
