@@ -6,8 +6,12 @@ import ./keeping
 import ./pads
 import ./readout
 import ./roster
+import ./rules/grove { Grove }
 import ./speaker
 import ./stage
+
+// No handler fells a tree without asking first.
+claim before Grove.fell(_, _) { dialog.confirm returned true }
 
 view Page() {
   <main

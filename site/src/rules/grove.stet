@@ -26,6 +26,7 @@ pub type Grove {
   claim every i in 0..@trees.size { not @felled.has(@trees[i].seed) }
   claim every seed in @felled { seed < @next_seed }
   claim every method { hollows_kept(old self, self) }
+  claim every method except [fell, take_in] { identical(@felled, old @felled) }
 
 // Trees stand in the order of their seeds, so that every tab lists them alike.
 spec fn is_in_order(trees: [Tree]) -> Bool {
@@ -180,6 +181,20 @@ pub fn Grove.set_paused(edit self, is_paused: Bool) { @is_paused = is_paused }
 
 // Takes a tree away for good. The one in front stays, so there's always one to play.
 pub fn Grove.fell(edit self, seed: Int) {
+  spec played = (old @trees)[old @front].seed
+  spec falls = seed != played and any was in old @trees { was.seed == seed }
+  claim every other: Int {
+    @felled.has(other) == ((old @felled).has(other) or (falls and other == seed))
+  }
+
+  claim @trees.size == old @trees.size - (if falls { 1 } else { 0 })
+  claim every was in old @trees {
+    was.seed == seed or any now in @trees { identical(now, was) }
+  }
+
+  claim @trees[@front].seed == played
+  claim if not falls { identical(self, old self) }
+
   index = @index_of(seed) else return
   if index == @front { return }
   _ = @trees.remove(index)
