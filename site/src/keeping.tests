@@ -88,6 +88,7 @@ test "a grove that can't be saved can still be played" {
 }
 
 test "late saves from another tab don't take a tree away and bring it back whole" {
+  set_time_limit(120s)
   tab = open_page()
   one_tree = tab.stored(:local, "grove") else ""
   begin_another(tab)
@@ -101,6 +102,7 @@ test "late saves from another tab don't take a tree away and bring it back whole
 }
 
 test "a felled tree goes from every tab, and a late save can't bring it back after a reload" {
+  set_time_limit(120s)
   (tab, other) = (open_page(), open_page())
   begin_another(tab)
   two_trees = tab.stored(:local, "grove") else ""

@@ -54,8 +54,4 @@ pub fn fell(seed: Int) { @grove.fell(seed) }
 
 pub fn take_in(saved: Snapshot) { @grove.take_in(saved) }
 
-// A page can't make a sound until it's touched, so a grove from an earlier visit begins paused.
-pub fn open(saved: Snapshot) {
-  @grove = Grove.open(saved, @front.seed)
-  @grove.set_paused(@grove.has_repeats())
-}
+pub fn open(saved: Snapshot) { @grove = Grove.open(saved, @front.seed) }

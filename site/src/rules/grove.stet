@@ -1,8 +1,9 @@
 // All the trees. The one in front is played, and each of the others may repeat its last phrase.
 import ./gesture { Gesture }
 import ./phrase { Recorder, Source }
+import ./pooling { has_caught_up, is_in_order, stands }
 import ./snapshot { Seed, Snapshot }
-import ./tree { Bite, Tree }
+import ./tree { Bite, Tree, is_saved_as }
 import ./trunk { no_wood_returned }
 
 pub const most_trees = 7
@@ -27,13 +28,6 @@ pub type Grove {
   claim every seed in @felled { seed < @next_seed }
   claim every method { hollows_kept(old self, self) }
   claim every method except [fell, take_in] { identical(@felled, old @felled) }
-
-// Trees stand in the order of their seeds, so that every tab lists them alike.
-spec fn is_in_order(trees: [Tree]) -> Bool {
-  every i in 0..trees.size {
-    every j in 0..i { trees[j].seed < trees[i].seed }
-  }
-}
 
 // Each tree of the earlier grove has either been felled, or still stands with none of its wood
 // back. A tree that had been felled still has been.
@@ -66,19 +60,6 @@ spec fn untouched(earlier: [Tree], later: [Tree]) -> Bool {
 
 pub fn Grove.new(seed: Int) -> Grove {
   Grove { trees: [Tree.grow(seed)], front: 0, next_seed: seed + 1 }
-}
-
-// The grove of an earlier visit. The seed is only used if that left no tree.
-pub fn Grove.open(saved: Snapshot, seed: Int) -> Grove {
-  first = if saved.trees.first() is some(kept) {
-    Tree(kept.seed, kept.trunk)
-  } else {
-    Tree.grow(seed)
-  }
-
-  var grove = Grove { next_seed: first.seed + 1, trees: [first], front: 0 }
-  grove.take_in(saved)
-  grove
 }
 
 pub fn Grove.is_full(self) -> Bool { @trees.size == most_trees }
@@ -202,7 +183,15 @@ pub fn Grove.fell(edit self, seed: Int) {
   if index < @front { @front -= 1 }
 }
 
+spec fn is_kept_in(grove: Grove, saved: Snapshot) -> Bool {
+  saved.trees.size == grove.trees.size
+    and (every i in 0..grove.trees.size { is_saved_as(grove.trees[i], saved.trees[i]) })
+    and (every seed: Int { saved.has_felled(seed) == grove.felled.has(seed) })
+}
+
 pub fn Grove.snapshot(self) -> Snapshot {
+  claim is_kept_in(self, result)
+
   Snapshot {
     trees: @trees.map(one => one.snapshot()),
     front: @front,
@@ -212,15 +201,67 @@ pub fn Grove.snapshot(self) -> Snapshot {
   }
 }
 
+spec fn is_opened_from(grove: Grove, saved: Snapshot) -> Bool {
+  (every seed: Int { grove.felled.has(seed) == saved.has_felled(seed) })
+    and (every kept in saved.trees {
+      saved.trees.size > most_trees or saved.has_felled(kept.seed) or stands(grove.trees, kept.seed)
+    })
+    and (every one in grove.trees {
+      if saved.tree(one.seed) is some(kept) { is_saved_as(one, kept) }
+    })
+}
+
+// The grove of an earlier visit, which begins paused, since a page can't make a sound until it's
+// touched. The seed is only used if that visit left no tree.
+pub fn Grove.open(saved: Snapshot, seed: Int) -> Grove {
+  claim is_opened_from(result, saved)
+
+  felled = pooling.felled_in_either(Set(), saved)
+  var trees = List<Tree>(), next_seed = saved.first_unused_seed()
+  pooling.add_newcomers(edit trees, saved, felled)
+  if trees.is_empty() { return Grove { ..Grove(max(seed, next_seed)), felled } }
+  front = pooling.saved_front(trees, saved) else 0
+  is_paused = trees.any(one => one.is_repeating)
+  Grove { trees, front, next_seed, felled, is_paused }
+}
+
+pub proof fn reload_keeps_the_trees(grove: Grove, saved: Snapshot, reloaded: Grove) {
+  require is_kept_in(grove, saved) and is_opened_from(reloaded, saved)
+  claim hollows_kept(grove, reloaded)
+  claim every was in grove.trees {
+    any now in reloaded.trees {
+      now.seed == was.seed and now.trunk == was.trunk and now.is_resting == was.is_resting
+    }
+  }
+}
+
 // Adds what was saved by another tab. However old that is, it brings back no wood and takes away no
 // tree that wasn't felled. If the other tab is sounding this one pauses, so the grove is heard only
 // once.
 pub fn Grove.take_in(edit self, saved: Snapshot) {
-  felled = felled_in_either(@felled, saved)
+  claim every seed: Int {
+    @felled.has(seed) == ((old @felled).has(seed) or saved.has_felled(seed))
+  }
+
+  claim every was in old @trees {
+    saved.has_felled(was.seed) or any now in @trees { has_caught_up(was, saved, now) }
+  }
+
+  claim every kept in saved.trees {
+    @felled.has(kept.seed) or @trees.size == most_trees or stands(@trees, kept.seed)
+  }
+
+  claim every now in @trees {
+    if not stands(old @trees, now.seed) and saved.tree(now.seed) is some(kept) {
+      is_saved_as(now, kept)
+    }
+  }
+
+  felled = pooling.felled_in_either(@felled, saved)
   var next_seed = max(@next_seed, saved.first_unused_seed())
   var trees = @trees.filter(one => not felled.has(one.seed))
-  add_newcomers(edit trees, saved, felled)
-  catch_up(edit trees, saved)
+  pooling.catch_up(edit trees, saved)
+  pooling.add_newcomers(edit trees, saved, felled)
 
   // Two tabs can each fell the tree that the other is playing.
   if trees.is_empty() {
@@ -229,58 +270,8 @@ pub fn Grove.take_in(edit self, saved: Snapshot) {
   }
 
   played = @trees[@front].seed
-  front = front_after(trees, played, saved)
+  front = pooling.front_after(trees, played, saved)
   if trees[front].seed != played { @recorder = Recorder() }
   (@trees, @front, @next_seed, @felled) = (trees, front, next_seed, felled)
   if saved.was_sounding { @is_paused = true }
-}
-
-fn felled_in_either(here: Set<Int>, saved: Snapshot) -> Set<Int> {
-  claim every seed: Int {
-    result.has(seed) == (here.has(seed) or any gone in saved.felled { gone == seed })
-  }
-
-  var felled = here
-  for seed in saved.felled { felled.add(seed) }
-  felled
-}
-
-// Adds the saved trees that are new here, for as long as there's room.
-fn add_newcomers(edit trees: List<Tree>, saved: Snapshot, felled: Set<Int>) {
-  proved require is_in_order(trees) and trees.size <= most_trees
-  claim is_in_order(trees) and trees.size <= most_trees
-  claim every was in old trees {
-    any now in trees { identical(now, was) }
-  }
-
-  claim every now in trees {
-    (any was in old trees { was.seed == now.seed })
-      or (not felled.has(now.seed) and any kept in saved.trees { kept.seed == now.seed })
-  }
-
-  for kept in saved.trees {
-    is_known = felled.has(kept.seed) or trees.any(one => one.seed == kept.seed)
-    if is_known or trees.size == most_trees { continue }
-    index = trees.find_where(one => one.seed > kept.seed) else trees.size
-    trees.insert(index, Tree(kept.seed, kept.trunk))
-  }
-}
-
-fn catch_up(edit trees: List<Tree>, saved: Snapshot) {
-  claim trees.size == old trees.size
-  claim every i in 0..trees.size {
-    trees[i].seed == (old trees)[i].seed and no_wood_returned((old trees)[i].trunk, trees[i].trunk)
-  }
-
-  for edit one in trees {
-    if saved.tree(one.seed) is some(kept) { one.take_in(kept) }
-  }
-}
-
-// The save chooses the tree in front, unless it doesn't know of the one that's being played.
-fn front_after(trees: [Tree], played: Int, saved: Snapshot) -> Int {
-  stay = trees.find_where(one => one.seed == played)
-  if stay is some(index) and saved.tree(played) is none { return index }
-  chosen = saved.trees.get(saved.front) else return stay else 0
-  trees.find_where(one => one.seed == chosen.seed) else stay else 0
 }

@@ -26,7 +26,16 @@ pub data Snapshot {
 pub Snapshot is Json
 
 pub fn Snapshot.tree(self, seed: Int) -> read TreeSnapshot? {
+  claim (result is none) == every kept in @trees { kept.seed != seed }
+  claim if result is some(found) {
+    found.seed == seed and any kept in @trees { identical(kept, found) }
+  }
+
   @trees.first_where(kept => kept.seed == seed)
+}
+
+pub spec fn Snapshot.has_felled(self, seed: Int) -> Bool {
+  any gone in @felled { gone == seed }
 }
 
 // This is `next_seed`, unless that has been damaged.

@@ -3,7 +3,7 @@ import ./colony { Colony }
 import ./gesture { Gesture }
 import ./phrase { Phrase }
 import ./snapshot { TreeSnapshot }
-import ./trunk { Spot, Trunk, no_wood_returned }
+import ./trunk { Spot, Trunk, bites_pooled, no_wood_returned, ring_count }
 import ./voice { Voice }
 
 const names: List<Text> = [
@@ -68,6 +68,12 @@ fn Tree.eat(edit self, spot: Spot) -> Bite? {
   Bite { spot, depth }
 }
 
+pub spec fn is_saved_as(tree: Tree, saved: TreeSnapshot) -> Bool {
+  tree.seed == saved.seed
+    and identical(tree.trunk, saved.trunk)
+    and tree.is_resting == saved.is_resting
+}
+
 pub fn Tree.snapshot(self) -> TreeSnapshot {
   TreeSnapshot {
     seed: @seed,
@@ -78,9 +84,26 @@ pub fn Tree.snapshot(self) -> TreeSnapshot {
   }
 }
 
+pub fn Tree.restore(saved: TreeSnapshot) -> Tree {
+  claim is_saved_as(result, saved)
+
+  Tree {
+    ..Tree(saved.seed, saved.trunk),
+    is_resting: saved.is_resting,
+    phrase: saved.phrase,
+    is_repeating: saved.is_repeating,
+  }
+}
+
+pub spec fn has_taken_in(was: Tree, saved: TreeSnapshot, now: Tree) -> Bool {
+  now.seed == was.seed
+    and no_wood_returned(was.trunk, now.trunk)
+    and bites_pooled(was.trunk, saved.trunk, now.trunk)
+}
+
 // Takes on a snapshot's switches and its bites, and keeps its own bites too.
 pub fn Tree.take_in(edit self, saved: TreeSnapshot) {
-  claim @seed == old @seed and no_wood_returned(old @trunk, @trunk)
+  claim has_taken_in(old self, saved, self)
 
   @trunk.catch_up(saved.trunk)
   @voice = voice_of(@trunk)

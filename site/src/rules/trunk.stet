@@ -99,9 +99,23 @@ pub fn Trunk.bite(edit self, spot: Spot) -> Bool {
   true
 }
 
+// A tile has gone from the pooled trunk just if it's gone from either of the others. Only a damaged
+// save has another outline, and then its bites stop at our bark.
+pub spec fn bites_pooled(ours: Trunk, theirs: Trunk, pooled: Trunk) -> Bool {
+  every i in 0..ring_count {
+    is_deeper_of(ours.rings[i].left, theirs.rings[i].left, pooled.rings[i].left)
+      and is_deeper_of(ours.rings[i].right, theirs.rings[i].right, pooled.rings[i].right)
+  }
+}
+
+spec fn is_deeper_of(ours: Span, theirs: Span, pooled: Span) -> Bool {
+  pooled.reach == ours.reach and pooled.gone == min(max(ours.gone, theirs.gone), ours.reach - bark)
+}
+
 // Also takes the tiles that have gone from another copy of this trunk.
 pub fn Trunk.catch_up(edit self, other: Trunk) {
   claim no_wood_returned(old self, self)
+  claim bites_pooled(old self, other, self)
 
   @rings = List.filled_by(ring_count, i => Ring {
     left: @rings[i].left.deepened_to(other.rings[i].left.gone),

@@ -1,0 +1,86 @@
+// The steps by which a grove's trees are pooled with those of a save.
+import ./grove { most_trees }
+import ./snapshot { Snapshot }
+import ./tree { Tree, has_taken_in, is_saved_as }
+
+// Trees stand in the order of their seeds, so that every tab lists them alike.
+pub spec fn is_in_order(trees: [Tree]) -> Bool {
+  every i in 0..trees.size {
+    every j in 0..i { trees[j].seed < trees[i].seed }
+  }
+}
+
+pub spec fn stands(trees: [Tree], seed: Int) -> Bool {
+  any one in trees { one.seed == seed }
+}
+
+pub spec fn has_caught_up(was: Tree, saved: Snapshot, now: Tree) -> Bool {
+  if saved.tree(was.seed) is some(kept) {
+    has_taken_in(was, kept, now)
+  } else {
+    identical(now, was)
+  }
+}
+
+pub fn felled_in_either(here: Set<Int>, saved: Snapshot) -> Set<Int> {
+  claim every seed: Int {
+    result.has(seed) == (here.has(seed) or saved.has_felled(seed))
+  }
+
+  var felled = here
+  for seed in saved.felled { felled.add(seed) }
+  felled
+}
+
+pub fn catch_up(edit trees: List<Tree>, saved: Snapshot) {
+  claim trees.size == old trees.size
+  claim every i in 0..trees.size {
+    trees[i].seed == (old trees)[i].seed and has_caught_up((old trees)[i], saved, trees[i])
+  }
+
+  for edit one in trees {
+    if saved.tree(one.seed) is some(kept) { one.take_in(kept) }
+  }
+}
+
+// Adds the saved trees that are new here, for as long as there's room.
+pub fn add_newcomers(edit trees: List<Tree>, saved: Snapshot, felled: Set<Int>) {
+  proved require is_in_order(trees) and trees.size <= most_trees
+  claim is_in_order(trees) and trees.size <= most_trees
+  claim every was in old trees {
+    any now in trees { identical(now, was) }
+  }
+
+  claim every now in trees {
+    stands(old trees, now.seed)
+      or (not felled.has(now.seed)
+        and saved.tree(now.seed) is some(kept)
+        and is_saved_as(now, kept))
+  }
+
+  spec is_crowded = old trees.size + saved.trees.size > most_trees
+  claim every kept in saved.trees {
+    felled.has(kept.seed) or stands(trees, kept.seed) or (is_crowded and trees.size == most_trees)
+  }
+
+  for at, kept in saved.trees {
+    invariant trees.size <= old trees.size + at
+
+    is_known = felled.has(kept.seed) or trees.any(one => one.seed == kept.seed)
+    if is_known or trees.size == most_trees { continue }
+    index = trees.find_where(one => one.seed > kept.seed) else trees.size
+    trees.insert(index, Tree.restore(kept))
+  }
+}
+
+// The save chooses the tree in front, unless it doesn't know of the one that's being played.
+pub fn front_after(trees: [Tree], played: Int, saved: Snapshot) -> Int {
+  stay = trees.find_where(one => one.seed == played)
+  if stay is some(index) and saved.tree(played) is none { return index }
+  saved_front(trees, saved) else stay else 0
+}
+
+pub fn saved_front(trees: [Tree], saved: Snapshot) -> Int? {
+  chosen = try saved.trees.get(saved.front)
+  trees.find_where(one => one.seed == chosen.seed)
+}
