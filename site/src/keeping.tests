@@ -28,6 +28,14 @@ test "rested termites are still resting after a reload" {
   expect tab.is_visible("Wake the termites")
 }
 
+test "termites are rested and woken in every tab" {
+  set_time_limit(120s)
+  (first, second) = (open_page(), open_page())
+  first.press("r")
+  second.click("Wake the termites")
+  expect first.is_visible("Rest the termites")
+}
+
 test "two tabs that play at once lose none of each other's bites, and end up agreeing" {
   set_time_limit(120s)
   (first, second) = (open_page(), open_page())
@@ -60,6 +68,9 @@ test "a tab that missed another's save doesn't write over it" {
   tab.press("r")
   tab.reload()
   expect tiles_eaten(tab) == 48
+
+  // Nor does that save undo the press that came after it.
+  expect tab.is_visible("Wake the termites")
 }
 
 test "a saved trunk whose wall is breached isn't believed" {

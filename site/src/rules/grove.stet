@@ -28,6 +28,7 @@ pub type Grove {
   claim every seed in @felled { seed < @next_seed }
   claim every method { hollows_kept(old self, self) }
   claim every method except [fell, take_in] { identical(@felled, old @felled) }
+  claim every method except [toggle_rest, take_in] { rests_kept(old self, self) }
 
 // Each tree of the earlier grove has either been felled, or still stands with none of its wood
 // back. A tree that had been felled still has been.
@@ -47,6 +48,20 @@ pub proof fn wood_never_returns(first: Grove, between: Grove, last: Grove) {
   claim every was in first.trees {
     every now in last.trees {
       if now.seed == was.seed { no_wood_returned(was.trunk, now.trunk) }
+    }
+  }
+}
+
+// No termites have been rested or woken, and a resting tree has the same wood and voice.
+spec fn rests_kept(earlier: Grove, later: Grove) -> Bool {
+  every was in earlier.trees {
+    every now in later.trees {
+      if now.seed == was.seed {
+        now.is_resting == was.is_resting
+          and now.rest_presses == was.rest_presses
+          and (not was.is_resting
+            or (identical(now.trunk, was.trunk) and identical(now.voice, was.voice)))
+      }
     }
   }
 }
@@ -145,9 +160,16 @@ pub fn Grove.take_up(edit self, seed: Int) {
 
 pub fn Grove.toggle_rest(edit self, seed: Int) {
   claim untouched(old @trees, @trees)
+  claim every i, was in old @trees {
+    if was.seed == seed {
+      @trees[i].is_resting != was.is_resting and @trees[i].rest_presses > was.rest_presses
+    } else {
+      identical(@trees[i], was)
+    }
+  }
 
   index = @index_of(seed) else return
-  @trees[index].is_resting = not @trees[index].is_resting
+  @trees[index].toggle_rest()
 }
 
 pub fn Grove.toggle_repeat(edit self, seed: Int) {

@@ -150,3 +150,27 @@ test "a tab takes in as many strange trees as it has room for, and loses none of
   here.take_in(there.snapshot())
   expect seeds_of(here) == [5, 100, 101, 102, 103, 104, 105] and here.front == 6
 }
+
+test "only a later press wakes rested termites" {
+  var here = Grove(100), there = Grove(100)
+  here.toggle_rest(100)
+  here.take_in(there.snapshot())
+  expect here.trees[0].is_resting
+  rested = here.snapshot()
+  there.take_in(rested)
+  there.toggle_rest(100)
+  for saved in [there.snapshot(), rested] {
+    here.take_in(saved)
+    expect not here.trees[0].is_resting
+  }
+}
+
+test "of two saves from before presses were counted, the one that rests wins" {
+  awake = Grove(100).snapshot()
+  var resting = copy awake
+  resting.trees[0].is_resting = true
+  (first, second) = each((awake, resting), (resting, awake))
+  var grove = Grove.open(first, 5)
+  grove.take_in(second)
+  expect grove.trees[0].is_resting
+}

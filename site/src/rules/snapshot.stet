@@ -10,6 +10,7 @@ pub data TreeSnapshot {
   seed: Seed,
   trunk: Trunk,
   is_resting: Bool = false,
+  rest_presses: Int = 0,
   phrase: Phrase? = none,
   is_repeating: Bool = false,
 }

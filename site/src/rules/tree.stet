@@ -17,7 +17,9 @@ pub type Tree {
   pub readonly trunk: Trunk,
   pub readonly voice: Voice,
   pub readonly colony: Colony,
-  pub is_resting: Bool = false,
+  pub readonly is_resting: Bool = false,
+  // How often they've been rested or woken, which tells a save that's behind from one that's ahead.
+  pub readonly rest_presses: Int = 0,
   // The last that was played on it.
   pub phrase: Phrase? = none,
   pub is_repeating: Bool = false,
@@ -68,10 +70,16 @@ fn Tree.eat(edit self, spot: Spot) -> Bite? {
   Bite { spot, depth }
 }
 
+pub fn Tree.toggle_rest(edit self) {
+  @is_resting = not @is_resting
+  @rest_presses += 1
+}
+
 pub spec fn is_saved_as(tree: Tree, saved: TreeSnapshot) -> Bool {
   tree.seed == saved.seed
     and identical(tree.trunk, saved.trunk)
     and tree.is_resting == saved.is_resting
+    and tree.rest_presses == saved.rest_presses
 }
 
 pub fn Tree.snapshot(self) -> TreeSnapshot {
@@ -79,6 +87,7 @@ pub fn Tree.snapshot(self) -> TreeSnapshot {
     seed: @seed,
     trunk: @trunk,
     is_resting: @is_resting,
+    rest_presses: @rest_presses,
     phrase: @phrase,
     is_repeating: @is_repeating,
   }
@@ -90,6 +99,7 @@ pub fn Tree.restore(saved: TreeSnapshot) -> Tree {
   Tree {
     ..Tree(saved.seed, saved.trunk),
     is_resting: saved.is_resting,
+    rest_presses: saved.rest_presses,
     phrase: saved.phrase,
     is_repeating: saved.is_repeating,
   }
@@ -99,15 +109,31 @@ pub spec fn has_taken_in(was: Tree, saved: TreeSnapshot, now: Tree) -> Bool {
   now.seed == was.seed
     and no_wood_returned(was.trunk, now.trunk)
     and bites_pooled(was.trunk, saved.trunk, now.trunk)
+    and now.rest_presses == max(was.rest_presses, saved.rest_presses)
+    and now.is_resting
+      == ((was.is_resting and was.rest_presses >= saved.rest_presses)
+        or (saved.is_resting and saved.rest_presses >= was.rest_presses))
 }
 
-// Takes on a snapshot's switches and its bites, and keeps its own bites too.
+// Takes on a snapshot's switches and its bites, and keeps its own bites too. Only a later press
+// wakes the termites, since what they'd eat can't be put back.
 pub fn Tree.take_in(edit self, saved: TreeSnapshot) {
   claim has_taken_in(old self, saved, self)
 
   @trunk.catch_up(saved.trunk)
   @voice = voice_of(@trunk)
-  @is_resting = saved.is_resting
+  if saved.rest_presses > @rest_presses
+      or (saved.rest_presses == @rest_presses and saved.is_resting) {
+    (@is_resting, @rest_presses) = (saved.is_resting, saved.rest_presses)
+  }
+
   @phrase = saved.phrase
   @is_repeating = saved.is_repeating
+}
+
+// An out-of-date save can't spoil a voice that's being kept.
+pub proof fn old_save_keeps_the_voice(was: Tree, saved: TreeSnapshot, now: Tree) {
+  require was.is_resting and has_taken_in(was, saved, now)
+  require no_wood_returned(saved.trunk, was.trunk) and saved.rest_presses <= was.rest_presses
+  claim now.is_resting and identical(now.trunk, was.trunk) and identical(now.voice, was.voice)
 }
