@@ -1,9 +1,15 @@
 // Saves the grove in the browser, and keeps it the same in every tab.
+import json
 import storage
 import ./rules/snapshot { Snapshot }
 import ./session
 
-live saved = storage.slot("grove", Snapshot {}, on.outside_change: take_in())
+const key = "grove"
+
+live saved = storage.slot(key, Snapshot {}, on.outside_change: take_in())
+
+// The text that this tab last read or wrote.
+var known: Text? = none
 
 // A change to any of these is saved at once, before another tab can save over it.
 live switches = (
@@ -11,25 +17,33 @@ live switches = (
   session.grove.trees.map(tree => (tree.seed, tree.is_resting, tree.is_repeating)),
 )
 
-fn take_in() { session.take_in(@saved.value) }
+// This goes around the slot, which hears nothing from other tabs once a save has failed.
+fn read_if_new() -> Snapshot? {
+  text = Storage.get(:local, key)
+  if text == @known { return none }
+  @known = text
+  json.try_decode<Snapshot>(try text)
+}
+
+fn take_in() { session.take_in(read_if_new() else return) }
 
 fn save() {
-  known = @saved.value
   @saved.read_again()
-  if @saved.value != known { take_in() }
+  take_in()
 
   // Two tabs that differ only in which is sounding have nothing to tell each other.
   latest = session.grove.snapshot()
-  if Snapshot { ..latest, was_sounding: @saved.value.was_sounding } != @saved.value {
-    @saved.set(latest)
-  }
+  is_same = Snapshot { ..latest, was_sounding: @saved.value.was_sounding } == @saved.value
+  if is_same and not @saved.has_failed { return }
+  @saved.set(latest)
+  if not @saved.has_failed { @known = json.encode(latest) }
 }
 
 pub view Keeper() {
   var has_loaded = false
 
   task load {
-    session.open(@saved.value)
+    if read_if_new() is some(found) { session.open(found) }
     @has_loaded = true
   }
 

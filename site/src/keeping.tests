@@ -126,3 +126,31 @@ test "a felled tree goes from every tab, and a late save can't bring it back aft
   tab.store(:local, "grove", two_trees)
   expect tab.texts(css(".name span")) == names[1..]
 }
+
+test "a save that failed is tried again, even if nothing more changes" {
+  set_time_limit(120s)
+  tab = open_page()
+  tab.set_storage_full(true)
+  hold_for(tab, "space", 3s)
+  wait(2s)
+  eaten = tiles_eaten(tab)
+  tab.click("Dismiss")
+  wait(2s)
+  expect not tab.is_visible("Dismiss")
+  tab.set_storage_full(false)
+  tab.reload()
+  expect tiles_eaten(tab) == eaten and eaten > 0
+}
+
+test "a tab whose save failed doesn't write over what another saved meanwhile" {
+  tab = open_page()
+  var elsewhere = json.decode<Snapshot>(tab.stored(:local, "grove") else "")
+  _ = elsewhere.trees[0].trunk.bite(Spot { ring: 0, side: :left })
+  tab.set_storage_full(true)
+  tab.press("r")
+  tab.set_storage_full(false)
+  tab.store(:local, "grove", json.encode(elsewhere))
+  tab.press("r")
+  tab.reload()
+  expect tiles_eaten(tab) == 1
+}
