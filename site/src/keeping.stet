@@ -1,6 +1,8 @@
 // Saves the grove in the browser, and keeps it the same in every tab.
 import json
 import storage
+import widgets/toasts
+import ./rules/rescue { Rescue }
 import ./rules/snapshot { Snapshot }
 import ./session
 
@@ -18,14 +20,26 @@ live switches = (
 )
 
 // This goes around the slot, which hears nothing from other tabs once a save has failed.
-fn read_if_new() -> Snapshot? {
+fn read_if_new() -> Text? {
   text = Storage.get(:local, key)
   if text == @known { return none }
   @known = text
-  json.try_decode<Snapshot>(try text)
+  text
 }
 
-fn take_in() { session.take_in(read_if_new() else return) }
+// If the slot can't read the text either, it keeps a copy under "grove.unread" at the next save.
+fn open() {
+  text = read_if_new() else return
+  if rescue.read_whole(text) is some(whole) { return session.open(whole) }
+  found = Rescue.of(text)
+  session.open(found.saved)
+  toasts.show(found.notice(), kind: :warning, duration: 0s)
+}
+
+fn take_in() {
+  text = read_if_new() else return
+  if rescue.read_whole(text) is some(whole) { session.take_in(whole) }
+}
 
 fn save() {
   @saved.read_again()
@@ -43,7 +57,7 @@ pub view Keeper() {
   var has_loaded = false
 
   task load {
-    if read_if_new() is some(found) { session.open(found) }
+    open()
     @has_loaded = true
   }
 

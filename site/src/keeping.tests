@@ -1,6 +1,7 @@
 import json
-import test_tabs { css, wait }
-import ./playing { begin_another, hold_for, in_tree, open_page, text_of, tiles_eaten }
+import test_tabs { BrowserTab, becomes_true, css, wait }
+import ./playing { begin_another, hold_for, in_tree, open_page, open_saved, text_of, tiles_eaten }
+import ./rules/saves { damaged, three_trees }
 import ./rules/trunk { Spot }
 
 with test_tabs
@@ -153,4 +154,46 @@ test "a tab whose save failed doesn't write over what another saved meanwhile" {
   tab.press("r")
   tab.reload()
   expect tiles_eaten(tab) == 1
+}
+
+// Brings each tree to the front, to read its count.
+fn eaten_from_each(tab: BrowserTab) -> List<Int> {
+  List.filled_by(tab.count(css(".roster li")), row => {
+    tab.click(in_tree(row + 1, "Play"))
+    tiles_eaten(tab)
+  })
+}
+
+test "a damaged grove opens with all that's left of it, and says once what was lost" {
+  set_time_limit(120s)
+  (text, eaten, news) = each(
+    (damaged(`"length_ms":480`, `"length_ms":0`), "1 2 3", "Rescued: 3 trees. Lost: 1 phrase."),
+    (damaged(`"gone":3`, `"gone":13`), "1 3", "Rescued: 2 trees. Lost: 1 tree."),
+  )
+
+  notice = "Your saved grove was damaged. {news}"
+  tab = open_saved(text)
+  expect tab.is_visible(notice) and tab.stored(:local, "grove.unread") == text
+  tab.reload()
+  expect not tab.is_visible(notice)
+    and eaten_from_each(tab).map(count => "{count}").join(" ") == eaten
+}
+
+test "a save with nothing to rescue is reported too, until the notice is dismissed" {
+  set_time_limit(120s)
+  notice = "Your saved grove was damaged, and no tree could be rescued."
+  tab = open_saved(each("sawdust", `{}`))
+  tab.hide()
+  wait(1m)
+  tab.show()
+  expect tab.is_visible(notice) and eaten_from_each(tab) == [0]
+  tab.click("Dismiss")
+  expect becomes_true(1s, () => not tab.is_visible(notice))
+}
+
+test "a whole save opens with no notice, and damage to it takes nothing from the open tab" {
+  tab = open_saved(json.encode(three_trees()))
+  expect not tab.has_text(css("main"), "damaged")
+  tab.store(:local, "grove", damaged(`"gone":3`, `"gone":13`))
+  expect eaten_from_each(tab) == [1, 2, 3]
 }

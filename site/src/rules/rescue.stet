@@ -1,0 +1,90 @@
+// Reads a saved grove, or as much as is left of one that has been damaged.
+import json { Node }
+import ./grove { most_trees }
+import ./phrase { Phrase }
+import ./snapshot { Seed, Snapshot, TreeSnapshot }
+import ./trunk { Trunk }
+
+// No playing takes a seed or a count this far, and it leaves room to go on counting.
+const largest_count = 1 << 52
+
+// If the next seed is lost this many are skipped, so that a lost tree isn't begun again, whole.
+const seeds_to_skip = 1_000_000
+
+pub data Rescue { saved: Snapshot = Snapshot {}, lost_trees: Int = 0, lost_phrases: Int = 0 }
+
+// This is none unless the text is one that the page could have saved.
+pub fn read_whole(text: Str) -> Snapshot? {
+  saved = try json.try_decode<Snapshot>(text)
+  is_whole = 1 <= saved.trees.size <= most_trees
+    and Set.of(saved.trees.map(kept => Int(kept.seed))).size == saved.trees.size
+    and saved.first_unused_seed() <= largest_count
+    and saved.trees.all(kept => is_plausible(kept) and not saved.felled.has(kept.seed))
+  if is_whole { saved } else { none }
+}
+
+fn is_plausible(kept: TreeSnapshot) -> Bool {
+  0 <= kept.rest_presses < largest_count and (kept.phrase is not none or not kept.is_repeating)
+}
+
+// A tree is rescued if its seed and its trunk can be read, whatever has become of the rest.
+pub fn Rescue.of(text: Str) -> Rescue {
+  var found = Rescue {}
+  doc = json.parse(json.complete_partial(text) else "") catch _ { return found }
+  for node in items_of(doc.at("trees")) {
+    kept = read_tree(node)
+    if kept is some(tree)
+        and found.saved.tree(tree.seed) is none
+        and found.saved.trees.size < most_trees {
+      if node.at("phrase").has_value() and tree.phrase is none { found.lost_phrases += 1 }
+      found.saved.trees.push(tree)
+    } else {
+      found.lost_trees += 1
+    }
+  }
+
+  edit saved = found.saved
+  played = read_count(doc.at("trees").item(doc.at("front").as_int() else 0).at("seed"))
+  saved.front = saved.trees.find_where(kept => kept.seed == played) else 0
+  saved.felled =
+    items_of(doc.at("felled")).filter_map(read_count).filter(seed => saved.tree(seed) is none)
+  saved.next_seed = read_count(doc.at("next_seed")) else (saved.first_unused_seed() + seeds_to_skip)
+  found
+}
+
+// Termites whose switch can't be read are rested, since what they'd eat can't be put back.
+fn read_tree(node: Node) -> TreeSnapshot? {
+  phrase = json.try_decode<Phrase>(node.at("phrase").json())
+  TreeSnapshot {
+    seed: try read_count(node.at("seed")),
+    trunk: try json.try_decode<Trunk>(node.at("trunk").json()),
+    is_resting: node.at("is_resting").as_bool() else true,
+    rest_presses: read_count(node.at("rest_presses")) else 0,
+    is_repeating: phrase is not none and node.at("is_repeating").as_bool() == true,
+    phrase,
+  }
+}
+
+fn read_count(node: Node) -> Seed? {
+  count = try node.as_int()
+  if 0 <= count < largest_count { count } else { none }
+}
+
+fn items_of(node: Node) -> List<Node> {
+  var items = List<Node>()
+  for item in node.as_list() else return items { items.push(item) }
+  items
+}
+
+// What the player is told.
+pub fn Rescue.notice(self) -> Text {
+  if @saved.trees.is_empty() {
+    return "Your saved grove was damaged, and no tree could be rescued."
+  }
+
+  var lost = List<Text>()
+  if @lost_trees > 0 { lost.push(@lost_trees.with_noun("tree", "trees")) }
+  if @lost_phrases > 0 { lost.push(@lost_phrases.with_noun("phrase", "phrases")) }
+  rescued = "Your saved grove was damaged. Rescued: {@saved.trees.size.with_noun("tree", "trees")}."
+  if lost.is_empty() { rescued } else { "{rescued} Lost: {lost.join(" and ")}." }
+}

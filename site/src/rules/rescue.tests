@@ -1,0 +1,99 @@
+import ./gesture { Gesture }
+import ./grove { Grove }
+import ./saves { damaged, three_trees }
+
+fn seeds_of(found: Rescue) -> List<Int> { found.saved.trees.map(kept => Int(kept.seed)) }
+
+test "a whole save is read as it is, and a rescue would miss none of its fields" {
+  var saved = three_trees()
+  (saved.trees[1].is_resting, saved.trees[1].rest_presses) = (true, 3)
+  expect read_whole(json.encode(saved)) == saved
+  expect Rescue.of(json.encode(saved)) == Rescue { saved }
+}
+
+test "a save from before fellings and presses were recorded is whole" {
+  text = damaged(`"rest_presses":0,`, "").replace(`"felled":[100,104],`, "")
+  expect read_whole(text) == Snapshot { ..three_trees(), felled: [] }
+}
+
+test "a damaged phrase costs just that phrase" {
+  index = each(0..3)
+  var saved = three_trees()
+  (saved.trees[index].phrase, saved.trees[index].is_repeating) = (none, false)
+  text = damaged("\"length_ms\":{480 * (index + 1)}", `"length_ms":0`)
+  expect read_whole(text) is none and Rescue.of(text) == Rescue { saved, lost_phrases: 1 }
+}
+
+test "a damaged trunk or seed costs just that tree, and the same one is in front" {
+  text = each(
+    damaged(`"gone":3`, `"gone":13`),
+    damaged(`"gone":3`, `"gone":0`),
+    damaged(`"seed":102`, `"seed":-1`),
+    damaged(`"seed":102`, `"seed":101`),
+    damaged(`"seed":102`, `"seed":9007199254740991`),
+  )
+
+  var saved = Snapshot { ..three_trees(), front: 1 }
+  _ = saved.trees.remove(1)
+  expect read_whole(text) is none and Rescue.of(text) == Rescue { saved, lost_trees: 1 }
+}
+
+test "other damage costs no tree" {
+  text = each(
+    damaged(`[100,104]`, `[100,102]`),
+    damaged(`[100,104]`, `7`),
+    damaged(`"front":2`, `"front":"2"`),
+    damaged(`"phrase"`, `"phrasf"`),
+    damaged(`"next_seed":105`, `"next_seed":9007199254740991`),
+    damaged(`"rest_presses":0`, `"rest_presses":9223372036854775807`),
+  )
+
+  expect read_whole(text) is none and seeds_of(Rescue.of(text)) == [101, 102, 103]
+}
+
+test "termites whose switch is damaged are rested" {
+  found = Rescue.of(damaged(`"is_resting":false`, `"is_resting":0`))
+  expect found.saved.trees.map(kept => kept.is_resting) == [true, true, true]
+}
+
+test "an eighth tree is reported as lost" {
+  trees = List.filled_by(8, seed => TreeSnapshot { seed, trunk: Trunk.grow(seed) })
+  text = json.encode(Snapshot { trees })
+  expect read_whole(text) is none and Rescue.of(text).lost_trees == 1
+}
+
+test "a save that's cut short keeps each trunk before the cut, and no lost tree is begun again" {
+  text = json.encode(three_trees())
+  for size in 0..text.size by 23 {
+    part = text.first_bytes(size)
+    found = Rescue.of(part)
+    whole =
+      three_trees().trees.filter(kept => part.contains(json.encode(kept.trunk).replace("}]}", "")))
+    expect read_whole(part) is none
+    expect found.saved.trees.map(kept => kept.trunk) == whole.map(kept => kept.trunk)
+    expect whole.is_empty() or found.saved.next_seed >= 105
+  }
+}
+
+test "whatever takes the place of one value, the grove opens, plays and saves" (
+  place: u16,
+  junk: json.Sample,
+) {
+  parts = json.encode(three_trees()).split(':').list().map(part => Text(part))
+  at = 1 + Int(place) % (parts.size - 1)
+  text = "{parts[..at].join(":")}:{junk.tree().json()},\"was\":{parts[at..].join(":")}"
+  var grove = Grove.open(read_whole(text) else Rescue.of(text).saved, 5)
+  expect grove.trees.size >= 2 or at == 1
+  grove.set_paused(false)
+  _ = grove.sound(grove.breaths(0, Gesture {}), 0.01)
+  grove.leave()
+  grove.toggle_rest(grove.trees[0].seed)
+  expect read_whole(json.encode(grove.snapshot())) == grove.snapshot()
+}
+
+test "the notice counts what was rescued and what was lost" {
+  saved = three_trees()
+  expect Rescue { saved }.notice() == "Your saved grove was damaged. Rescued: 3 trees."
+  expect Rescue { saved, lost_trees: 1, lost_phrases: 2 }.notice()
+    .ends_with("Lost: 1 tree and 2 phrases.")
+}

@@ -1,0 +1,31 @@
+// A save for tests to damage.
+import json
+import ./gesture { Gesture }
+import ./phrase { Cue, Phrase }
+import ./snapshot { Snapshot, TreeSnapshot }
+import ./trunk { Spot, Trunk }
+
+// The trees have lost 1, 2 and 3 tiles from one spot, and their phrases last 1, 2 and 3 beats.
+pub fn three_trees() -> Snapshot {
+  trees = [1, 2, 3].map(number => {
+    var wood = Trunk.grow(100 + number)
+    for _ in 0..number { _ = wood.bite(Spot { ring: 0, side: :left }) }
+    TreeSnapshot {
+      seed: 100 + number,
+      trunk: wood,
+      phrase: Phrase {
+        cues: [Cue { at_ms: 0, gesture: Gesture { is_droning: true } }],
+        length_ms: 480 * number,
+      },
+      is_repeating: true,
+    }
+  })
+
+  Snapshot { trees, front: 2, next_seed: 105, felled: [100, 104] }
+}
+
+pub fn damaged(part: Str, replacement: Str) -> Text {
+  whole = json.encode(three_trees())
+  if not whole.contains(part) { panic("the save has no such part") }
+  whole.replace(part, replacement)
+}
