@@ -4,7 +4,7 @@ import ../rules/air { Mode, highest_hz, most_harmonics }
 
 pub type Buzz {
   // The hollow's note and the level of each harmonic, and how far the sound has glided toward them.
-  goal_hz: F64 = 0.0,
+  pub readonly goal_hz: F64 = 0.0,
   goal_levels: List<F64> = List.filled(most_harmonics, 0.0),
   hz: F64 = 0.0,
   levels: List<F64> = List.filled(most_harmonics, 0.0),

@@ -58,6 +58,9 @@ pub fn Singer.new(voice: Voice, seed: Int, sample_rate: F64) -> Singer {
 }
 
 pub fn Singer.follow(edit self, voice: Voice) {
+  claim identical(@voice, voice) and @buzzes.size == old @buzzes.size
+  claim every i, source in @buzzes { identical(source.goal_hz, voice.modes[i].hz) }
+
   for i in 0..@buzzes.size {
     @buzzes[i].tune(voice.modes[i], voice.openness, if i == 0 { 0.8 } else { 1.7 })
   }

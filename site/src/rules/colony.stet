@@ -56,6 +56,9 @@ pub fn has_food(wood: Trunk, ringing: [F64]) -> Bool {
 
 // Lets the termites follow the ringing for a moment, and returns where they've chewed through.
 pub fn Colony.work(edit self, wood: Trunk, ringing: [F64], seconds: F64) -> List<Spot> {
+  // They never bite where the air rings less than a quarter as hard as it does at its hardest.
+  claim every spot in result { spot.ring < ringing.size and ringing[spot.ring] >= 0.25 }
+
   var bites = List<Spot>()
   var restless = List<Int>()
   for i in 0..@termites.size {

@@ -59,7 +59,12 @@ pub fn Trunk.span(self, spot: Spot) -> Span {
 }
 
 // How many tiles wide the hollow is at each ring.
-pub fn Trunk.widths(self) -> List<Int> { @rings.map(ring => ring.width()) }
+pub fn Trunk.widths(self) -> List<Int> {
+  claim result.size == ring_count
+  claim every i, ring in @rings { result[i] == ring.left.gone + ring.right.gone }
+
+  @rings.map(ring => ring.width())
+}
 
 pub fn Trunk.tiles_eaten(self) -> Int { @rings.sum(ring => ring.width() - 2) }
 
