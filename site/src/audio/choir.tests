@@ -24,7 +24,8 @@ fn singing(parts: [Part], breath: Gesture) -> Choir {
 }
 
 test "a changed hollow is heard, and a trunk that's gone falls silent" {
-  thin = Part { seed: 1, voice: young(), source: :player }
+  held = Phrase { cues: [Cue { at_ms: 0, gesture: drone }], length_ms: 480 }
+  thin = Part { seed: 1, voice: young(), source: each(Source.player, :repeating(held)) }
   huge = Part { ..thin, voice: cavern() }
   var grove = singing([thin], drone)
   expect pitch(listen(edit grove).0[8000..], 52, 130).is_near(98.0, 1.0)

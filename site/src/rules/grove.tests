@@ -144,6 +144,13 @@ test "two tabs that fell each other's last tree both begin the same new one" {
   expect seeds_of(here) == [102] and here.snapshot() == there.snapshot()
 }
 
+test "two tabs that fell trees in a different order save the same thing, and so stop saving" {
+  var here = grove_of(3), there = grove_of(3)
+  for seed in [100, 101] { here.fell(seed) }
+  for seed in [101, 100] { there.fell(seed) }
+  expect here.snapshot() == there.snapshot()
+}
+
 test "a tab takes in as many strange trees as it has room for, and loses none of its own" {
   var here = grove_of(6), there = Grove(5)
   play_and_leave(edit there, drone)

@@ -3,7 +3,7 @@ import ./colony { Colony }
 import ./gesture { Gesture }
 import ./phrase { Phrase }
 import ./snapshot { TreeSnapshot }
-import ./trunk { Spot, Trunk, bites_pooled, no_wood_returned, ring_count }
+import ./trunk { Spot, Trunk, bites_pooled, no_wood_returned }
 import ./voice { Voice }
 
 const names: List<Text> = [
