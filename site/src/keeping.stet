@@ -10,8 +10,9 @@ const key = "grove"
 
 live saved = storage.slot(key, Snapshot {}, on.outside_change: take_in())
 
-// The text that this tab last read or wrote.
-var known: Text? = none
+// What this tab last read or wrote, and the grove in that text unless it's damaged.
+var stored_text: Text? = none
+var stored: Snapshot? = none
 
 // A change to any of these is saved at once, before another tab can save over it.
 live switches = (
@@ -19,26 +20,27 @@ live switches = (
   session.grove.trees.map(tree => (tree.seed, tree.is_resting, tree.is_repeating)),
 )
 
-// This goes around the slot, which hears nothing from other tabs once a save has failed.
-fn read_if_new() -> Text? {
+// Returns true if something new has been stored. This goes around the slot, which hides damage,
+// and hears nothing from other tabs once a save has failed.
+fn read_storage() -> Bool {
   text = Storage.get(:local, key)
-  if text == @known { return none }
-  @known = text
-  text
+  if text == @stored_text { return false }
+  @stored = rescue.read_whole(text else "")
+  @stored_text = text
+  true
 }
 
 // If the slot can't read the text either, it keeps a copy under "grove.unread" at the next save.
 fn open() {
-  text = read_if_new() else return
-  if rescue.read_whole(text) is some(whole) { return session.open(whole) }
-  found = Rescue.of(text)
+  _ = read_storage()
+  if @stored is some(whole) { return session.open(whole) }
+  found = Rescue.of(@stored_text else return)
   session.open(found.saved)
   toasts.show(found.notice(), kind: :warning, duration: 0s)
 }
 
 fn take_in() {
-  text = read_if_new() else return
-  if rescue.read_whole(text) is some(whole) { session.take_in(whole) }
+  if read_storage() and @stored is some(whole) { session.take_in(whole) }
 }
 
 fn save() {
@@ -47,10 +49,17 @@ fn save() {
 
   // Two tabs that differ only in which is sounding have nothing to tell each other.
   latest = session.grove.snapshot()
-  is_same = Snapshot { ..latest, was_sounding: @saved.value.was_sounding } == @saved.value
-  if is_same and not @saved.has_failed { return }
+  if @stored is some(last) and Snapshot { ..latest, was_sounding: last.was_sounding } == last {
+    return
+  }
+
   @saved.set(latest)
-  if not @saved.has_failed { @known = json.encode(latest) }
+  if @saved.has_failed { return }
+
+  // The slot skips a value that it has saved before, even if that has since been damaged.
+  text = json.encode(latest)
+  if @stored is none and not Storage.set(:local, key, text) { return }
+  (@stored_text, @stored) = (text, latest)
 }
 
 pub view Keeper() {

@@ -75,11 +75,11 @@ test "a tab that missed another's save doesn't write over it" {
 }
 
 test "a saved trunk whose wall is breached isn't believed" {
-  tab = open_page()
-  whole = tab.stored(:local, "grove") else ""
-  name = text_of(tab, ".name span")
-  tab.store(:local, "grove", whole.replace(`"gone":1}`, `"gone":14}`))
-  tab.reload()
+  earlier = open_page()
+  whole = earlier.stored(:local, "grove") else ""
+  name = text_of(earlier, ".name span")
+  earlier.close()
+  tab = open_saved(whole.replace(`"gone":1}`, `"gone":14}`))
   expect tiles_eaten(tab) == 0 and tab.count(css(".roster li")) == 1
   tab.store(:local, "grove", whole.replace(`"gone":1}`, `"gone":2}`))
   tab.click("Play {name}")
@@ -191,9 +191,10 @@ test "a save with nothing to rescue is reported too, until the notice is dismiss
   expect becomes_true(1s, () => not tab.is_visible(notice))
 }
 
-test "a whole save opens with no notice, and damage to it takes nothing from the open tab" {
+test "a whole save opens with no notice, and an open tab mends any damage to it" {
   tab = open_saved(json.encode(three_trees()))
   expect not tab.has_text(css("main"), "damaged")
   tab.store(:local, "grove", damaged(`"gone":3`, `"gone":13`))
+  tab.reload()
   expect eaten_from_each(tab) == [1, 2, 3]
 }
