@@ -55,6 +55,7 @@ test "a full grove has room again once a tree is felled, which is asked about fi
   names = tab.texts(css(".roster .name span"))
 
   tab.click(in_tree(2, "Fell"))
+  expect tab.is_visible("Fell {names[1]}?")
   tab.click("Cancel")
   expect tab.count(css(".roster li")) == 7
   tab.click(in_tree(2, "Fell"))
