@@ -30,7 +30,7 @@ fn is_plausible(kept: TreeSnapshot) -> Bool {
 // A tree is rescued if its seed and its trunk can be read, whatever has become of the rest.
 pub fn Rescue.of(text: Str) -> Rescue {
   var found = Rescue {}
-  doc = json.parse(json.complete_partial(text) else "") catch _ { return found }
+  doc = json.parse(up_to_break(text)) catch _ { return found }
   for node in items_of(doc.at("trees")) {
     kept = read_tree(node)
     if kept is some(tree)
@@ -50,6 +50,12 @@ pub fn Rescue.of(text: Str) -> Rescue {
     items_of(doc.at("felled")).filter_map(read_count).filter(seed => saved.tree(seed) is none)
   saved.next_seed = read_count(doc.at("next_seed")) else (saved.first_unused_seed() + seeds_to_skip)
   found
+}
+
+// The JSON as far as any break in it, with its brackets closed.
+fn up_to_break(text: Str) -> Text {
+  error = json.find_error(text, false) else return text
+  json.complete_partial(text.first_bytes(error.offset else text.size)) else ""
 }
 
 // Termites whose switch can't be read are rested, since what they'd eat can't be put back.

@@ -75,6 +75,11 @@ test "a save that's cut short keeps each trunk before the cut, and no lost tree 
   }
 }
 
+test "a save that's broken in the middle keeps the trees before the break" {
+  text = damaged(`"seed":103`, each(`"seed"x103`, `"seed":1 3`, `"seed":103}`))
+  expect read_whole(text) is none and seeds_of(Rescue.of(text)) == [101, 102]
+}
+
 test "whatever takes the place of one value, the grove opens, plays and saves" (
   place: u16,
   junk: json.Sample,
