@@ -2,16 +2,12 @@
 import json
 import test_tabs { BrowserTab, TestColor, css, wait }
 import ./picture/layout { Place, Stage }
-import ./playing { hold_for, in_tree, open_page, open_saved, text_of, tiles_eaten }
+import ./playing { hold_for, in_tree, open_page, open_saved, saved_grove, text_of, tiles_eaten }
 import ./rules/snapshot { Snapshot, TreeSnapshot }
 import ./rules/trunk { Ring, Spot, Trunk }
 import ./rules/voice { Voice }
 
 with test_tabs
-
-fn saved_grove(tab: BrowserTab) -> Snapshot {
-  json.try_decode<Snapshot>(tab.stored(:local, "grove") else "") else panic("nothing is saved")
-}
 
 // B is bark, w is wood and a dot is the hollow. A resting termite is none of those, but one that's
 // awake has the colors of wood, so a tree has to be rested before it's read.

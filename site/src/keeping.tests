@@ -1,6 +1,8 @@
 import json
 import test_tabs { BrowserTab, becomes_true, css, wait }
-import ./playing { begin_another, hold_for, in_tree, open_page, open_saved, text_of, tiles_eaten }
+import ./playing {
+  begin_another, hold_for, in_tree, open_page, open_saved, saved_grove, text_of, tiles_eaten,
+}
 import ./rules/saves { damaged, three_trees }
 import ./rules/trunk { Spot }
 
@@ -72,6 +74,29 @@ test "a tab that missed another's save doesn't write over it" {
 
   // Nor does that save undo the press that came after it.
   expect tab.is_visible("Wake the termites")
+}
+
+test "going back to an earlier tab doesn't put its old phrase over a newer one" {
+  set_time_limit(120s)
+  (first, second) = (open_page(), open_page())
+  hold_for(first, "d", 450ms)
+  wait(2s)
+  hold_for(second, "f", 450ms)
+  wait(2s)
+  first.point_at(css(".stage"), 300.0, 300.0)
+  wait(2s)
+  expect saved_grove(first).trees[0].phrase?.gesture_at(0).hoot == :high
+}
+
+test "a save that a tab had missed doesn't silence the trunk that has just been left" {
+  tab = open_page()
+  var elsewhere = saved_grove(tab)
+  _ = elsewhere.trees[0].trunk.bite(Spot { ring: 0, side: :left })
+  hold_for(tab, "d", 450ms)
+  tab.store(:local, "grove", json.encode(elsewhere), is_heard: false)
+  tab.press("n")
+  left = saved_grove(tab).trees[0]
+  expect left.is_repeating and left.phrase?.gesture_at(0).hoot == :low
 }
 
 test "a saved trunk whose wall is breached isn't believed" {

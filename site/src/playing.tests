@@ -1,5 +1,7 @@
 // Steps that the page tests share.
+import json
 import test_tabs { BrowserTab, css, open_blank_tab, wait }
+import ./rules/snapshot { Snapshot }
 
 pub fn open_page() -> BrowserTab { visit_page(open_blank_tab()) }
 
@@ -15,6 +17,10 @@ fn visit_page(take tab: BrowserTab) -> BrowserTab {
   tab.visit("/")
   wait(250ms)
   tab
+}
+
+pub fn saved_grove(tab: BrowserTab) -> Snapshot {
+  json.try_decode<Snapshot>(tab.stored(:local, "grove") else "") else panic("nothing is saved")
 }
 
 // The button in a row, counted from 1, whose label begins with this word.
