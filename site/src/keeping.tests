@@ -99,6 +99,32 @@ test "a save that a tab had missed doesn't silence the trunk that has just been 
   expect left.is_repeating and left.phrase?.gesture_at(0).hoot == :low
 }
 
+test "a late save doesn't undo the choice of a tree, or pause a grove that has been resumed" {
+  tab = open_page()
+  begin_another(tab)
+  late = saved_grove(tab)
+  tab.press("p")
+  tab.click(in_tree(1, "Play"))
+  tab.press("p")
+  tab.store(:local, "grove", json.encode(late))
+  expect tab.attribute(css(".roster li:first-child"), "aria-current") == "true"
+  expect tab.is_visible("Pause")
+}
+
+test "resuming a grove pauses it in the other tab, even if nothing is being eaten" {
+  set_time_limit(120s)
+  first = open_page()
+  first.press("r")
+  begin_another(first)
+  second = open_page()
+  expect first.is_visible("Pause")
+  for (here, there) in [(second, first), (first, second)] {
+    here.click("Resume")
+    wait(250ms)
+    expect here.is_visible("Pause") and there.is_visible("Resume")
+  }
+}
+
 test "a saved trunk whose wall is breached isn't believed" {
   earlier = open_page()
   whole = earlier.stored(:local, "grove") else ""
