@@ -29,6 +29,11 @@ pub type Grove {
   claim every method { hollows_kept(old self, self) }
   claim every method except [fell, take_in] { identical(@felled, old @felled) }
   claim every method except [toggle_rest, take_in] { rests_kept(old self, self) }
+  claim every method except [hear, end_phrase, take_in] { phrases_kept(old self, self) }
+  // Only the player sets a silent grove sounding.
+  claim every method except [leave, toggle_repeat, set_paused] {
+    if @is_sounding() { (old self).is_sounding() }
+  }
 
 // Each tree of the earlier grove has either been felled, or still stands with none of its wood
 // back. A tree that had been felled still has been.
@@ -66,6 +71,14 @@ spec fn rests_kept(earlier: Grove, later: Grove) -> Bool {
   }
 }
 
+spec fn phrases_kept(earlier: Grove, later: Grove) -> Bool {
+  every was in earlier.trees {
+    every now in later.trees {
+      if now.seed == was.seed { identical(now.phrase, was.phrase) }
+    }
+  }
+}
+
 // Every tree is still in its place, with just the wood that it had.
 spec fn untouched(earlier: [Tree], later: [Tree]) -> Bool {
   earlier.size <= later.size and every i in 0..earlier.size {
@@ -80,6 +93,8 @@ pub fn Grove.new(seed: Int) -> Grove {
 pub fn Grove.is_full(self) -> Bool { @trees.size == most_trees }
 
 pub fn Grove.has_repeats(self) -> Bool { @trees.any(one => one.is_repeating) }
+
+pub fn Grove.is_sounding(self) -> Bool { @has_repeats() and not @is_paused }
 
 pub fn Grove.index_of(self, seed: Int) -> Int? { @trees.find_where(one => one.seed == seed) }
 
@@ -113,6 +128,10 @@ pub fn Grove.sound(edit self, breaths: [Gesture], seconds: F64) -> List<List<Bit
 pub fn Grove.hear(edit self, now_ms: Int, played: Gesture) {
   claim untouched(old @trees, @trees)
 
+  // Only a breath changes a phrase, and only on the trunk that it's blown through.
+  spec is_breath = played.is_sounding() or (old @recorder).is_sounding()
+  claim every i, was in old @trees { (is_breath and i == @front) or identical(@trees[i], was) }
+
   @recorder.hear(now_ms, played)
   if played.is_sounding() { @trees[@front].is_repeating = false }
   if @recorder.phrase(now_ms) is some(last) { @trees[@front].phrase = last }
@@ -121,6 +140,9 @@ pub fn Grove.hear(edit self, now_ms: Int, played: Gesture) {
 // Ends the phrase here, even if a key is still down.
 pub fn Grove.end_phrase(edit self, now_ms: Int) {
   claim untouched(old @trees, @trees)
+  claim every i, was in old @trees {
+    ((old @recorder).is_sounding() and i == @front) or identical(@trees[i], was)
+  }
 
   if @recorder.phrase(now_ms) is some(last) { @trees[@front].phrase = last }
   @recorder = Recorder()
@@ -219,7 +241,7 @@ pub fn Grove.snapshot(self) -> Snapshot {
     front: @front,
     next_seed: @next_seed,
     felled: @felled.keys().sorted().map(seed => Seed(seed)),
-    was_sounding: @has_repeats() and not @is_paused,
+    was_sounding: @is_sounding(),
   }
 }
 

@@ -181,3 +181,10 @@ test "of two saves from before presses were counted, the one that rests wins" {
   grove.take_in(second)
   expect grove.trees[0].is_resting
 }
+
+test "a silent tab doesn't start up a grove that another has left paused" {
+  var here = Grove(100), there = grove_of(2)
+  there.set_paused(true)
+  here.take_in(there.snapshot())
+  expect eaten_alone(edit here) == [false, false]
+}

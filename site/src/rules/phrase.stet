@@ -46,6 +46,11 @@ pub type Recorder { cues: List<Cue> }
 
 pub fn Recorder.new() -> Recorder { Recorder { cues: [] } }
 
+// Whether the last thing that it heard was a sound.
+pub fn Recorder.is_sounding(self) -> Bool {
+  @cues.last() is some(last) and last.gesture.is_sounding()
+}
+
 pub fn Recorder.hear(edit self, now_ms: Int, heard: Gesture) {
   before = held_at(@cues, now_ms)
   if not before.is_sounding() {

@@ -1,0 +1,54 @@
+// One player goes from tab to tab. Whatever old saves reach them, the tab that's being used has to
+// behave like a single one that hears no saves at all.
+import ./gesture { Gesture, Mouth }
+import ./grove { Grove }
+import ./phrase { Phrase }
+import ./snapshot { Snapshot }
+
+type Tab = first | second
+type Deed = play | move_mouth | leave | take_up | repeat | pause | resume
+
+// The numbers pick a tree, and one of all the saves that have been made so far.
+type Steps = [(Tab, Deed, u8, u8); 16]
+
+// No two turns play the same phrase, and there's a long silence between them.
+fn act(edit here: Grove, deed: Deed, seed: Int, turn: Int) {
+  (now_ms, mouth) = (turn * 10_000, Mouth { tongue: turn })
+  if deed is :leave | :take_up | :repeat { here.end_phrase(now_ms) }
+  match deed {
+    :play => {
+      here.hear(now_ms, Gesture { mouth, is_droning: true })
+      here.hear(now_ms + 900, Gesture { mouth })
+    }
+    :move_mouth => here.hear(now_ms, Gesture { mouth })
+    :leave => here.leave()
+    :take_up => here.take_up(seed)
+    :repeat => here.toggle_repeat(seed)
+    :pause => here.set_paused(true)
+    :resume => here.set_paused(false)
+  }
+}
+
+fn music_of(here: Grove) -> List<(Int, Phrase?, Bool)> {
+  here.trees.map(one => (one.seed, one.phrase, one.is_repeating))
+}
+
+test "no save undoes what the player has done since, and only one tab sounds" (steps: Steps) {
+  set_time_limit(120s)
+  var alone = Grove(100)
+  var tabs = List.filled(2, alone), saves: List<Snapshot> = [alone.snapshot()]
+  for turn, (tab, deed, which_tree, which_save) in steps {
+    edit here = tabs[Int(tab)]
+    seed = alone.trees[Int(which_tree) % alone.trees.size].seed
+    act(edit alone, deed, seed, turn)
+    act(edit here, deed, seed, turn)
+    was_paused = here.is_paused
+    here.take_in(saves[Int(which_save) % saves.size])
+    expect music_of(here) == music_of(alone)
+    expect here.front == alone.front and here.is_paused == was_paused
+
+    saves.push(here.snapshot())
+    tabs[1 - Int(tab)].take_in(saves[turn + 1])
+    expect tabs.count(one => one.is_sounding()) <= 1
+  }
+}
