@@ -17,6 +17,7 @@ var stored: Snapshot? = none
 // A change to any of these is saved at once, before another tab can save over it.
 live switches = (
   session.grove.front,
+  session.grove.is_paused,
   session.grove.trees.map(tree => (tree.seed, tree.is_resting, tree.is_repeating)),
 )
 

@@ -17,6 +17,9 @@ pub type Grove {
   pub readonly felled: Set<Int> = Set(),
   // While it's paused, no phrase repeats.
   pub readonly is_paused: Bool = false,
+  // How often the player has chosen the tree in front, paused or resumed. A save that has counted
+  // fewer is behind, and has no say in those.
+  choices: Int = 0,
   recorder: Recorder = Recorder(),
 }
   claim 0 <= @front < @trees.size <= most_trees
@@ -132,9 +135,10 @@ pub fn Grove.hear(edit self, now_ms: Int, played: Gesture) {
   spec is_breath = played.is_sounding() or (old @recorder).is_sounding()
   claim every i, was in old @trees { (is_breath and i == @front) or identical(@trees[i], was) }
 
+  if not played.is_sounding() and not @recorder.is_sounding() { return }
   @recorder.hear(now_ms, played)
-  if played.is_sounding() { @trees[@front].is_repeating = false }
-  if @recorder.phrase(now_ms) is some(last) { @trees[@front].phrase = last }
+  if played.is_sounding() { @trees[@front].set_repeating(false) }
+  if @recorder.phrase(now_ms) is some(last) { @trees[@front].learn(last) }
 }
 
 // Ends the phrase here, even if a key is still down.
@@ -144,7 +148,10 @@ pub fn Grove.end_phrase(edit self, now_ms: Int) {
     ((old @recorder).is_sounding() and i == @front) or identical(@trees[i], was)
   }
 
-  if @recorder.phrase(now_ms) is some(last) { @trees[@front].phrase = last }
+  if @recorder.is_sounding() and @recorder.phrase(now_ms) is some(last) {
+    @trees[@front].learn(last)
+  }
+
   @recorder = Recorder()
 }
 
@@ -153,8 +160,8 @@ pub fn Grove.leave(edit self) {
   claim untouched(old @trees, @trees)
 
   if @trees[@front].phrase is none { return }
-  @trees[@front].is_repeating = true
-  @is_paused = false
+  @trees[@front].set_repeating(true)
+  @set_paused(false)
   if @is_full() { return }
   seed = @unused_seed()
   @next_seed = seed + 1
@@ -177,6 +184,7 @@ pub fn Grove.take_up(edit self, seed: Int) {
   claim identical(@trees, old @trees)
 
   @front = @index_of(seed) else return
+  @choices += 1
   @recorder = Recorder()
 }
 
@@ -198,11 +206,15 @@ pub fn Grove.toggle_repeat(edit self, seed: Int) {
   claim untouched(old @trees, @trees)
 
   index = @index_of(seed) else return
-  @trees[index].is_repeating = not @trees[index].is_repeating and @trees[index].phrase is not none
-  if @trees[index].is_repeating { @is_paused = false }
+  is_repeating = not @trees[index].is_repeating and @trees[index].phrase is not none
+  @trees[index].set_repeating(is_repeating)
+  if is_repeating { @set_paused(false) }
 }
 
-pub fn Grove.set_paused(edit self, is_paused: Bool) { @is_paused = is_paused }
+pub fn Grove.set_paused(edit self, is_paused: Bool) {
+  @is_paused = is_paused
+  @choices += 1
+}
 
 // Takes a tree away for good. The one in front stays, so there's always one to play.
 pub fn Grove.fell(edit self, seed: Int) {
@@ -242,6 +254,7 @@ pub fn Grove.snapshot(self) -> Snapshot {
     next_seed: @next_seed,
     felled: @felled.keys().sorted().map(seed => Seed(seed)),
     was_sounding: @is_sounding(),
+    choices: @choices,
   }
 }
 
@@ -263,10 +276,14 @@ pub fn Grove.open(saved: Snapshot, seed: Int) -> Grove {
   felled = pooling.felled_in_either(Set(), saved)
   var trees = List<Tree>(), next_seed = saved.first_unused_seed()
   pooling.add_newcomers(edit trees, saved, felled)
-  if trees.is_empty() { return Grove { ..Grove(max(seed, next_seed)), felled } }
+  choices = saved.choices
+  if trees.is_empty() {
+    return Grove { ..Grove(max(seed, next_seed)), felled, choices }
+  }
+
   front = pooling.saved_front(trees, saved) else 0
   is_paused = trees.any(one => one.is_repeating)
-  Grove { trees, front, next_seed, felled, is_paused }
+  Grove { trees, front, next_seed, felled, is_paused, choices }
 }
 
 pub proof fn reload_keeps_the_trees(grove: Grove, saved: Snapshot, reloaded: Grove) {
@@ -280,8 +297,8 @@ pub proof fn reload_keeps_the_trees(grove: Grove, saved: Snapshot, reloaded: Gro
 }
 
 // Adds what was saved by another tab. However old that is, it brings back no wood and takes away no
-// tree that wasn't felled. If the other tab is sounding this one pauses, so the grove is heard only
-// once.
+// tree that wasn't felled. If the other tab has since begun sounding this one pauses, so the grove
+// is heard only once.
 pub fn Grove.take_in(edit self, saved: Snapshot) {
   claim every seed: Int {
     @felled.has(seed) == ((old @felled).has(seed) or saved.has_felled(seed))
@@ -314,8 +331,11 @@ pub fn Grove.take_in(edit self, saved: Snapshot) {
   }
 
   played = @trees[@front].seed
-  front = pooling.front_after(trees, played, saved)
+  (is_behind, is_ahead) = (saved.choices < @choices, saved.choices > @choices)
+  may_sound = @is_sounding() and not (is_ahead and saved.was_sounding)
+  front = pooling.front_after(trees, played, saved, is_behind)
   if trees[front].seed != played { @recorder = Recorder() }
   (@trees, @front, @next_seed, @felled) = (trees, front, next_seed, felled)
-  if saved.was_sounding { @is_paused = true }
+  @choices = max(@choices, saved.choices)
+  if @has_repeats() and not may_sound { @is_paused = true }
 }

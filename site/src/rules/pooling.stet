@@ -73,10 +73,10 @@ pub fn add_newcomers(edit trees: List<Tree>, saved: Snapshot, felled: Set<Int>) 
   }
 }
 
-// The save chooses the tree in front, unless it doesn't know of the one that's being played.
-pub fn front_after(trees: [Tree], played: Int, saved: Snapshot) -> Int {
+// The save chooses the tree in front, unless it's behind or doesn't know of the one being played.
+pub fn front_after(trees: [Tree], played: Int, saved: Snapshot, is_behind: Bool) -> Int {
   stay = trees.find_where(one => one.seed == played)
-  if stay is some(index) and saved.tree(played) is none { return index }
+  if stay is some(index) and (is_behind or saved.tree(played) is none) { return index }
   saved_front(trees, saved) else stay else 0
 }
 

@@ -19,13 +19,17 @@ pub fn read_whole(text: Str) -> Snapshot? {
   is_whole = 1 <= saved.trees.size <= most_trees
     and Set.of(saved.trees.map(kept => Int(kept.seed))).size == saved.trees.size
     and saved.first_unused_seed() <= largest_count
+    and is_count(saved.choices)
     and saved.trees.all(kept => is_plausible(kept) and not saved.felled.has(kept.seed))
   if is_whole { saved } else { none }
 }
 
 fn is_plausible(kept: TreeSnapshot) -> Bool {
-  0 <= kept.rest_presses < largest_count and (kept.phrase is not none or not kept.is_repeating)
+  [kept.rest_presses, kept.phrase_changes, kept.repeat_changes].all(is_count)
+    and (kept.phrase is not none or not kept.is_repeating)
 }
+
+fn is_count(number: Int) -> Bool { 0 <= number < largest_count }
 
 // A tree is rescued if its seed and its trunk can be read, whatever has become of the rest.
 pub fn Rescue.of(text: Str) -> Rescue {
@@ -49,6 +53,7 @@ pub fn Rescue.of(text: Str) -> Rescue {
   saved.felled =
     items_of(doc.at("felled")).filter_map(read_count).filter(seed => saved.tree(seed) is none)
   saved.next_seed = read_count(doc.at("next_seed")) else (saved.first_unused_seed() + seeds_to_skip)
+  saved.choices = read_count(doc.at("choices")) else 0
   found
 }
 
@@ -66,6 +71,8 @@ fn read_tree(node: Node) -> TreeSnapshot? {
     trunk: try json.try_decode<Trunk>(node.at("trunk").json()),
     is_resting: node.at("is_resting").as_bool() else true,
     rest_presses: read_count(node.at("rest_presses")) else 0,
+    phrase_changes: read_count(node.at("phrase_changes")) else 0,
+    repeat_changes: read_count(node.at("repeat_changes")) else 0,
     is_repeating: phrase is not none and node.at("is_repeating").as_bool() == true,
     phrase,
   }
@@ -73,7 +80,7 @@ fn read_tree(node: Node) -> TreeSnapshot? {
 
 fn read_count(node: Node) -> Seed? {
   count = try node.as_int()
-  if 0 <= count < largest_count { count } else { none }
+  if is_count(count) { count } else { none }
 }
 
 fn items_of(node: Node) -> List<Node> {

@@ -7,12 +7,17 @@ fn seeds_of(found: Rescue) -> List<Int> { found.saved.trees.map(kept => Int(kept
 test "a whole save is read as it is, and a rescue would miss none of its fields" {
   var saved = three_trees()
   (saved.trees[1].is_resting, saved.trees[1].rest_presses) = (true, 3)
+  (saved.trees[1].phrase_changes, saved.trees[1].repeat_changes, saved.choices) = (4, 5, 6)
   expect read_whole(json.encode(saved)) == saved
   expect Rescue.of(json.encode(saved)) == Rescue { saved }
 }
 
 test "a save from before fellings and presses were recorded is whole" {
-  text = damaged(`"rest_presses":0,`, "").replace(`"felled":[100,104],`, "")
+  text = damaged(`"rest_presses":0,`, "")
+    .replace(`"felled":[100,104],`, "")
+    .replace(`,"phrase_changes":0`, "")
+    .replace(`,"repeat_changes":0`, "")
+    .replace(`,"choices":0`, "")
   expect read_whole(text) == Snapshot { ..three_trees(), felled: [] }
 }
 
@@ -46,6 +51,9 @@ test "other damage costs no tree" {
     damaged(`"phrase"`, `"phrasf"`),
     damaged(`"next_seed":105`, `"next_seed":9007199254740991`),
     damaged(`"rest_presses":0`, `"rest_presses":9223372036854775807`),
+    damaged(`"phrase_changes":0`, `"phrase_changes":9223372036854775807`),
+    damaged(`"repeat_changes":0`, `"repeat_changes":9223372036854775807`),
+    damaged(`"choices":0`, `"choices":9223372036854775807`),
   )
 
   expect read_whole(text) is none and seeds_of(Rescue.of(text)) == [101, 102, 103]

@@ -12,7 +12,9 @@ pub data TreeSnapshot {
   is_resting: Bool = false,
   rest_presses: Int = 0,
   phrase: Phrase? = none,
+  phrase_changes: Int = 0,
   is_repeating: Bool = false,
+  repeat_changes: Int = 0,
 }
 
 pub data Snapshot {
@@ -22,6 +24,7 @@ pub data Snapshot {
   felled: List<Seed> = [],
   // Whether phrases were repeating in the tab that saved it.
   was_sounding: Bool = false,
+  choices: Int = 0,
 }
 
 pub Snapshot is Json

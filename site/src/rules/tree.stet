@@ -18,11 +18,13 @@ pub type Tree {
   pub readonly voice: Voice,
   pub readonly colony: Colony,
   pub readonly is_resting: Bool = false,
-  // How often they've been rested or woken, which tells a save that's behind from one that's ahead.
-  pub readonly rest_presses: Int = 0,
   // The last that was played on it.
-  pub phrase: Phrase? = none,
-  pub is_repeating: Bool = false,
+  pub readonly phrase: Phrase? = none,
+  pub readonly is_repeating: Bool = false,
+  // How often those three have changed, which tells a save that's behind from one that's ahead.
+  pub readonly rest_presses: Int = 0,
+  pub readonly phrase_changes: Int = 0,
+  pub readonly repeat_changes: Int = 0,
 }
   // The voice is always that of the hollow as it is now.
   claim identical(@voice, voice_of(@trunk))
@@ -75,11 +77,23 @@ pub fn Tree.toggle_rest(edit self) {
   @rest_presses += 1
 }
 
+pub fn Tree.learn(edit self, phrase: Phrase) {
+  @phrase = phrase
+  @phrase_changes += 1
+}
+
+pub fn Tree.set_repeating(edit self, is_repeating: Bool) {
+  if is_repeating != @is_repeating { @repeat_changes += 1 }
+  @is_repeating = is_repeating
+}
+
 pub spec fn is_saved_as(tree: Tree, saved: TreeSnapshot) -> Bool {
   tree.seed == saved.seed
     and identical(tree.trunk, saved.trunk)
     and tree.is_resting == saved.is_resting
     and tree.rest_presses == saved.rest_presses
+    and identical(tree.phrase, saved.phrase)
+    and tree.phrase_changes == saved.phrase_changes
 }
 
 pub fn Tree.snapshot(self) -> TreeSnapshot {
@@ -89,7 +103,9 @@ pub fn Tree.snapshot(self) -> TreeSnapshot {
     is_resting: @is_resting,
     rest_presses: @rest_presses,
     phrase: @phrase,
+    phrase_changes: @phrase_changes,
     is_repeating: @is_repeating,
+    repeat_changes: @repeat_changes,
   }
 }
 
@@ -101,7 +117,9 @@ pub fn Tree.restore(saved: TreeSnapshot) -> Tree {
     is_resting: saved.is_resting,
     rest_presses: saved.rest_presses,
     phrase: saved.phrase,
+    phrase_changes: saved.phrase_changes,
     is_repeating: saved.is_repeating,
+    repeat_changes: saved.repeat_changes,
   }
 }
 
@@ -113,10 +131,23 @@ pub spec fn has_taken_in(was: Tree, saved: TreeSnapshot, now: Tree) -> Bool {
     and now.is_resting
       == ((was.is_resting and was.rest_presses >= saved.rest_presses)
         or (saved.is_resting and saved.rest_presses >= was.rest_presses))
+    and has_later_phrase(was, saved, now)
 }
 
-// Takes on a snapshot's switches and its bites, and keeps its own bites too. Only a later press
-// wakes the termites, since what they'd eat can't be put back.
+// Of two phrases the later one is kept, and any phrase is better than none.
+spec fn has_later_phrase(was: Tree, saved: TreeSnapshot, now: Tree) -> Bool {
+  is_ours = identical(now.phrase, was.phrase)
+  is_theirs = identical(now.phrase, saved.phrase)
+  if was.phrase is none or saved.phrase is none {
+    (is_ours and saved.phrase is none) or (is_theirs and was.phrase is none)
+  } else {
+    (is_ours and was.phrase_changes >= saved.phrase_changes)
+      or (is_theirs and saved.phrase_changes >= was.phrase_changes)
+  }
+}
+
+// Adds a snapshot's bites, and takes its phrase and switches unless they're behind. Only a later
+// press wakes the termites, since what they'd eat can't be put back.
 pub fn Tree.take_in(edit self, saved: TreeSnapshot) {
   claim has_taken_in(old self, saved, self)
 
@@ -127,8 +158,13 @@ pub fn Tree.take_in(edit self, saved: TreeSnapshot) {
     (@is_resting, @rest_presses) = (saved.is_resting, saved.rest_presses)
   }
 
-  @phrase = saved.phrase
-  @is_repeating = saved.is_repeating
+  if @phrase is none or (saved.phrase is not none and saved.phrase_changes >= @phrase_changes) {
+    @phrase = saved.phrase
+  }
+
+  if saved.repeat_changes >= @repeat_changes { @is_repeating = saved.is_repeating }
+  @phrase_changes = max(@phrase_changes, saved.phrase_changes)
+  @repeat_changes = max(@repeat_changes, saved.repeat_changes)
 }
 
 // An out-of-date save can't spoil a voice that's being kept.
