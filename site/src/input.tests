@@ -1,5 +1,8 @@
+import json
 import test_tabs { css, wait }
-import ./playing { hold_for, lit_pads, open_page, text_of, tiles_eaten }
+import ./playing { hold_for, lit_pads, open_page, open_saved, text_of, tiles_eaten }
+import ./rules/saves { three_trees }
+import ./rules/snapshot { Snapshot }
 
 with test_tabs
 
@@ -78,4 +81,13 @@ test "rested termites eat nothing, and Space doesn't press their button again" {
   tab.key_up("r")
   hold_for(tab, "space", 5s)
   expect tiles_eaten(tab) > 0
+}
+
+test "a held key doesn't go on to play a trunk that another tab brings to the front" {
+  set_time_limit(120s)
+  tab = open_saved(json.encode(three_trees()))
+  tab.key_down("d")
+  tab.store(:local, "grove", json.encode(Snapshot { ..three_trees(), front: 0, choices: 1 }))
+  wait(4s)
+  expect tiles_eaten(tab) == 1
 }
