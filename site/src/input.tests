@@ -1,6 +1,6 @@
 import json
 import test_tabs { css, wait }
-import ./playing { hold_for, lit_pads, open_page, open_saved, text_of, tiles_eaten }
+import ./playing { hold_for, in_tree, lit_pads, open_page, open_saved, text_of, tiles_eaten }
 import ./rules/saves { three_trees }
 import ./rules/snapshot { Snapshot }
 
@@ -90,4 +90,27 @@ test "a held key doesn't go on to play a trunk that another tab brings to the fr
   tab.store(:local, "grove", json.encode(Snapshot { ..three_trees(), front: 0, choices: 1 }))
   wait(4s)
   expect tiles_eaten(tab) == 1
+}
+
+type Event = leave | choose | chosen_elsewhere | felled_elsewhere | shifted_elsewhere | same_save
+
+test "a breath lasts for just as long as its trunk is in front" {
+  set_time_limit(120s)
+  tab = open_saved(json.encode(three_trees()))
+  played = text_of(tab, "[aria-current=true] .name span")
+  tab.key_down("d")
+  tab.finger_down(css(".stage"), 200.0, 200.0)
+  var saved = three_trees()
+  match each(Event.all) {
+    :leave => tab.press("n")
+    :choose => tab.press_in(in_tree(1, "Play"), "enter")
+    :chosen_elsewhere => (saved.front, saved.choices) = (0, 1)
+    :felled_elsewhere => saved.felled.push(saved.trees.remove(2).seed)
+    :shifted_elsewhere => saved.felled.push(saved.trees.remove(0).seed)
+    :same_save => {}
+  }
+
+  tab.store(:local, "grove", json.encode(saved))
+  is_in_front = text_of(tab, "[aria-current=true] .name span") == played
+  expect lit_pads(tab) == if is_in_front { ["Space", "D"] } else { [] }
 }
