@@ -52,6 +52,10 @@ pub fn toggle_pause() { @grove.set_paused(not @grove.is_paused) }
 
 pub fn fell(seed: Int) { @grove.fell(seed) }
 
-pub fn take_in(saved: Snapshot) { @grove.take_in(saved) }
+pub fn take_in(saved: Snapshot) {
+  played = @front.seed
+  @grove.take_in(saved)
+  if @front.seed != played { stop_playing() }
+}
 
 pub fn open(saved: Snapshot) { @grove = Grove.open(saved, @front.seed) }
