@@ -1,14 +1,16 @@
 // Serves the built site, and drives it in a real Chromium through the DevTools protocol.
 import { spawn, spawnSync } from "node:child_process"
 import { once } from "node:events"
-import { mkdtempSync, readFile, rmSync } from "node:fs"
+import { mkdtempSync, readFile, rmSync, writeFileSync } from "node:fs"
 import { createServer } from "node:http"
 import { tmpdir } from "node:os"
 import { extname, join } from "node:path"
+import { setTimeout as sleep } from "node:timers/promises"
 
 const contentTypes = { ".html": "text/html", ".js": "text/javascript", ".css": "text/css" }
+const usualFlags = ["--headless", "--no-sandbox", "--mute-audio", "--remote-debugging-pipe"]
 
-export function findChromium() {
+function findChromium() {
   const names = [process.env.CHROME, process.env.CHROME_PATH, "chromium", "google-chrome"]
   return names.find(name => name && spawnSync(name, ["--version"]).status === 0)
 }
@@ -40,33 +42,72 @@ function connect(browser) {
   })
 }
 
-// `prepare` runs in the page before the page's own script does.
-export async function withPage(chromium, folder, prepare, use) {
-  const server = await serve(folder)
-  const profile = mkdtempSync(join(tmpdir(), "hollowing-tree-"))
-  const flags = ["--headless", "--no-sandbox", "--mute-audio", "--remote-debugging-pipe"]
-  const browser = spawn(chromium, [...flags, `--user-data-dir=${profile}`], {
+async function launch(chromium, flags, address, prepare) {
+  // It has a process group of its own, so that all of its processes can be killed at once.
+  const browser = spawn(chromium, flags, {
     stdio: ["ignore", "ignore", "ignore", "pipe", "pipe"],
     timeout: 180_000,
+    detached: true,
   })
   const exited = once(browser, "exit")
-  try {
-    const call = connect(browser)
-    const { targetId } = await call("Target.createTarget", { url: "about:blank" })
-    const { sessionId } = await call("Target.attachToTarget", { targetId, flatten: true })
-    const send = (method, params) => call(method, params, sessionId)
-    const run = async code => {
-      const request = { expression: `(${code})()`, returnByValue: true, awaitPromise: true }
-      return (await send("Runtime.evaluate", request)).result.value
+  const call = connect(browser)
+  const { targetId } = await call("Target.createTarget", { url: "about:blank" })
+  const { sessionId } = await call("Target.attachToTarget", { targetId, flatten: true })
+  const send = (method, params) => call(method, params, sessionId)
+  await send("Page.enable")
+  await send("Page.addScriptToEvaluateOnNewDocument", { source: `(${prepare})()` })
+  await send("Page.navigate", { url: address })
+  return { send, kill: () => process.kill(-browser.pid, "SIGKILL") && exited }
+}
+
+// `prepare` runs in the page before the page's own script does. `observe` runs there for each look.
+export async function withPage({ prepare = () => {}, observe, flags = [] }, use) {
+  const chromium = findChromium()
+  if (!chromium) return writeFileSync(process.env.SKIP_FILE, "There's no Chromium here.")
+  const server = await serve(process.env.SITE)
+  const profile = mkdtempSync(join(tmpdir(), "hollowing-tree-"))
+  const start = () => launch(
+    chromium,
+    [...usualFlags, ...flags, `--user-data-dir=${profile}`],
+    `http://127.0.0.1:${server.address().port}/`,
+    prepare,
+  )
+
+  let browser
+  const send = (method, params) => browser.send(method, params)
+  const key = (type, key, code) => send("Input.dispatchKeyEvent", { type, key, code })
+  async function run(code) {
+    const request = { expression: `(${code})()`, returnByValue: true, awaitPromise: true }
+    return (await send("Runtime.evaluate", request)).result.value
+  }
+  const look = () => run(observe)
+  async function expect(what, holds) {
+    const deadline = Date.now() + 45_000
+    for (let now; !(now = await look()) || !holds(now); await sleep(100)) {
+      if (Date.now() > deadline) throw Error(`expected ${what}, but found ${JSON.stringify(now)}`)
     }
-    await send("Page.enable")
-    await send("Page.addScriptToEvaluateOnNewDocument", { source: `(${prepare})()` })
-    await send("Page.navigate", { url: `http://127.0.0.1:${server.address().port}/` })
-    await use({ send, run })
+    console.log(`ok: ${what}`)
+  }
+  // A call that's made just as the old page goes is refused, which only means "not yet".
+  async function reload() {
+    const openedAt = () => run(() => performance.timeOrigin)
+    const before = await openedAt()
+    await send("Page.reload")
+    for (let tries = 0; await openedAt().catch(() => before) === before; await sleep(100)) {
+      if (++tries > 450) throw Error("the page didn't reload")
+    }
+  }
+  async function killAndReopen() {
+    await browser.kill()
+    browser = await start()
+  }
+
+  try {
+    browser = await start()
+    await use({ send, run, key, look, expect, reload, killAndReopen })
   } finally {
-    browser.kill()
-    await exited
     server.close()
+    await browser?.kill()
     rmSync(profile, { recursive: true, force: true, maxRetries: 10 })
   }
 }
