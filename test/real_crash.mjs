@@ -15,7 +15,15 @@ function observe() {
   return { rows, phrases, eaten: parseInt(document.querySelector(".eaten")?.textContent) }
 }
 
-await withPage({ observe }, async ({ run, key, look, expect, killAndReopen }) => {
+function fillLocalStorage() {
+  for (let size = 1 << 23; size > 0; size >>= 1) {
+    try {
+      localStorage.filler = (localStorage.filler ?? "") + "x".repeat(size)
+    } catch {}
+  }
+}
+
+await withPage({ observe }, async ({ run, key, look, expect, reload, killAndReopen }) => {
   async function expectToOutlastCrash(what) {
     await sleep(4000)
     const before = await look()
@@ -42,4 +50,14 @@ await withPage({ observe }, async ({ run, key, look, expect, killAndReopen }) =>
   await run(() => document.querySelector("dialog .danger").click())
   await expect("a tree to be felled", now => now.rows.length === 1)
   await expectToOutlastCrash("a felling")
+
+  // The new phrase doesn't fit in local storage, so only the spare copy has these bites.
+  await run(fillLocalStorage)
+  await key("keyDown", "d", "KeyD")
+  await expect("more tiles to fall", now => now.eaten > 3)
+  await key("keyUp", "d", "KeyD")
+  await sleep(4000)
+  const { eaten } = await look()
+  await reload()
+  await expect("bites to outlast full storage", now => now.eaten === eaten && !now.phrases[0])
 })

@@ -5,6 +5,7 @@ import widgets/toasts
 import ./rules/rescue { Rescue }
 import ./rules/snapshot { Snapshot }
 import ./session
+import ./spare
 
 const key = "grove"
 
@@ -13,6 +14,8 @@ live saved = storage.slot(key, Snapshot {}, on.outside_change: take_in())
 // What this tab last read or wrote, and the grove in that text unless it's damaged.
 var stored_text: Text? = none
 var stored: Snapshot? = none
+
+var has_loaded = false
 
 // A change to any of these is saved at once, before another tab can save over it.
 live switches = (
@@ -32,19 +35,26 @@ fn read_storage() -> Bool {
 }
 
 // If the slot can't read the text either, it keeps a copy under "grove.unread" at the next save.
-fn open() {
-  _ = read_storage()
-  if @stored is some(whole) { return session.open(whole) }
+fn open_what_is_left(spare_copy: Snapshot?) {
+  if spare_copy is some(whole) { session.open(whole) }
   found = Rescue.of(@stored_text else return)
-  session.open(found.saved)
-  toasts.show(found.notice(), kind: :warning, duration: 0s)
+  if spare_copy is none {
+    session.open(found.saved)
+    warn(found.notice())
+  } else {
+    session.take_in(found.saved)
+    warn("Your saved grove was damaged, so it was opened from a spare copy.")
+  }
 }
 
+fn warn(notice: Str) { toasts.show(notice, kind: :warning, duration: 0s) }
+
 fn take_in() {
-  if read_storage() and @stored is some(whole) { session.take_in(whole) }
+  if @has_loaded and read_storage() and @stored is some(whole) { session.take_in(whole) }
 }
 
 fn save() {
+  if not @has_loaded { return }
   @saved.read_again()
   take_in()
 
@@ -54,21 +64,28 @@ fn save() {
     return
   }
 
+  text = json.encode(latest)
+  spare.write_copy(text)
   @saved.set(latest)
   if @saved.has_failed { return }
 
   // The slot skips a value that it has saved before, even if that has since been damaged.
-  text = json.encode(latest)
   if @stored is none and not Storage.set(:local, key, text) { return }
   (@stored_text, @stored) = (text, latest)
 }
 
 pub view Keeper() {
-  var has_loaded = false
-
+  // A whole save opens without waiting for the spare copy, which can only add to it.
   task load {
-    open()
-    @has_loaded = true
+    _ = read_storage()
+    if @stored is some(whole) {
+      session.open(whole)
+      @has_loaded = true
+      session.take_in(await spare.read_copy() else return)
+    } else {
+      open_what_is_left(await spare.read_copy())
+      @has_loaded = true
+    }
   }
 
   task save_often {

@@ -249,3 +249,37 @@ test "a whole save opens with no notice, and an open tab mends any damage to it"
   tab.reload()
   expect eaten_from_each(tab) == [1, 2, 3]
 }
+
+test "a save that's lost, behind or damaged is made good from the spare copy" {
+  set_time_limit(120s)
+  (text, is_damaged) = each<(Text?, Bool)>(
+    (none, false),
+    (json.encode(Snapshot { trees: three_trees().trees[..1] }), false),
+    (damaged(`"seed":102`, `"seed"x102`), true),
+    ("sawdust", true),
+  )
+
+  earlier = open_saved(json.encode(three_trees()))
+  earlier.press("r")
+  wait(1s)
+  made = saved_grove(earlier)
+  earlier.close()
+  tab = open_saved(text)
+  expect saved_grove(tab).trees == made.trees
+  expect tab.has_text(css("body"), "opened from a spare copy") == is_damaged
+}
+
+test "a spare copy that's behind undoes nothing, even if the save is damaged" {
+  set_time_limit(120s)
+  tab = open_saved(json.encode(three_trees()))
+  tab.store_file("grove.spare", json.encode(three_trees()).bytes)
+  tab.close()
+  var later = Snapshot { ..three_trees(), choices: 1 }
+  later.felled.push(later.trees.remove(1).seed)
+  edit first = later.trees[0]
+  _ = first.trunk.bite(Spot { ring: 9, side: :left })
+  (first.is_resting, first.rest_presses) = (true, 1)
+  (first.phrase, first.phrase_changes) = (three_trees().trees[1].phrase, 1)
+  reopened = open_saved(json.encode(later) + each("", "sawdust"))
+  expect saved_grove(reopened).trees == later.trees and eaten_from_each(reopened) == [2, 3]
+}

@@ -6,7 +6,7 @@ import ./rules/snapshot { Snapshot }
 pub fn open_page() -> BrowserTab { visit_page(open_blank_tab()) }
 
 // Opens the page on what an earlier visit saved.
-pub fn open_saved(text: Str) -> BrowserTab {
+pub fn open_saved(text: Str?) -> BrowserTab {
   tab = open_blank_tab()
   tab.store(:local, "grove", text)
   visit_page(tab)
