@@ -20,10 +20,9 @@ const observe = () => ({ isOpen: "grove" in localStorage, wasReset: window.wasRe
 
 await withPage({ prepare, observe, flags }, async ({ send, expect }) => {
   async function stillPicture() {
-    for (let tries = 0, last; tries < 30; tries++, await sleep(1500)) {
-      const { data } = await send("Page.captureScreenshot")
-      if (data === last) return data
-      last = data
+    for (const shots = []; shots.length < 30; await sleep(1500)) {
+      shots.unshift((await send("Page.captureScreenshot")).data)
+      if (shots[0] === shots[1] && shots[0] === shots[2]) return shots[0]
     }
     throw Error("the picture never came to rest")
   }

@@ -7,6 +7,9 @@ import ./picture/layout { Stage }
 import ./picture/scene { Scene }
 import ./session
 
+// A reset of the browser's graphics wipes every canvas, including the scene's painted sheets.
+var is_wiped = false
+
 fn measure(canvas: HTMLCanvasElement) -> Stage {
   Stage {
     width: F64(canvas.client_width),
@@ -20,11 +23,13 @@ fn set_scene(canvas: HTMLCanvasElement) -> Scene {
   size = measure(canvas)
   canvas.width = (size.width * size.pixel_ratio).round()
   canvas.height = (size.height * size.pixel_ratio).round()
+  @is_wiped = false
   Scene(size)
 }
 
 fn animate(canvas: HTMLCanvasElement) {
   pen = canvas.get_context("2d") else return
+  canvas.on_contextrestored(_ => @is_wiped = true)
   var picture = set_scene(canvas)
   var last_frame = await Window.next_frame()
   loop {
@@ -34,7 +39,7 @@ fn animate(canvas: HTMLCanvasElement) {
     seconds = min(now - last_frame, 250.0) / 1000.0
     last_frame = now
     bites = session.advance(seconds)
-    if measure(canvas) != picture.stage { picture = set_scene(canvas) }
+    if @is_wiped or measure(canvas) != picture.stage { picture = set_scene(canvas) }
     picture.advance(session.grove, session.breaths(), bites, seconds)
     picture.draw(pen, session.grove)
   }
