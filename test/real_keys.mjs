@@ -1,11 +1,42 @@
 #!/usr/bin/env node
-// Presses keys as other keyboards send them, which a page test can't.
+// Presses every key as several keyboards send it, which a page test can't.
 import { withPage } from "./support/chromium.mjs"
 
-const observe = () => ({ isResting: document.querySelector("[aria-label^=Rest]")?.ariaPressed })
+// What each keyboard types for the page's seven letters, and where those keys are.
+const letters = "ASDFRNP"
+const keyboards = {
+  "English": { typed: "asdfrnp" },
+  "Caps Lock": { typed: "ASDFRNP" },
+  "Shift": { typed: "ASDFRNP", modifiers: 8 },
+  "Dvorak": { typed: "asdfrnp", codes: ["KeyA", "Semicolon", "KeyH", "KeyY", "KeyO", "KeyL", "KeyR"] },
+  "Russian": { typed: "фывактз" },
+  "Greek": { typed: "ασδφρνπ" },
+}
 
-await withPage({ observe }, async ({ key, expect }) => {
-  await expect("the page to open", now => now.isResting === "false")
-  await key("keyDown", "к", "KeyR")
-  await expect("R to rest the termites on a Russian keyboard", now => now.isResting === "true")
+function observe() {
+  return {
+    lit: [...document.querySelectorAll(".pad[aria-pressed=true] kbd")].map(cap => cap.textContent).join(),
+    isResting: document.querySelector("[aria-current=true] [aria-label^=Rest]")?.ariaPressed === "true",
+    trees: document.querySelectorAll(".roster li").length,
+    isPaused: document.querySelector(".roster header button")?.textContent.startsWith("Resume"),
+  }
+}
+
+await withPage({ observe }, async ({ send, look, expect }) => {
+  await expect("the page to open", now => now.trees === 1)
+  for (const [name, { typed, codes, modifiers }] of Object.entries(keyboards)) {
+    async function press(letter, job, isDone) {
+      const at = letters.indexOf(letter)
+      const event = { key: typed[at], code: codes?.[at] ?? `Key${letter}`, modifiers }
+      await send("Input.dispatchKeyEvent", { type: "keyDown", ...event })
+      await expect(`${letter} to ${job} (${name})`, isDone)
+      await send("Input.dispatchKeyEvent", { type: "keyUp", ...event })
+    }
+
+    const { trees } = await look()
+    await press("R", "rest the termites", now => now.isResting)
+    for (const letter of "ASDF") await press(letter, "play", now => now.lit === letter)
+    await press("N", "begin another tree", now => now.trees === trees + 1 && !now.isPaused)
+    await press("P", "pause", now => now.isPaused)
+  }
 })
