@@ -1,6 +1,7 @@
 // The things that are done by one press, each of which has a button and a key.
 import icons { Icon }
 import widgets/shortcuts { Command, Listener }
+import ./input
 import ./session
 
 type Order = rest | leave | pause
@@ -30,7 +31,8 @@ live keys = [
 
 pub fn key_down(event: KeyEvent) {
   if event.repeat { return }
-  match @listener.press(event, @keys) else return {
+  named = KeyEvent { ..event, key: input.name_of(event), shift: false }
+  match @listener.press(named, @keys) else return {
     :rest => session.toggle_rest(session.front.seed)
     :leave => if @can_leave { session.leave() }
     :pause => if @can_pause { session.toggle_pause() }

@@ -24,13 +24,14 @@ task let_go_when_away {
 }
 
 // A key is known by its letter, or on a keyboard that has other letters, by its place.
-fn control_for(event: KeyEvent) -> Control? {
-  for control in Control.all {
-    if event.key.equals_no_case_ascii(control.key_cap) { return control }
-  }
+pub fn name_of(event: KeyEvent) -> Text {
+  letter = event.key.lower_ascii()
+  if letter.bytes is ['a'..='z'] { return letter }
+  (event.code.strip_prefix("Key") else event.code).lower_ascii()
+}
 
-  if event.key.lower_ascii().bytes is ['a'..='z'] { return none }
-  Control.all.first_where(control => control.code == event.code)
+fn control_for(event: KeyEvent) -> Control? {
+  Control.all.first_where(control => control.key_cap.lower_ascii() == name_of(event))
 }
 
 pub fn key_down(event: KeyEvent) {

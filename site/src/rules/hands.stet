@@ -2,12 +2,12 @@
 // and it sounds until the last of them lets go.
 import ./gesture { Gesture, Mouth }
 
-pub table Control | label: Str  | key_cap: Str | code: Str {
-  drone           | "Drone"     | "Space"      | "Space"
-  pulse           | "Pulse"     | "A"          | "KeyA"
-  flutter         | "Flutter"   | "S"          | "KeyS"
-  hoot            | "Hoot"      | "D"          | "KeyD"
-  high_hoot       | "High hoot" | "F"          | "KeyF"
+pub table Control | label: Str  | key_cap: Str {
+  drone           | "Drone"     | "Space"
+  pulse           | "Pulse"     | "A"
+  flutter         | "Flutter"   | "S"
+  hoot            | "Hoot"      | "D"
+  high_hoot       | "High hoot" | "F"
 }
 
 pub type Holder = keyboard(code: Text) | pointer(id: Int)
