@@ -1,6 +1,8 @@
 import json
 import test_tabs { css, wait }
-import ./playing { hold_for, in_tree, lit_pads, open_page, open_saved, text_of, tiles_eaten }
+import ./playing {
+  hold_for, in_tree, lit_pads, open_page, open_saved, saved_grove, text_of, tiles_eaten,
+}
 import ./rules/saves { three_trees }
 import ./rules/snapshot { Snapshot }
 
@@ -40,6 +42,14 @@ test "the lips sit under the pointer, and open toward the top" {
   expect (low.y + low.height / 2.0).is_near(600.0, 1.0)
   tab.press("up")
   expect tab.bounding_box(css(".lips")).height > low.height
+}
+
+test "Shift and an arrow move the tongue between two overtones" {
+  tab = open_page()
+  tab.press("shift+right")
+  tab.press("space")
+  tab.press("n")
+  expect saved_grove(tab).trees[0].phrase?.gesture_at(0).mouth.tongue == 210
 }
 
 test "a press on the stage or a pad ends when it lifts, wherever it has slid to" {
