@@ -1,5 +1,5 @@
 import json
-import test_tabs { css, wait }
+import test_tabs { BrowserTab, css, wait }
 import ./playing {
   hold_for, in_tree, lit_pads, open_page, open_saved, saved_grove, text_of, tiles_eaten,
 }
@@ -50,6 +50,29 @@ test "Shift and an arrow move the tongue between two overtones" {
   tab.press("space")
   tab.press("n")
   expect saved_grove(tab).trees[0].phrase?.gesture_at(0).mouth.tongue == 210
+}
+
+fn lips_at(tab: BrowserTab) -> (F64, F64) {
+  lips = tab.bounding_box(css(".lips"))
+  (lips.x + lips.width / 2.0, lips.y + lips.height / 2.0)
+}
+
+test "the keys can bring the lips to wherever the pointer can" {
+  set_time_limit(120s)
+  tab = open_page()
+  (x, y) = each((240.0, 440.0), (352.0, 530.0), (381.0, 415.0))
+  for _ in 0..10 {
+    (across, down) = lips_at(tab)
+    if not across.is_near(x, 9.0) {
+      tab.press(if across < x { "shift+right" } else { "shift+left" })
+    }
+
+    if not down.is_near(y, 9.0) {
+      tab.press(if down < y { "shift+down" } else { "shift+up" })
+    }
+  }
+
+  expect lips_at(tab).0.is_near(x, 9.0) and lips_at(tab).1.is_near(y, 9.0)
 }
 
 test "a press on the stage or a pad ends when it lifts, wherever it has slid to" {
