@@ -35,7 +35,8 @@ view Page() {
       <h1>"The Hollowing Tree"</h1>
       <pads.Pads/>
       <p class="how">
-        "The pointer or the arrow keys shape your mouth: across to lean on an overtone, up to open wide."
+        "The pointer or the arrow keys shape your mouth: across to lean on an overtone, up to open wide. "
+        "Shift makes the steps finer."
       </p>
       <readout.Readout/>
       <commands.TrunkCommands/>

@@ -39,10 +39,10 @@ pub fn key_down(event: KeyEvent) {
   if event.meta { let_go_of_all() }
   if event.meta or event.ctrl or event.alt { return }
   match event.key {
-    "ArrowLeft" => nudge_mouth(-1, 0)
-    "ArrowRight" => nudge_mouth(1, 0)
-    "ArrowUp" => nudge_mouth(0, 20)
-    "ArrowDown" => nudge_mouth(0, -20)
+    "ArrowLeft" => nudge_mouth(-1, 0, event.shift)
+    "ArrowRight" => nudge_mouth(1, 0, event.shift)
+    "ArrowUp" => nudge_mouth(0, 1, event.shift)
+    "ArrowDown" => nudge_mouth(0, -1, event.shift)
     else => {
       control = control_for(event) else return
       if not event.repeat { hold(:keyboard(event.code), control) }
@@ -60,12 +60,16 @@ pub fn key_up(event: KeyEvent) {
   let_go(:keyboard(event.code))
 }
 
-fn nudge_mouth(overtones: Int, jaw: Int) {
+// A step lands squarely on an overtone, and a fine one goes a tenth as far.
+fn nudge_mouth(across: Int, up: Int, is_fine: Bool) {
   mouth = session.player.mouth
-  shape_mouth(Mouth {
-    tongue: ((mouth.nearest_overtone() + overtones) * 100).clamp(0, highest_tongue),
-    jaw: (mouth.jaw + jaw).clamp(0, 100),
-  })
+  (tongue, jaw) = if is_fine {
+    (mouth.tongue + across * 10, mouth.jaw + up * 2)
+  } else {
+    ((mouth.nearest_overtone() + across) * 100, mouth.jaw + up * 20)
+  }
+
+  shape_mouth(Mouth { tongue: tongue.clamp(0, highest_tongue), jaw: jaw.clamp(0, 100) })
 }
 
 // Each overtone has an equal strip of the stage, and the jaw opens toward the top.
