@@ -21,7 +21,8 @@ function observe() {
   const levels = new Float32Array(ear.frequencyBinCount)
   ear.getFloatFrequencyData(levels)
   const decibels = Math.max(...levels, -200)
-  return { shown, widths, decibels, hz: levels.indexOf(decibels) * ear.context.sampleRate / ear.fftSize }
+  const hz = levels.indexOf(decibels) * ear.context.sampleRate / ear.fftSize
+  return { shown, widths, decibels, hz, hint: document.querySelector(".hint").textContent }
 }
 
 export const sounds = (now, hz) => now.decibels > -55 && Math.abs(now.hz - hz) < 4
