@@ -1,16 +1,26 @@
 #!/usr/bin/env node
-// Stops the sound, as a phone does for a call, and checks what the page says about it.
+// Stops the sound, as a phone does for a call. However the browser then answers, the page has to
+// ask for a tap for just as long as it's silent.
 import { listenTo, sounds } from "./support/ear.mjs"
 
+const answers = {
+  "no answer": () => new Promise(() => {}),
+  "a refusal": () => Promise.reject(new DOMException("", "InvalidStateError")),
+  "a late refusal": () => new Promise((_, refuse) => setTimeout(refuse, 300, Error("no device"))),
+}
+
 await listenTo(async ({ run, key, expect }) => {
+  const isPlaying = now => sounds(now, 294) && now.hint.startsWith("The termites are resting")
   await expect("the page to open", now => now.shown.length === 8)
   await key("keyDown", "r", "KeyR")
   await key("keyDown", "d", "KeyD")
-  await expect("a hoot", now => sounds(now, 294))
-  await run(() => ear.context.suspend())
-  await run(() => { ear.context.resume = () => Promise.reject(new DOMException("", "InvalidStateError")) })
-  await key("keyDown", "x", "KeyX")
-  await run(() => delete ear.context.resume)
-  await key("keyDown", "f", "KeyF")
-  await expect("the sound and the usual hint", now => sounds(now, 490) && now.hint.includes("resting"))
+  await expect("a hoot", isPlaying)
+  for (const [name, answer] of Object.entries(answers)) {
+    await run(`() => { ear.context.resume = ${answer}; return ear.context.suspend() }`)
+    await key("keyDown", "x", "KeyX")
+    await expect(`a tap to be asked for after ${name}`, now => now.hint.startsWith("Tap once"))
+    await run(() => delete ear.context.resume)
+    await key("keyDown", "x", "KeyX")
+    await expect("the sound and the usual hint to come back", isPlaying)
+  }
 })
