@@ -7,9 +7,10 @@ import ./session
 
 pub var is_unavailable = false
 
-// A phone holds the sound back until the first finger has lifted.
-pub live is_held_back = resume.running and @has_waited
+// A phone holds the sound back until the first finger has lifted, and may refuse it during a call.
+pub live is_held_back = @was_refused or (resume.running and @has_waited)
 var has_waited = false
+var was_refused = false
 
 var audio: AudioContext? = none
 
@@ -35,13 +36,14 @@ pub fn wake() {
 
   context = @audio else AudioContext()
   @audio = context
+  @was_refused = false
   if context.state != :running { resume(context) }
 }
 
 action resume(context: AudioContext) {
   restart if running
 
-  await context.resume() catch _ { @is_unavailable = true }
+  await context.resume() catch _ { @was_refused = true }
 }
 
 task notice_delay {
