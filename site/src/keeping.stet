@@ -36,6 +36,7 @@ fn read_storage() -> Bool {
 
 // If the slot can't read the text either, it keeps a copy under "grove.unread" at the next save.
 fn open_what_is_left(spare_copy: Snapshot?) {
+  @has_loaded = true
   if spare_copy is some(whole) { session.open(whole) }
   found = Rescue.of(@stored_text else return)
   if spare_copy is none {
@@ -81,11 +82,19 @@ pub view Keeper() {
     if @stored is some(whole) {
       session.open(whole)
       @has_loaded = true
-      session.take_in(await spare.read_copy() else return)
-    } else {
-      open_what_is_left(await spare.read_copy())
-      @has_loaded = true
     }
+
+    spare_copy = await spare.read_copy()
+    if not @has_loaded { return open_what_is_left(spare_copy) }
+    session.take_in(spare_copy else return)
+  }
+
+  // Saving mustn't wait for ever on a browser that never answers.
+  task stop_waiting {
+    run while not @has_loaded
+
+    await sleep(5s)
+    open_what_is_left(none)
   }
 
   task save_often {

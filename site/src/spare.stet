@@ -12,22 +12,10 @@ var written = ""
 var is_out_of_reach = false
 
 pub fn read_copy() -> Snapshot? {
-  text = await race(() => await read_text(), () => {
-    await sleep(3s)
-    none
-  })
-
-  @is_out_of_reach = text is none
-  rescue.read_whole(try text)
-}
-
-// This is empty if there's nothing worth keeping, and none if the browser can't say.
-fn read_text() -> Text? {
-  match await Storage.get_file(key) {
-    :found(file) => (await Files.read_text(file)) else ""
-    :missing => ""
-    :failed(_) => none
-  }
+  answer = await Storage.get_file(key)
+  @is_out_of_reach = answer is :failed(_)
+  :found(file) = answer else return none
+  rescue.read_whole(try await Files.read_text(file))
 }
 
 pub action write_copy(text: Text) {
