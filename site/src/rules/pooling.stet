@@ -68,6 +68,9 @@ pub fn add_newcomers(edit trees: List<Tree>, saved: Snapshot, felled: Set<Int>) 
 
     is_known = felled.has(kept.seed) or trees.any(one => one.seed == kept.seed)
     if is_known or trees.size == most_trees { continue }
+
+    // An earlier tree with this seed would already have been added.
+    prove saved.tree(kept.seed) is some(first) and identical(first, kept)
     index = trees.find_where(one => one.seed > kept.seed) else trees.size
     trees.insert(index, Tree.restore(kept))
   }
