@@ -6,13 +6,18 @@ import ./speaker
 live advice = next_step()
 
 fn next_step() -> Text {
+  trouble = sound_trouble()
+  if not session.grove.has_two_phrases() { return trouble else grove_advice() else trunk_advice() }
+  choices = "Leave it repeating to keep the new phrase, or press its repeat switch for the old one."
+  if trouble is some(first) { "{first} {choices}" } else { choices }
+}
+
+fn sound_trouble() -> Text? {
   if speaker.is_unavailable {
     return "This browser can't make the sound here. It needs Web Audio and https."
   }
 
-  if speaker.is_held_back { return "Tap once to let the sound in." }
-
-  grove_advice() else trunk_advice()
+  if speaker.is_held_back { "Tap once to let the sound in." } else { none }
 }
 
 fn grove_advice() -> Text? {

@@ -27,13 +27,11 @@ test "a stray tap on a full grove doesn't cost the front tree its phrase" {
 
   tab.reload()
   tab.tap(css(".stage"))
-  expect repeated(tab, 7) is none
-  was_offered_both = offers_both(tab)
+  expect repeated(tab, 7) is none and offers_both(tab) and tab.is_visible("Resume")
   tab.reload()
   expect repeated(tab, 7) is none and not offers_both(tab)
   tab.click(in_tree(7, "Repeat"))
   expect repeated(tab, 7) == "5 beats of drone"
-  expect was_offered_both
 }
 
 test "Leave replaces a kept phrase, and the repeat switch brings it back" {

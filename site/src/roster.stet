@@ -48,7 +48,7 @@ view Row(member: Tree) {
     <button
       class="plain toggle"
       aria-label="Repeat {@name}"
-      data-tip="Repeat its last phrase"
+      data-tip="Repeat its phrase"
       aria-pressed={member.is_repeating}
       disabled={member.phrase is none}
       on.click={session.toggle_repeat(member.seed)}

@@ -1,6 +1,6 @@
 // All the trees. The one in front is played, and each of the others may repeat its last phrase.
 import ./gesture { Gesture }
-import ./phrase { Recorder, Source }
+import ./phrase { Phrase, Recorder, Source }
 import ./pooling { has_caught_up, is_in_order, stands }
 import ./snapshot { Seed, Snapshot }
 import ./tree { Bite, Tree, is_saved_as }
@@ -21,6 +21,9 @@ pub type Grove {
   // fewer is behind, and has no say in those.
   choices: Int = 0,
   recorder: Recorder = Recorder(),
+  // The last phrase that was played since this trunk came to the front, or was set repeating. No
+  // save holds it.
+  new_playing: Phrase? = none,
 }
   claim 0 <= @front < @trees.size <= most_trees
   // No two trees have the same seed, and nor will the next.
@@ -29,10 +32,14 @@ pub type Grove {
   // A felled tree isn't standing, and won't be begun again.
   claim every i in 0..@trees.size { not @felled.has(@trees[i].seed) }
   claim every seed in @felled { seed < @next_seed }
+  claim @new_playing is none or not @trees[@front].is_repeating
   claim every method { hollows_kept(old self, self) }
   claim every method except [fell, take_in] { identical(@felled, old @felled) }
   claim every method except [toggle_rest, take_in] { rests_kept(old self, self) }
-  claim every method except [hear, end_phrase, take_in] { phrases_kept(old self, self) }
+  claim every method except [hear, end_phrase, take_over, leave, take_in] {
+    phrases_stay(old self, self)
+  }
+  claim every method except [leave, take_in] { kept_phrases_stay(old self, self) }
   // Only the player sets a silent grove sounding.
   claim every method except [leave, toggle_repeat, set_paused] {
     if @is_sounding() { (old self).is_sounding() }
@@ -74,10 +81,23 @@ spec fn rests_kept(earlier: Grove, later: Grove) -> Bool {
   }
 }
 
-spec fn phrases_kept(earlier: Grove, later: Grove) -> Bool {
+spec fn phrases_stay(earlier: Grove, later: Grove) -> Bool {
   every was in earlier.trees {
     every now in later.trees {
       if now.seed == was.seed { identical(now.phrase, was.phrase) }
+    }
+  }
+}
+
+// A kept phrase is still kept, and its count is the same, so it has no more say in another tab.
+spec fn kept_phrases_stay(earlier: Grove, later: Grove) -> Bool {
+  every was in earlier.trees {
+    every now in later.trees {
+      if now.seed == was.seed and was.standing() == :kept {
+        now.standing() == :kept
+          and identical(now.phrase, was.phrase)
+          and now.phrase_changes == was.phrase_changes
+      }
     }
   }
 }
@@ -98,6 +118,11 @@ pub fn Grove.is_full(self) -> Bool { @trees.size == most_trees }
 pub fn Grove.has_repeats(self) -> Bool { @trees.any(one => one.is_repeating) }
 
 pub fn Grove.is_sounding(self) -> Bool { @has_repeats() and not @is_paused }
+
+// Whether the front trunk has both a kept phrase and new playing.
+pub fn Grove.has_two_phrases(self) -> Bool {
+  @trees[@front].standing() == :kept and @new_playing is not none
+}
 
 pub fn Grove.index_of(self, seed: Int) -> Int? { @trees.find_where(one => one.seed == seed) }
 
@@ -131,14 +156,22 @@ pub fn Grove.sound(edit self, breaths: [Gesture], seconds: F64) -> List<List<Bit
 pub fn Grove.hear(edit self, now_ms: Int, played: Gesture) {
   claim untouched(old @trees, @trees)
 
-  // Only a breath changes a phrase, and only on the trunk that it's blown through.
+  claim (@trees[@front].standing() == :kept) == ((old @trees)[@front].standing() == :kept)
+
+  // Only a breath changes a draft, and only on the trunk that it's blown through.
   spec is_breath = played.is_sounding() or (old @recorder).is_sounding()
   claim every i, was in old @trees { (is_breath and i == @front) or identical(@trees[i], was) }
 
   if not played.is_sounding() and not @recorder.is_sounding() { return }
   @recorder.hear(now_ms, played)
-  if played.is_sounding() { @trees[@front].set_repeating(false) }
-  if @recorder.phrase(now_ms) is some(last) { @trees[@front].learn(last) }
+  @take_over(now_ms)
+}
+
+fn Grove.take_over(edit self, now_ms: Int) {
+  last = @recorder.phrase(now_ms) else return
+  @trees[@front].set_repeating(false)
+  @trees[@front].learn(last)
+  @new_playing = last
 }
 
 // Ends the phrase here, even if a key is still down.
@@ -148,17 +181,30 @@ pub fn Grove.end_phrase(edit self, now_ms: Int) {
     ((old @recorder).is_sounding() and i == @front) or identical(@trees[i], was)
   }
 
-  if @recorder.is_sounding() and @recorder.phrase(now_ms) is some(last) {
-    @trees[@front].learn(last)
-  }
+  claim (@trees[@front].standing() == :kept) == ((old @trees)[@front].standing() == :kept)
 
+  if @recorder.is_sounding() { @take_over(now_ms) }
   @recorder = Recorder()
 }
 
-// Leaves the front tree repeating its last phrase, and begins another if there's room.
+// Leaves the front tree repeating the new playing, or else the phrase that it has, and begins
+// another if there's room.
 pub fn Grove.leave(edit self) {
   claim untouched(old @trees, @trees)
+  spec left = old @front
+  claim every i, was in old @trees { i == left or identical(@trees[i], was) }
+  claim if (old self).has_two_phrases() {
+    identical(@trees[left].phrase, old @new_playing)
+  } else {
+    identical(@trees[left].phrase, (old @trees)[left].phrase)
+  }
 
+  claim if @trees[left].phrase is not none {
+    @trees[left].is_repeating and @trees[left].standing() == :kept
+  }
+
+  if @has_two_phrases() and @new_playing is some(last) { @trees[@front].keep(last) }
+  @new_playing = none
   if @trees[@front].phrase is none { return }
   @trees[@front].set_repeating(true)
   @set_paused(false)
@@ -183,7 +229,9 @@ fn Grove.unused_seed(self) -> Int {
 pub fn Grove.take_up(edit self, seed: Int) {
   claim identical(@trees, old @trees)
 
-  @front = @index_of(seed) else return
+  index = @index_of(seed) else return
+  if index != @front { @new_playing = none }
+  @front = index
   @choices += 1
   @recorder = Recorder()
 }
@@ -208,6 +256,7 @@ pub fn Grove.toggle_repeat(edit self, seed: Int) {
   index = @index_of(seed) else return
   is_repeating = not @trees[index].is_repeating and @trees[index].phrase is not none
   @trees[index].set_repeating(is_repeating)
+  if index == @front { @new_playing = none }
   if is_repeating { @set_paused(false) }
 }
 
@@ -335,6 +384,7 @@ pub fn Grove.take_in(edit self, saved: Snapshot) {
   may_sound = @is_sounding() and not (is_ahead and saved.was_sounding)
   front = pooling.front_after(trees, played, saved, is_behind)
   if trees[front].seed != played { @recorder = Recorder() }
+  if trees[front].seed != played or trees[front].is_repeating { @new_playing = none }
   (@trees, @front, @next_seed, @felled) = (trees, front, next_seed, felled)
   @choices = max(@choices, saved.choices)
   if @has_repeats() and not may_sound { @is_paused = true }

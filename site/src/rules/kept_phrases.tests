@@ -79,6 +79,9 @@ test "each trunk has the phrase and the switch that the model gives it" (steps: 
       expect phrase_in(session.here, row) == (music.kept else music.played)
       expect session.here.trees[row].is_repeating == music.is_on
     }
+
+    front = session.model.trees[session.model.front]
+    expect session.here.has_two_phrases() == (front.kept is not none and front.played is not none)
   }
 }
 
@@ -101,4 +104,14 @@ test "however far behind another tab is, and however long it plays, no kept phra
     if music.kept is none { continue }
     expect phrase_in(session.here, row) == music.kept and phrase_in(there, row) == music.kept
   }
+}
+
+test "a press of the repeat switch in another tab drops the new playing here" {
+  var session = Session {}
+  for deed in [Deed.play, :repeat, :play] { session.act(deed, 0) }
+  var there = Grove.open(session.here.snapshot(), 5)
+  there.toggle_repeat(100)
+  session.here.take_in(there.snapshot())
+  session.here.leave()
+  expect phrase_in(session.here, 0) == 1
 }

@@ -30,6 +30,14 @@ fn held_at(cues: [Cue], ms: Int) -> Gesture {
   cue.gesture.after(ms - cue.at_ms)
 }
 
+// How firm a trunk's phrase is. It's a draft until it has been set repeating, and kept from then
+// on.
+pub type Standing = missing | draft | kept
+
+pub fn Standing.of(phrase: Phrase?, is_draft: Bool) -> Standing {
+  if phrase is none { :missing } else if is_draft { :draft } else { :kept }
+}
+
 // Who is blowing through a trunk. The sound and the termites both go by this.
 pub type Source = player | repeating(Phrase) | nobody
 

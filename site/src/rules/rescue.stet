@@ -26,7 +26,7 @@ pub fn read_whole(text: Str) -> Snapshot? {
 
 fn is_plausible(kept: TreeSnapshot) -> Bool {
   [kept.rest_presses, kept.phrase_changes, kept.repeat_changes].all(is_count)
-    and (kept.phrase is not none or not kept.is_repeating)
+    and (kept.standing() == :kept or not kept.is_repeating)
 }
 
 fn is_count(number: Int) -> Bool { 0 <= number < largest_count }
@@ -63,9 +63,11 @@ fn up_to_break(text: Str) -> Text {
   json.complete_partial(text.first_bytes(error.offset else text.size)) else ""
 }
 
-// Termites whose switch can't be read are rested, since what they'd eat can't be put back.
+// Termites whose switch can't be read are rested, since what they'd eat can't be put back. A
+// phrase counts as kept unless it's plainly a draft.
 fn read_tree(node: Node) -> TreeSnapshot? {
   phrase = json.try_decode<Phrase>(node.at("phrase").json())
+  is_repeating = phrase is not none and node.at("is_repeating").as_bool() == true
   TreeSnapshot {
     seed: try read_count(node.at("seed")),
     trunk: try json.try_decode<Trunk>(node.at("trunk").json()),
@@ -73,7 +75,8 @@ fn read_tree(node: Node) -> TreeSnapshot? {
     rest_presses: read_count(node.at("rest_presses")) else 0,
     phrase_changes: read_count(node.at("phrase_changes")) else 0,
     repeat_changes: read_count(node.at("repeat_changes")) else 0,
-    is_repeating: phrase is not none and node.at("is_repeating").as_bool() == true,
+    is_draft: not is_repeating and node.at("is_draft").as_bool() == true,
+    is_repeating,
     phrase,
   }
 }

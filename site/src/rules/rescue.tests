@@ -8,6 +8,7 @@ test "a whole save is read as it is, and a rescue would miss none of its fields"
   var saved = three_trees()
   (saved.trees[1].is_resting, saved.trees[1].rest_presses) = (true, 3)
   (saved.trees[1].phrase_changes, saved.trees[1].repeat_changes, saved.choices) = (4, 5, 6)
+  (saved.trees[1].is_draft, saved.trees[1].is_repeating) = (true, false)
   expect read_whole(json.encode(saved)) == saved
   expect Rescue.of(json.encode(saved)) == Rescue { saved }
 }
@@ -19,6 +20,19 @@ test "a save from before fellings and presses were recorded is whole" {
     .replace(`,"repeat_changes":0`, "")
     .replace(`,"choices":0`, "")
   expect read_whole(text) == Snapshot { ..three_trees(), felled: [] }
+}
+
+test "a phrase is kept if its save is from before drafts, or doesn't plainly call it one" {
+  hushed = damaged(`"is_repeating":true`, `"is_repeating":false`)
+  text = each(
+    hushed.replace(`"is_draft":false,`, ""),
+    hushed.replace(`"is_draft":false`, `"is_draft":7`),
+    damaged(`"is_draft":false`, `"is_draft":true`),
+  )
+
+  var grove = Grove.open(read_whole(text) else Rescue.of(text).saved, 5)
+  grove.hear(0, Gesture { hoot: :low })
+  expect grove.trees[2].phrase == three_trees().trees[2].phrase and grove.has_two_phrases()
 }
 
 test "a damaged phrase costs just that phrase" {

@@ -1,6 +1,6 @@
 // What's saved of a grove. It has no voices, since those are always worked out from the trunks.
 import json { Json }
-import ./phrase { Phrase }
+import ./phrase { Phrase, Standing }
 import ./trunk { Trunk }
 
 // A larger one can only come from a damaged save, and would leave no room for the next.
@@ -12,6 +12,8 @@ pub data TreeSnapshot {
   is_resting: Bool = false,
   rest_presses: Int = 0,
   phrase: Phrase? = none,
+  // Saves from before there were drafts lack this, so their phrases count as kept.
+  is_draft: Bool = false,
   phrase_changes: Int = 0,
   is_repeating: Bool = false,
   repeat_changes: Int = 0,
@@ -28,6 +30,8 @@ pub data Snapshot {
 }
 
 pub Snapshot is Json
+
+pub fn TreeSnapshot.standing(self) -> Standing { Standing.of(@phrase, @is_draft) }
 
 pub fn Snapshot.tree(self, seed: Int) -> read TreeSnapshot? {
   claim (result is none) == every kept in @trees { kept.seed != seed }

@@ -1,5 +1,6 @@
 // One player goes from tab to tab. Whatever old saves reach them, the tab that's being used has to
-// behave like a single one that hears no saves at all.
+// behave like a single one that hears no saves at all, except that new playing over a kept phrase
+// stays in the tab where it was played.
 import ./gesture { Gesture, Mouth }
 import ./grove { Grove }
 import ./phrase { Phrase }
@@ -29,6 +30,8 @@ fn act(edit here: Grove, deed: Deed, seed: Int, turn: Int) {
   }
 }
 
+fn is_front_kept(here: Grove) -> Bool { here.trees[here.front].standing() == :kept }
+
 fn music_of(here: Grove) -> List<(Int, Phrase?, Bool)> {
   here.trees.map(one => (one.seed, one.phrase, one.is_repeating))
 }
@@ -37,10 +40,20 @@ test "no save undoes what the player has done since, and only one tab sounds" (s
   set_time_limit(120s)
   var alone = Grove(100)
   var tabs = List.filled(2, alone), saves: List<Snapshot> = [alone.snapshot()]
+  var last_played: List<Int?> = [none, none]
   for turn, (tab, deed, which_tree, which_save) in steps {
     edit here = tabs[Int(tab)]
     seed = alone.trees[Int(which_tree) % alone.trees.size].seed
+    if deed == :leave and is_front_kept(alone) {
+      alone = Grove.open(alone.snapshot(), 5)
+      if last_played[Int(tab)] is some(earlier) { act(edit alone, :play, seed, earlier) }
+    }
+
+    front = alone.front
     act(edit alone, deed, seed, turn)
+    if deed == :play { last_played[Int(tab)] = turn }
+    if alone.front != front or alone.trees[front].is_repeating { last_played.fill(none) }
+
     act(edit here, deed, seed, turn)
     was_paused = here.is_paused
     here.take_in(saves[Int(which_save) % saves.size])

@@ -1,7 +1,7 @@
 // A tree is a trunk, the voice of its hollow and the termites that live in it.
 import ./colony { Colony }
 import ./gesture { Gesture }
-import ./phrase { Phrase }
+import ./phrase { Phrase, Standing }
 import ./snapshot { TreeSnapshot }
 import ./trunk { Spot, Trunk, bites_pooled, no_wood_returned }
 import ./voice { Voice }
@@ -18,10 +18,12 @@ pub type Tree {
   pub readonly voice: Voice,
   pub readonly colony: Colony,
   pub readonly is_resting: Bool = false,
-  // The last that was played on it.
+  // The phrase that it keeps, or until it has one, a draft of the last that was played on it.
   pub readonly phrase: Phrase? = none,
+  is_draft: Bool = false,
   pub readonly is_repeating: Bool = false,
-  // How often those three have changed, which tells a save that's behind from one that's ahead.
+  // How often the switches and the phrase have changed, which tells a save that's behind from one
+  // that's ahead.
   pub readonly rest_presses: Int = 0,
   pub readonly phrase_changes: Int = 0,
   pub readonly repeat_changes: Int = 0,
@@ -77,14 +79,24 @@ pub fn Tree.toggle_rest(edit self) {
   @rest_presses += 1
 }
 
+pub fn Tree.standing(self) -> Standing { Standing.of(@phrase, @is_draft) }
+
+// What's played becomes the draft, unless there's a kept phrase.
 pub fn Tree.learn(edit self, phrase: Phrase) {
-  @phrase = phrase
+  if @standing() == :kept { return }
+  (@phrase, @is_draft) = (phrase, true)
+  @phrase_changes += 1
+}
+
+pub fn Tree.keep(edit self, phrase: Phrase) {
+  (@phrase, @is_draft) = (phrase, false)
   @phrase_changes += 1
 }
 
 pub fn Tree.set_repeating(edit self, is_repeating: Bool) {
   if is_repeating != @is_repeating { @repeat_changes += 1 }
   @is_repeating = is_repeating
+  if is_repeating { @is_draft = false }
 }
 
 pub spec fn is_saved_as(tree: Tree, saved: TreeSnapshot) -> Bool {
@@ -93,6 +105,7 @@ pub spec fn is_saved_as(tree: Tree, saved: TreeSnapshot) -> Bool {
     and tree.is_resting == saved.is_resting
     and tree.rest_presses == saved.rest_presses
     and identical(tree.phrase, saved.phrase)
+    and tree.is_draft == saved.is_draft
     and tree.phrase_changes == saved.phrase_changes
 }
 
@@ -103,6 +116,7 @@ pub fn Tree.snapshot(self) -> TreeSnapshot {
     is_resting: @is_resting,
     rest_presses: @rest_presses,
     phrase: @phrase,
+    is_draft: @is_draft,
     phrase_changes: @phrase_changes,
     is_repeating: @is_repeating,
     repeat_changes: @repeat_changes,
@@ -117,6 +131,7 @@ pub fn Tree.restore(saved: TreeSnapshot) -> Tree {
     is_resting: saved.is_resting,
     rest_presses: saved.rest_presses,
     phrase: saved.phrase,
+    is_draft: saved.is_draft,
     phrase_changes: saved.phrase_changes,
     is_repeating: saved.is_repeating,
     repeat_changes: saved.repeat_changes,
@@ -131,15 +146,22 @@ pub spec fn has_taken_in(was: Tree, saved: TreeSnapshot, now: Tree) -> Bool {
     and now.is_resting
       == ((was.is_resting and was.rest_presses >= saved.rest_presses)
         or (saved.is_resting and saved.rest_presses >= was.rest_presses))
-    and has_later_phrase(was, saved, now)
+    and has_better_phrase(was, saved, now)
 }
 
-// Of two phrases the later one is kept, and any phrase is better than none.
-spec fn has_later_phrase(was: Tree, saved: TreeSnapshot, now: Tree) -> Bool {
+// Any phrase is better than none, a kept one than a draft, and otherwise the later one. A count
+// goes with its phrase, or a draft's would make an old kept phrase look later than it is.
+spec fn has_better_phrase(was: Tree, saved: TreeSnapshot, now: Tree) -> Bool {
   is_ours = identical(now.phrase, was.phrase)
+    and now.is_draft == was.is_draft
+    and now.phrase_changes == was.phrase_changes
   is_theirs = identical(now.phrase, saved.phrase)
+    and now.is_draft == saved.is_draft
+    and now.phrase_changes == saved.phrase_changes
   if was.phrase is none or saved.phrase is none {
     (is_ours and saved.phrase is none) or (is_theirs and was.phrase is none)
+  } else if was.is_draft != saved.is_draft {
+    (is_ours and saved.is_draft) or (is_theirs and was.is_draft)
   } else {
     (is_ours and was.phrase_changes >= saved.phrase_changes)
       or (is_theirs and saved.phrase_changes >= was.phrase_changes)
@@ -158,12 +180,11 @@ pub fn Tree.take_in(edit self, saved: TreeSnapshot) {
     (@is_resting, @rest_presses) = (saved.is_resting, saved.rest_presses)
   }
 
-  if @phrase is none or (saved.phrase is not none and saved.phrase_changes >= @phrase_changes) {
-    @phrase = saved.phrase
+  if (Int(saved.standing()), saved.phrase_changes) >= (Int(@standing()), @phrase_changes) {
+    (@phrase, @is_draft, @phrase_changes) = (saved.phrase, saved.is_draft, saved.phrase_changes)
   }
 
   if saved.repeat_changes >= @repeat_changes { @is_repeating = saved.is_repeating }
-  @phrase_changes = max(@phrase_changes, saved.phrase_changes)
   @repeat_changes = max(@repeat_changes, saved.repeat_changes)
 }
 
