@@ -8,8 +8,11 @@ import ./pads
 import ./readout
 import ./roster
 import ./rules/grove { Grove }
+import ./spare { BrowserFile, SpareFile }
 import ./speaker
 import ./stage
+
+with SpareFile = BrowserFile {}
 
 // No handler fells a tree without asking first.
 claim before Grove.fell(_, _) { dialog.confirm returned true }

@@ -1,7 +1,8 @@
 import json
-import test_tabs { BrowserTab, becomes_true, css, wait }
+import test_tabs { becomes_true, css, wait }
 import ./playing {
-  begin_another, hold_for, in_tree, open_page, open_saved, saved_grove, text_of, tiles_eaten,
+  begin_another, eaten_from_each, hold_for, in_tree, open_page, open_saved, saved_grove, text_of,
+  tiles_eaten,
 }
 import ./rules/saves { damaged, three_trees }
 import ./rules/trunk { Spot }
@@ -205,14 +206,6 @@ test "a tab whose save failed doesn't write over what another saved meanwhile" {
   tab.press("r")
   tab.reload()
   expect tiles_eaten(tab) == 1
-}
-
-// Brings each tree to the front, to read its count.
-fn eaten_from_each(tab: BrowserTab) -> List<Int> {
-  List.filled_by(tab.count(css(".roster li")), row => {
-    tab.click(in_tree(row + 1, "Play"))
-    tiles_eaten(tab)
-  })
 }
 
 test "a damaged grove opens with all that's left of it, and says once what was lost" {

@@ -45,5 +45,13 @@ pub fn tiles_eaten(tab: BrowserTab) -> Int {
   text_of(tab, ".eaten").cut(' ').0.to_int() else panic("the readout has no count")
 }
 
+// Brings each tree to the front, to read its count.
+pub fn eaten_from_each(tab: BrowserTab) -> List<Int> {
+  List.filled_by(tab.count(css(".roster li")), row => {
+    tab.click(in_tree(row + 1, "Play"))
+    tiles_eaten(tab)
+  })
+}
+
 // The keys of the pads that are lit.
 pub fn lit_pads(tab: BrowserTab) -> List<Text> { tab.texts(css(".pad[aria-pressed=true] kbd")) }

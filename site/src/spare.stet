@@ -6,16 +6,33 @@ import ./rules/snapshot { Snapshot }
 
 const key = "grove.spare"
 
+// Reading has a port of its own, so that a test can answer late, or not at all.
+pub port SpareFile {
+  fetch() within forever -> found(Text) | missing | refused
+}
+
+pub data BrowserFile {}
+
+pub BrowserFile is SpareFile {
+  fn fetch(self) -> SpareFile.fetch {
+    match await Storage.get_file(key) {
+      :found(file) => :found(await Files.read_text(file) else return :missing)
+      :missing => :missing
+      :failed(_) => :refused
+    }
+  }
+}
+
 var written = ""
 
 // A copy that the browser wouldn't give us may be the only one, so it's left for the next visit.
 var is_out_of_reach = false
 
 pub fn read_copy() -> Snapshot? {
-  answer = await Storage.get_file(key)
-  @is_out_of_reach = answer is :failed(_)
-  :found(file) = answer else return none
-  rescue.read_whole(try await Files.read_text(file))
+  answer = await SpareFile.fetch()
+  @is_out_of_reach = answer is not (:found(_) | :missing)
+  :found(text) = answer else return none
+  rescue.read_whole(text)
 }
 
 pub action write_copy(text: Text) {

@@ -1,0 +1,43 @@
+import json
+import test_tabs { BrowserTab, wait }
+import ./playing { eaten_from_each, hold_for, open_page, saved_grove, tiles_eaten }
+import ./rules/saves { three_trees }
+
+// From a fake, :timed_out means "nothing yet", so the page waits until the test sets an answer.
+data FakeFile { answer: SpareFile.fetch = :timed_out }
+
+FakeFile is SpareFile {
+  fn fetch(self) -> SpareFile.fetch { @answer }
+}
+
+with test_tabs, SpareFile = FakeFile {}
+
+fn written_text(tab: BrowserTab) -> Text? { tab.stored_file(key)?.text() }
+
+test "a spare copy that the browser refuses to read is left for the next visit" {
+  set_time_limit(120s)
+  SpareFile.answer = :refused
+  tab = open_page()
+  tab.store_file(key, json.encode(three_trees()).bytes)
+  hold_for(tab, "space", 5s)
+  eaten = tiles_eaten(tab)
+  SpareFile.answer = :found(written_text(tab) else "")
+  tab.reload()
+  wait(250ms)
+  expect eaten_from_each(tab) == [1, 2, 3, eaten] and eaten > 0
+}
+
+test "saving begins after five seconds, even if the spare copy never answers" {
+  set_time_limit(120s)
+  tab = open_page()
+  tab.key_down("space")
+  wait(4500ms)
+  expect tab.stored(:local, "grove") is none
+  wait(500ms)
+  expect tab.stored(:local, "grove") is not none
+  wait(3s)
+  tab.key_up("space")
+  wait(3s)
+  expect saved_grove(tab).trees.map(kept => kept.trunk.tiles_eaten()) == [tiles_eaten(tab)]
+  expect tiles_eaten(tab) > 0
+}
