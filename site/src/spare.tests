@@ -1,6 +1,6 @@
 import json
 import test_tabs { BrowserTab, wait }
-import ./playing { eaten_from_each, hold_for, open_page, saved_grove, tiles_eaten }
+import ./playing { eaten_from_each, hold_for, open_page, open_saved, saved_grove, tiles_eaten }
 import ./rules/saves { three_trees }
 
 // From a fake, :timed_out means "nothing yet", so the page waits until the test sets an answer.
@@ -40,4 +40,14 @@ test "saving begins after five seconds, even if the spare copy never answers" {
   wait(3s)
   expect saved_grove(tab).trees.map(kept => kept.trunk.tiles_eaten()) == [tiles_eaten(tab)]
   expect tiles_eaten(tab) > 0
+}
+
+test "nothing is written over a spare copy while its refusal is on the way" {
+  set_time_limit(120s)
+  tab = open_saved(each<Text?>(none, json.encode(three_trees())))
+  wait(6s)
+  SpareFile.answer = :refused
+  wait(250ms)
+  tab.press("r")
+  expect tab.stored(:local, "grove") is not none and written_text(tab) is none
 }
