@@ -85,8 +85,14 @@ pub view Keeper() {
     }
 
     spare_copy = await spare.read_copy()
-    if not @has_loaded { return open_what_is_left(spare_copy) }
-    session.take_in(spare_copy else return)
+    if not @has_loaded {
+      open_what_is_left(spare_copy)
+    } else if spare_copy is some(whole) {
+      session.take_in(whole)
+    }
+
+    // It has missed any save that was made while it was being read.
+    spare.write_copy(json.encode(session.grove.snapshot()))
   }
 
   // Saving mustn't wait for ever on a browser that never answers.

@@ -16,7 +16,10 @@ pub data BrowserFile {}
 pub BrowserFile is SpareFile {
   fn fetch(self) -> SpareFile.fetch {
     match await Storage.get_file(key) {
-      :found(file) => :found(await Files.read_text(file) else return :missing)
+      :found(file) => {
+        bytes = await Files.read_bytes(file) else return :refused
+        :found(bytes.utf8_lossy())
+      }
       :missing => :missing
       :failed(_) => :refused
     }
@@ -25,8 +28,8 @@ pub BrowserFile is SpareFile {
 
 var written = ""
 
-// A copy that the browser wouldn't give us may be the only one, so it's left for the next visit.
-var is_out_of_reach = false
+// A copy that the browser hasn't given us may be the only one, so nothing is written over it.
+var is_out_of_reach = true
 
 pub fn read_copy() -> Snapshot? {
   answer = await SpareFile.fetch()

@@ -51,3 +51,12 @@ test "nothing is written over a spare copy while its refusal is on the way" {
   tab.press("r")
   expect tab.stored(:local, "grove") is not none and written_text(tab) is none
 }
+
+test "once the spare copy has been read, it gets the saves that it missed" {
+  set_time_limit(120s)
+  tab = open_saved(json.encode(three_trees()))
+  tab.press("r")
+  SpareFile.answer = each(:missing, :found(json.encode(three_trees())))
+  wait(250ms)
+  expect written_text(tab) == tab.stored(:local, "grove") and saved_grove(tab).trees[2].is_resting
+}
