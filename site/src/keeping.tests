@@ -4,8 +4,8 @@ import ./playing {
   begin_another, eaten_from_each, hold_for, in_tree, open_page, open_saved, saved_grove, text_of,
   tiles_eaten,
 }
-import ./rules/saves { damaged, three_trees }
-import ./rules/trunk { Spot }
+import ./rules/saves { damaged, three_trees, with_edited_trunk }
+import ./rules/trunk { Ring, Span, Spot }
 
 with test_tabs
 
@@ -136,6 +136,19 @@ test "a saved trunk whose wall is breached isn't believed" {
   tab.store(:local, "grove", whole.replace(`"gone":1}`, `"gone":2}`))
   tab.click("Play {name}")
   expect tiles_eaten(tab) == 96
+}
+
+test "a saved trunk that would stand in three pieces is lost, like one that can't be read" {
+  rings = List.filled_by(48, ring => {
+    side = if 20 <= ring < 24 { Span { reach: 3, gone: 1 } } else { Span { reach: 10, gone: 8 } }
+    Ring { left: side, right: side }
+  })
+
+  text = with_edited_trunk(4, rings)
+  tab = open_saved(text)
+  expect tab.texts(css(".name span")) == ["Ghost gum"]
+  expect tab.is_visible("Your saved grove was damaged. Rescued: 1 tree. Lost: 1 tree.")
+  expect tab.stored(:local, "grove.unread") == text
 }
 
 test "a grove that can't be saved can still be played" {

@@ -3,7 +3,7 @@ import json
 import ./gesture { Gesture }
 import ./phrase { Cue, Phrase }
 import ./snapshot { Snapshot, TreeSnapshot }
-import ./trunk { Spot, Trunk }
+import ./trunk { Ring, Span, Spot, Trunk }
 
 // The trees have lost 1, 2 and 3 tiles from one spot, and their phrases last 1, 2 and 3 beats.
 pub fn three_trees() -> Snapshot {
@@ -29,3 +29,14 @@ pub fn damaged(part: Str, replacement: Str) -> Text {
   if not whole.contains(part) { panic("the save has no such part") }
   whole.replace(part, replacement)
 }
+
+// A save of a Ghost gum as it grew, and a second tree whose rings have been written by hand.
+pub fn with_edited_trunk(seed: Int, rings: [Ring]) -> Text {
+  rows = rings.map(ring => "\{\"left\":{written(ring.left)},\"right\":{written(ring.right)}}")
+  `{"trees":[{"seed":3,"trunk":GROWN},{"seed":SEED,"trunk":{"rings":[ROWS]}}]}`
+    .replace("GROWN", json.encode(Trunk.grow(3)))
+    .replace("SEED", "{seed}")
+    .replace("ROWS", rows.join(","))
+}
+
+fn written(span: Span) -> Text { json.fill(`{"reach":?,"gone":?}`, span.reach, span.gone) }
