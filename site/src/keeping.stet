@@ -9,7 +9,7 @@ import ./spare
 
 const key = "grove"
 
-live saved = storage.slot(key, Snapshot {}, on.outside_change: take_in())
+live saved = storage.slot(key, Snapshot {}, from_text: rescue.decode, on.outside_change: take_in())
 
 // What this tab last read or wrote, and the grove in that text unless it's damaged.
 var stored_text: Text? = none

@@ -13,9 +13,21 @@ const seeds_to_skip = 1_000_000
 
 pub data Rescue { saved: Snapshot = Snapshot {}, lost_trees: Int = 0, lost_phrases: Int = 0 }
 
+spec fn are_walls_joined(saved: Snapshot) -> Bool {
+  every kept in saved.trees { kept.trunk.is_wall_joined() }
+}
+
+// A trunk with a gap in its wall is as good as unreadable.
+pub fn decode(text: Str) -> Snapshot? {
+  saved = try json.try_decode<Snapshot>(text)
+  if saved.trees.all(kept => kept.trunk.is_wall_joined()) { saved } else { none }
+}
+
 // This is none unless the text is one that the page could have saved.
 pub fn read_whole(text: Str) -> Snapshot? {
-  saved = try json.try_decode<Snapshot>(text)
+  claim if result is some(whole) { are_walls_joined(whole) }
+
+  saved = try decode(text)
   is_whole = 1 <= saved.trees.size <= most_trees
     and Set.of(saved.trees.map(kept => Int(kept.seed))).size == saved.trees.size
     and saved.first_unused_seed() <= largest_count
@@ -33,11 +45,14 @@ fn is_count(number: Int) -> Bool { 0 <= number < largest_count }
 
 // A tree is rescued if its seed and its trunk can be read, whatever has become of the rest.
 pub fn Rescue.of(text: Str) -> Rescue {
+  claim are_walls_joined(result.saved)
+
   var found = Rescue {}
   doc = json.parse(up_to_break(text)) catch _ { return found }
   for node in items_of(doc.at("trees")) {
     kept = read_tree(node)
     if kept is some(tree)
+        and tree.trunk.is_wall_joined()
         and found.saved.tree(tree.seed) is none
         and found.saved.trees.size < most_trees {
       if node.at("phrase").has_value() and tree.phrase is none { found.lost_phrases += 1 }

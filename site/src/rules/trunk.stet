@@ -44,6 +44,8 @@ pub fn Trunk.grow(seed: Int) -> Trunk {
   }
 }
 
+// The flare, the taper and the ripple together move the reach by under 0.9 of a tile from one ring
+// to the next, so the wall is joined whatever the seed.
 fn young_span(ring: Int, girth: F64, phase: F64) -> Span {
   height = F64(ring) / F64(ring_count)
   flare = 3.0 * (-height * 14.0).exp()
@@ -55,6 +57,15 @@ pub fn Trunk.span(self, spot: Spot) -> Span {
   match spot.side {
     :left => @rings[spot.ring].left
     :right => @rings[spot.ring].right
+  }
+}
+
+// Whether each ring's bark lies on some of the next one's. To touch at a corner isn't enough, since
+// the trunk's bend would open a gap there.
+pub fn Trunk.is_wall_joined(self) -> Bool {
+  every i in 1..ring_count {
+    (@rings[i].left.reach - @rings[i - 1].left.reach).abs() < bark
+      and (@rings[i].right.reach - @rings[i - 1].right.reach).abs() < bark
   }
 }
 
@@ -82,6 +93,11 @@ pub spec fn no_wood_returned(earlier: Trunk, later: Trunk) -> Bool {
       and later.rings[i].left.gone >= earlier.rings[i].left.gone
       and later.rings[i].right.gone >= earlier.rings[i].right.gone
   }
+}
+
+pub proof fn wall_stays_joined(earlier: Trunk, later: Trunk) {
+  require earlier.is_wall_joined() and no_wood_returned(earlier, later)
+  claim later.is_wall_joined()
 }
 
 // Takes one tile from the wall of the hollow, or returns false if only bark is left there.
