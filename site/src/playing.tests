@@ -55,3 +55,7 @@ pub fn eaten_from_each(tab: BrowserTab) -> List<Int> {
 
 // The keys of the pads that are lit.
 pub fn lit_pads(tab: BrowserTab) -> List<Text> { tab.texts(css(".pad[aria-pressed=true] kbd")) }
+
+pub fn tree_names(tab: BrowserTab) -> List<Text> { tab.texts(css(".name span")) }
+
+pub fn notices(tab: BrowserTab) -> List<Text> { tab.texts(css("[data-kind=warning]")) }

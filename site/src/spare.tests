@@ -1,7 +1,9 @@
 import json
 import test_tabs { BrowserTab, wait }
-import ./playing { eaten_from_each, hold_for, open_page, open_saved, saved_grove, tiles_eaten }
-import ./rules/saves { three_trees }
+import ./playing {
+  eaten_from_each, hold_for, notices, open_page, open_saved, saved_grove, tiles_eaten, tree_names,
+}
+import ./rules/saves { hollowed, three_trees }
 
 // From a fake, :timed_out means "nothing yet", so the page waits until the test sets an answer.
 data FakeFile { answer: SpareFile.fetch = :timed_out }
@@ -59,4 +61,19 @@ test "once the spare copy has been read, it gets the saves that it missed" {
   SpareFile.answer = each(:missing, :found(json.encode(three_trees())))
   wait(250ms)
   expect written_text(tab) == tab.stored(:local, "grove") and saved_grove(tab).trees[2].is_resting
+}
+
+const seven_seeds = [5, 6, 7, 8, 9, 10, 11]
+
+test "a tree in the spare copy that there's no room for is named, once" {
+  set_time_limit(120s)
+  SpareFile.answer = :found(json.encode(hollowed([4])))
+  tab = open_saved(json.encode(hollowed(seven_seeds)))
+  expect saved_grove(tab).trees == hollowed(seven_seeds).trees
+  expect notices(tab) == ["There was no room for Ironbark. A grove holds 7 trees."]
+  tab.click("Dismiss")
+  tab.press("r")
+  tab.store(:local, "grove", json.encode(hollowed([4])))
+  wait(3s)
+  expect notices(tab).is_empty() and tree_names(tab).size == 7
 }

@@ -40,3 +40,14 @@ pub fn with_edited_trunk(seed: Int, rings: [Ring]) -> Text {
 }
 
 fn written(span: Span) -> Text { json.fill(`{"reach":?,"gone":?}`, span.reach, span.gone) }
+
+// Trees with these seeds, each of which has lost a tile. The seeds 0 to 11 give every name once.
+pub fn hollowed(seeds: [Int]) -> Snapshot {
+  trees = seeds.map(seed => {
+    var wood = Trunk.grow(seed)
+    _ = wood.bite(Spot { ring: 0, side: :left })
+    TreeSnapshot { seed, trunk: wood }
+  })
+
+  Snapshot { trees }
+}
