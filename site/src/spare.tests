@@ -4,6 +4,7 @@ import ./playing {
   eaten_from_each, hold_for, notices, open_page, open_saved, saved_grove, tiles_eaten, tree_names,
 }
 import ./rules/saves { hollowed, three_trees }
+import ./rules/tree
 
 // From a fake, :timed_out means "nothing yet", so the page waits until the test sets an answer.
 data FakeFile { answer: SpareFile.fetch = :timed_out }
@@ -76,4 +77,34 @@ test "a tree in the spare copy that there's no room for is named, once" {
   tab.store(:local, "grove", json.encode(hollowed([4])))
   wait(3s)
   expect notices(tab).is_empty() and tree_names(tab).size == 7
+}
+
+type Meeting = spare_copy | another_tab | damaged_save | one_save
+
+test "however two copies meet, each tree stands, was felled or is named in a notice" {
+  set_time_limit(240s)
+  ours = hollowed([0, 2, 4, 6, 8])
+  theirs = each(hollowed([1, 2, 3, 5, 7]), Snapshot { ..hollowed([1, 2, 3, 5]), felled: [0] })
+  both = ours.trees + theirs.trees.filter(kept => kept.seed != 2)
+  meeting = each(Meeting.all)
+  SpareFile.answer = if meeting is :spare_copy | :damaged_save {
+    :found(json.encode(theirs))
+  } else {
+    :missing
+  }
+
+  tab = open_saved(match meeting {
+    :damaged_save => json.encode(ours) + "sawdust"
+    :one_save => json.encode(Snapshot { ..theirs, trees: both })
+    else => json.encode(ours)
+  })
+
+  if meeting == :another_tab { tab.store(:local, "grove", json.encode(theirs)) }
+  (standing, told) = (tree_names(tab), notices(tab))
+  expect standing.size == 7
+  for kept in both {
+    name = tree.name_of(kept.seed)
+    mentions = (standing + told).count(text => text.contains(name))
+    expect (name, mentions) == (name, if theirs.felled.has(kept.seed) { 0 } else { 1 })
+  }
 }
