@@ -2,8 +2,10 @@
 import json
 import storage
 import widgets/toasts
+import ./rules/grove { most_trees }
 import ./rules/rescue { Rescue }
 import ./rules/snapshot { Snapshot }
+import ./rules/tree { name_of }
 import ./session
 import ./spare
 
@@ -16,6 +18,10 @@ var stored_text: Text? = none
 var stored: Snapshot? = none
 
 var has_loaded = false
+
+// The trees for which there was no room, and those of them that the player has been told of.
+live crowded_out = session.grove.crowded_out()
+var reported = Set<Int>()
 
 // A change to any of these is saved at once, before another tab can save over it.
 live switches = (
@@ -101,6 +107,15 @@ pub view Keeper() {
 
     await sleep(5s)
     open_what_is_left(none)
+  }
+
+  task report_crowding {
+    restart on @crowded_out
+
+    names = @crowded_out.difference(@reported).map(name_of)
+    if names.is_empty() { return }
+    @reported.add_all(@crowded_out)
+    warn("There was no room for {names.join(" or ")}. A grove holds {most_trees} trees.")
   }
 
   task save_often {

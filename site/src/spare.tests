@@ -95,7 +95,10 @@ test "however two copies meet, each tree stands, was felled or is named in a not
 
   tab = open_saved(match meeting {
     :damaged_save => json.encode(ours) + "sawdust"
-    :one_save => json.encode(Snapshot { ..theirs, trees: both })
+    :one_save => json.encode(Snapshot {
+      ..theirs,
+      trees: both.filter(kept => not theirs.felled.has(kept.seed)),
+    })
     else => json.encode(ours)
   })
 

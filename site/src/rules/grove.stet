@@ -15,6 +15,8 @@ pub type Grove {
   // The seeds of the trees that are gone for good. A save that lacks a tree may just be older than
   // it, so only this says that it was felled.
   pub readonly felled: Set<Int> = Set(),
+  // The seeds of all the saved trees that this visit has met, whether or not there was room.
+  met: Set<Int> = Set(),
   // While it's paused, no phrase repeats.
   pub readonly is_paused: Bool = false,
   // How often the player has chosen the tree in front, paused or resumed. A save that has counted
@@ -34,6 +36,7 @@ pub type Grove {
   claim every seed in @felled { seed < @next_seed }
   claim @new_playing is none or not @trees[@front].is_repeating
   claim every method { hollows_kept(old self, self) }
+  claim every method { (old @met).all(seed => @met.has(seed)) }
   claim every method except [fell, take_in] { identical(@felled, old @felled) }
   claim every method except [toggle_rest, take_in] { rests_kept(old self, self) }
   claim every method except [hear, end_phrase, take_over, leave, take_in] {
@@ -125,6 +128,21 @@ pub fn Grove.has_two_phrases(self) -> Bool {
 }
 
 pub fn Grove.index_of(self, seed: Int) -> Int? { @trees.find_where(one => one.seed == seed) }
+
+spec fn is_crowded_out(grove: Grove, seed: Int) -> Bool {
+  grove.met.has(seed) and not grove.felled.has(seed) and not stands(grove.trees, seed)
+}
+
+spec fn is_accounted_for(grove: Grove, seed: Int) -> Bool {
+  stands(grove.trees, seed) or grove.felled.has(seed) or is_crowded_out(grove, seed)
+}
+
+// The seeds of the trees for which there was no room.
+pub fn Grove.crowded_out(self) -> Set<Int> {
+  claim every seed: Int { result.has(seed) == is_crowded_out(self, seed) }
+
+  @met.filter(seed => not @felled.has(seed) and @index_of(seed) is none)
+}
 
 // Who is blowing through a tree.
 pub fn Grove.source(self, index: Int) -> Source {
@@ -321,18 +339,20 @@ spec fn is_opened_from(grove: Grove, saved: Snapshot) -> Bool {
 // touched. The seed is only used if that visit left no tree.
 pub fn Grove.open(saved: Snapshot, seed: Int) -> Grove {
   claim is_opened_from(result, saved)
+  claim every kept in saved.trees { is_accounted_for(result, kept.seed) }
 
+  met = pooling.met_in_either(Set(), saved)
   felled = pooling.felled_in_either(Set(), saved)
   var trees = List<Tree>(), next_seed = saved.first_unused_seed()
   pooling.add_newcomers(edit trees, saved, felled)
   choices = saved.choices
   if trees.is_empty() {
-    return Grove { ..Grove(max(seed, next_seed)), felled, choices }
+    return Grove { ..Grove(max(seed, next_seed)), felled, met, choices }
   }
 
   front = pooling.saved_front(trees, saved) else 0
   is_paused = trees.any(one => one.is_repeating)
-  Grove { trees, front, next_seed, felled, is_paused, choices }
+  Grove { trees, front, next_seed, felled, met, is_paused, choices }
 }
 
 pub proof fn reload_keeps_the_trees(grove: Grove, saved: Snapshot, reloaded: Grove) {
@@ -361,6 +381,7 @@ pub fn Grove.take_in(edit self, saved: Snapshot) {
     @felled.has(kept.seed) or @trees.size == most_trees or stands(@trees, kept.seed)
   }
 
+  claim every kept in saved.trees { is_accounted_for(self, kept.seed) }
   claim every now in @trees {
     if not stands(old @trees, now.seed) and saved.tree(now.seed) is some(kept) {
       is_saved_as(now, kept)
@@ -386,6 +407,7 @@ pub fn Grove.take_in(edit self, saved: Snapshot) {
   if trees[front].seed != played { @recorder = Recorder() }
   if trees[front].seed != played or trees[front].is_repeating { @new_playing = none }
   (@trees, @front, @next_seed, @felled) = (trees, front, next_seed, felled)
+  @met = pooling.met_in_either(@met, saved)
   @choices = max(@choices, saved.choices)
   if @has_repeats() and not may_sound { @is_paused = true }
 }

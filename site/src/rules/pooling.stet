@@ -32,6 +32,16 @@ pub fn felled_in_either(here: Set<Int>, saved: Snapshot) -> Set<Int> {
   felled
 }
 
+pub fn met_in_either(take here: Set<Int>, saved: Snapshot) -> Set<Int> {
+  claim every seed: Int {
+    result.has(seed) == (here.has(seed) or any kept in saved.trees { kept.seed == seed })
+  }
+
+  var met = here
+  for kept in saved.trees { met.add(kept.seed) }
+  met
+}
+
 pub fn catch_up(edit trees: List<Tree>, saved: Snapshot) {
   claim trees.size == old trees.size
   claim every i in 0..trees.size {

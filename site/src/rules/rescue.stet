@@ -43,7 +43,8 @@ fn is_plausible(kept: TreeSnapshot) -> Bool {
 
 fn is_count(number: Int) -> Bool { 0 <= number < largest_count }
 
-// A tree is rescued if its seed and its trunk can be read, whatever has become of the rest.
+// A tree is rescued if its seed and its trunk can be read, whatever has become of the rest. It's
+// for the grove to say whether there's room.
 pub fn Rescue.of(text: Str) -> Rescue {
   claim are_walls_joined(result.saved)
 
@@ -51,10 +52,7 @@ pub fn Rescue.of(text: Str) -> Rescue {
   doc = json.parse(up_to_break(text)) catch _ { return found }
   for node in items_of(doc.at("trees")) {
     kept = read_tree(node)
-    if kept is some(tree)
-        and tree.trunk.is_wall_joined()
-        and found.saved.tree(tree.seed) is none
-        and found.saved.trees.size < most_trees {
+    if kept is some(tree) and tree.trunk.is_wall_joined() and found.saved.tree(tree.seed) is none {
       if node.at("phrase").has_value() and tree.phrase is none { found.lost_phrases += 1 }
       found.saved.trees.push(tree)
     } else {
@@ -113,9 +111,11 @@ pub fn Rescue.notice(self) -> Text {
     return "Your saved grove was damaged, and no tree could be rescued."
   }
 
+  standing = min(@saved.trees.size, most_trees)
+  lost_trees = @lost_trees + @saved.trees.size - standing
   var lost = List<Text>()
-  if @lost_trees > 0 { lost.push(@lost_trees.with_noun("tree", "trees")) }
+  if lost_trees > 0 { lost.push(lost_trees.with_noun("tree", "trees")) }
   if @lost_phrases > 0 { lost.push(@lost_phrases.with_noun("phrase", "phrases")) }
-  rescued = "Your saved grove was damaged. Rescued: {@saved.trees.size.with_noun("tree", "trees")}."
+  rescued = "Your saved grove was damaged. Rescued: {standing.with_noun("tree", "trees")}."
   if lost.is_empty() { rescued } else { "{rescued} Lost: {lost.join(" and ")}." }
 }

@@ -81,7 +81,9 @@ test "termites whose switch is damaged are rested" {
 test "an eighth tree is reported as lost" {
   trees = List.filled_by(8, seed => TreeSnapshot { seed, trunk: Trunk.grow(seed) })
   text = json.encode(Snapshot { trees })
-  expect read_whole(text) is none and Rescue.of(text).lost_trees == 1
+  expect read_whole(text) is none
+  expect Rescue.of(text).notice().ends_with("Rescued: 7 trees. Lost: 1 tree.")
+  expect Grove.open(Rescue.of(text).saved, 5).crowded_out().keys() == [7]
 }
 
 test "a save that's cut short keeps each trunk before the cut, and no lost tree is begun again" {
