@@ -5,6 +5,7 @@ import ./playing {
 }
 import ./rules/saves { hollowed, three_trees }
 import ./rules/tree
+import ./rules/trunk { Spot }
 
 // From a fake, :timed_out means "nothing yet", so the page waits until the test sets an answer.
 data FakeFile { answer: SpareFile.fetch = :timed_out }
@@ -110,4 +111,33 @@ test "however two copies meet, each tree stands, was felled or is named in a not
     mentions = (standing + told).count(text => text.contains(name))
     expect (name, mentions) == (name, if theirs.felled.has(kept.seed) { 0 } else { 1 })
   }
+}
+
+// An awake Ghost gum that has lost 22 tiles.
+fn saved_gum() -> Snapshot {
+  var saved = hollowed([3])
+  for ring in 1..22 { _ = saved.trees[0].trunk.bite(Spot { ring, side: :left }) }
+  saved
+}
+
+test "a tree that's played while the spare copy is read stays, and the saved one isn't eaten" {
+  set_time_limit(120s)
+  tab = open_page()
+  tab.key_down("space")
+  wait(4250ms)
+  eaten = tiles_eaten(tab)
+  SpareFile.answer = :found(json.encode(saved_gum()))
+  wait(4500ms)
+  tab.key_up("space")
+  counts = eaten_from_each(tab)
+  expect counts.size == 2 and counts[0] == 22 and counts[1] > eaten > 0
+}
+
+test "an untouched fresh tree gives way to a slow spare copy" {
+  set_time_limit(120s)
+  tab = open_page()
+  wait(4250ms)
+  SpareFile.answer = :found(json.encode(saved_gum()))
+  wait(500ms)
+  expect eaten_from_each(tab) == [22] and notices(tab).is_empty()
 }
