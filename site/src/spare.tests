@@ -1,7 +1,8 @@
 import json
-import test_tabs { BrowserTab, wait }
+import test_tabs { BrowserTab, becomes_true, wait }
 import ./playing {
-  eaten_from_each, hold_for, notices, open_page, open_saved, saved_grove, tiles_eaten, tree_names,
+  eaten_from_each, hold_for, lit_pads, notices, open_page, open_saved, saved_grove, tiles_eaten,
+  tree_names,
 }
 import ./rules/saves { hollowed, three_trees }
 import ./rules/tree
@@ -140,4 +141,35 @@ test "an untouched fresh tree gives way to a slow spare copy" {
   SpareFile.answer = :found(json.encode(saved_gum()))
   wait(500ms)
   expect eaten_from_each(tab) == [22] and notices(tab).is_empty()
+}
+
+// The last two begin with a damaged save, which is opened when the page stops waiting.
+type Arrival = in_time | late | rescued | rescued_then_late
+
+test "whenever saved trees arrive, they're untouched, and a fresh one goes only if it should" {
+  set_time_limit(400s)
+  (arrival, count, is_hollowed) = (each(Arrival.all), each(6, 7), each(true, false))
+  saved = hollowed(seven_seeds[..count])
+  tab = open_saved(match arrival {
+    :in_time | :late => none
+    :rescued => json.encode(saved) + "sawdust"
+    :rescued_then_late => json.encode(hollowed(seven_seeds[..2])) + "sawdust"
+  })
+
+  if not is_hollowed { tab.press("r") }
+  tab.key_down("space")
+  if is_hollowed { expect becomes_true(4s, () => tiles_eaten(tab) > 0) }
+  (name, eaten) = (tree_names(tab)[0], tiles_eaten(tab))
+  tab.set_frame_rate(1)
+  if arrival != :in_time { wait(5s) }
+  if arrival != :rescued { SpareFile.answer = :found(json.encode(saved)) }
+  wait(500ms)
+
+  stays = is_hollowed and count < 7
+  expect saved_grove(tab).trees[..count] == saved.trees
+  expect tree_names(tab).size == if stays { count + 1 } else { count }
+  expect lit_pads(tab) == if stays { ["Space"] } else { [] }
+  expect not stays or tiles_eaten(tab) >= eaten
+  told = notices(tab).filter(text => text.contains("no room")).map(text => text.contains(name))
+  expect told == if is_hollowed and not stays { [true] } else { [] }
 }
