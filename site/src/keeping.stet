@@ -45,11 +45,10 @@ fn open_what_is_left(spare_copy: Snapshot?) {
   @has_loaded = true
   if spare_copy is some(whole) { session.open(whole) }
   found = Rescue.of(@stored_text else return)
+  session.open(found.saved)
   if spare_copy is none {
-    session.open(found.saved)
     warn(found.notice())
   } else {
-    session.take_in(found.saved)
     warn("Your saved grove was damaged, so it was opened from a spare copy.")
   }
 }
@@ -90,11 +89,12 @@ pub view Keeper() {
       @has_loaded = true
     }
 
+    was_whole = @has_loaded
     spare_copy = await spare.read_copy()
     if not @has_loaded {
       open_what_is_left(spare_copy)
     } else if spare_copy is some(whole) {
-      session.take_in(whole)
+      if was_whole { session.take_in(whole) } else { session.open(whole) }
     }
 
     // It has missed any save that was made while it was being read.

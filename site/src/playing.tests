@@ -58,4 +58,6 @@ pub fn lit_pads(tab: BrowserTab) -> List<Text> { tab.texts(css(".pad[aria-presse
 
 pub fn tree_names(tab: BrowserTab) -> List<Text> { tab.texts(css(".name span")) }
 
-pub fn notices(tab: BrowserTab) -> List<Text> { tab.texts(css("[data-kind=warning]")).map(text => text.replace(" ×", "")) }
+pub fn notices(tab: BrowserTab) -> List<Text> {
+  tab.texts(css("[data-kind=warning]")).map(text => text.replace(" ×", ""))
+}

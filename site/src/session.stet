@@ -52,10 +52,12 @@ pub fn toggle_pause() { @grove.set_paused(not @grove.is_paused) }
 
 pub fn fell(seed: Int) { @grove.fell(seed) }
 
-pub fn take_in(saved: Snapshot) {
+fn meet_save(change: fn(edit Grove)) {
   played = @front.seed
-  @grove.take_in(saved)
+  change(edit @grove)
   if @front.seed != played { stop_playing() }
 }
 
-pub fn open(saved: Snapshot) { @grove = Grove.open(saved, @front.seed) }
+pub fn take_in(saved: Snapshot) { meet_save(here => here.take_in(saved)) }
+
+pub fn open(saved: Snapshot) { meet_save(here => here.make_way_for(saved)) }

@@ -15,7 +15,8 @@ pub type Grove {
   // The seeds of the trees that are gone for good. A save that lacks a tree may just be older than
   // it, so only this says that it was felled.
   pub readonly felled: Set<Int> = Set(),
-  // The seeds of all the saved trees that this visit has met, whether or not there was room.
+  // The seeds of all the saved trees that this visit has met, whether or not there was room, and of
+  // those that they crowded out. Any other tree is fresh.
   met: Set<Int> = Set(),
   // While it's paused, no phrase repeats.
   pub readonly is_paused: Bool = false,
@@ -35,14 +36,20 @@ pub type Grove {
   claim every i in 0..@trees.size { not @felled.has(@trees[i].seed) }
   claim every seed in @felled { seed < @next_seed }
   claim @new_playing is none or not @trees[@front].is_repeating
-  claim every method { hollows_kept(old self, self) }
+  claim every method except [settle, make_way_for] { hollows_kept(old self, self) }
   claim every method { (old @met).all(seed => @met.has(seed)) }
-  claim every method except [fell, take_in] { identical(@felled, old @felled) }
-  claim every method except [toggle_rest, take_in] { rests_kept(old self, self) }
-  claim every method except [hear, end_phrase, take_over, leave, take_in] {
+  claim every method except [fell, settle, take_in, make_way_for] {
+    identical(@felled, old @felled)
+  }
+  claim every method except [toggle_rest, settle, take_in, make_way_for] {
+    rests_kept(old self, self)
+  }
+  claim every method except [hear, end_phrase, take_over, leave, settle, take_in, make_way_for] {
     phrases_stay(old self, self)
   }
-  claim every method except [leave, take_in] { kept_phrases_stay(old self, self) }
+  claim every method except [leave, settle, take_in, make_way_for] {
+    kept_phrases_stay(old self, self)
+  }
   // Only the player sets a silent grove sounding.
   claim every method except [leave, toggle_repeat, set_paused] {
     if @is_sounding() { (old self).is_sounding() }
@@ -389,10 +396,58 @@ pub fn Grove.take_in(edit self, saved: Snapshot) {
   }
 
   felled = pooling.felled_in_either(@felled, saved)
-  var next_seed = max(@next_seed, saved.first_unused_seed())
+  @met = pooling.met_in_either(@met, saved)
   var trees = @trees.filter(one => not felled.has(one.seed))
   pooling.catch_up(edit trees, saved)
   pooling.add_newcomers(edit trees, saved, felled)
+  @settle(trees, felled, saved)
+}
+
+// Unless it's felled, only a fresh tree goes. One that has been touched goes only from a full
+// grove, and is listed.
+spec fn loses_no_tree_unawares(earlier: Grove, saved: Snapshot, later: Grove) -> Bool {
+  (every seed: Int {
+    later.felled.has(seed) == (earlier.felled.has(seed) or saved.has_felled(seed))
+  })
+    and (every kept in saved.trees { is_accounted_for(later, kept.seed) })
+    and every was in earlier.trees {
+      saved.has_felled(was.seed)
+        or (any now in later.trees { has_caught_up(was, saved, now) })
+        or (not earlier.met.has(was.seed)
+          and (was.is_untouched() or (later.is_full() and is_crowded_out(later, was.seed))))
+    }
+}
+
+// Adds an earlier visit's grove to the one that the page began while it waited. The saved trees
+// have first call on the room, and are paused. A fresh tree that's untouched goes, even if there's
+// room.
+pub fn Grove.make_way_for(edit self, saved: Snapshot) {
+  claim loses_no_tree_unawares(old self, saved, self)
+
+  if @met.is_empty() and @felled.is_empty() and @trees.all(one => one.is_untouched()) {
+    self = Grove.open(saved, @trees[@front].seed)
+    return
+  }
+
+  felled = pooling.felled_in_either(@felled, saved)
+  @met = pooling.met_in_either(@met, saved)
+  var trees = @trees.filter(one => not felled.has(one.seed))
+  left_out = pooling.make_way(edit trees, saved, felled, @met)
+  @met.extend(left_out)
+  @settle(trees, felled, saved)
+  if saved.trees.any(kept => kept.is_repeating) { @is_paused = true }
+}
+
+// Takes on the trees that have been pooled with a save's, and chooses which is in front.
+fn Grove.settle(edit self, take trees: List<Tree>, felled: Set<Int>, saved: Snapshot) {
+  proved require is_in_order(trees) and trees.size <= most_trees
+  proved require every one in trees {
+    not felled.has(one.seed) and (one.seed < @next_seed or saved.tree(one.seed) is not none)
+  }
+
+  proved require every seed in felled { @felled.has(seed) or saved.has_felled(seed) }
+
+  var next_seed = max(@next_seed, saved.first_unused_seed())
 
   // Two tabs can each fell the tree that the other is playing.
   if trees.is_empty() {
@@ -407,7 +462,6 @@ pub fn Grove.take_in(edit self, saved: Snapshot) {
   if trees[front].seed != played { @recorder = Recorder() }
   if trees[front].seed != played or trees[front].is_repeating { @new_playing = none }
   (@trees, @front, @next_seed, @felled) = (trees, front, next_seed, felled)
-  @met = pooling.met_in_either(@met, saved)
   @choices = max(@choices, saved.choices)
   if @has_repeats() and not may_sound { @is_paused = true }
 }

@@ -188,3 +188,16 @@ test "a silent tab doesn't start up a grove that another has left paused" {
   here.take_in(there.snapshot())
   expect eaten_alone(edit here) == [false, false]
 }
+
+test "fresh trees take the room that saved ones leave, the most eaten first, and all are paused" {
+  (count, staying) = each<(Int, List<Int>)>((1, [100, 101, 102]), (6, [101]), (7, []))
+  var grove = grove_of(4)
+  for seed in [100, 102] { grove.toggle_rest(seed) }
+  _ = eaten_alone(edit grove)
+  var earlier = Grove(0)
+  for _ in 0..count { play_and_leave(edit earlier, hoot) }
+  grove.make_way_for(Snapshot { trees: earlier.snapshot().trees[..count] })
+  expect seeds_of(grove) == seeds_of(earlier)[..count] + staying and not grove.is_sounding()
+  expect grove.crowded_out().keys().sorted()
+    == [100, 101, 102].filter(seed => not staying.has(seed))
+}

@@ -86,6 +86,61 @@ pub fn add_newcomers(edit trees: List<Tree>, saved: Snapshot, felled: Set<Int>) 
   }
 }
 
+// Pools the trees that have been met with the save's. The fresh ones that have been touched then
+// get the room that's left, the most eaten first. Returns the seeds of those that got none.
+pub fn make_way(
+  edit trees: List<Tree>,
+  saved: Snapshot,
+  felled: Set<Int>,
+  met: Set<Int>,
+) -> List<Int> {
+  proved require is_in_order(trees) and trees.size <= most_trees
+  proved require every kept in saved.trees { met.has(kept.seed) }
+  claim is_in_order(trees) and trees.size <= most_trees
+  claim every now in trees {
+    stands(old trees, now.seed) or (not felled.has(now.seed) and saved.tree(now.seed) is not none)
+  }
+
+  claim every was in old trees {
+    if met.has(was.seed) {
+      any now in trees { has_caught_up(was, saved, now) }
+    }
+  }
+
+  claim every was in old trees {
+    if not met.has(was.seed) and not was.is_untouched() {
+      (any now in trees { identical(now, was) })
+        or (trees.size == most_trees and not stands(trees, was.seed) and result.has(was.seed))
+    }
+  }
+
+  waiting = trees.filter(one => not met.has(one.seed) and not one.is_untouched())
+  trees.retain(one => met.has(one.seed))
+  catch_up(edit trees, saved)
+  add_newcomers(edit trees, saved, felled)
+  put_back(edit trees, waiting.sorted_by(one => -one.trunk.tiles_eaten()))
+  waiting.map(one => one.seed).filter(seed => trees.all(one => one.seed != seed))
+}
+
+fn put_back(edit trees: List<Tree>, waiting: [Tree]) {
+  proved require is_in_order(trees) and trees.size <= most_trees
+  claim is_in_order(trees) and old trees.size <= trees.size <= most_trees
+  claim every was in old trees {
+    any now in trees { identical(now, was) }
+  }
+
+  claim every now in trees {
+    (any was in old trees { identical(now, was) }) or any one in waiting { identical(now, one) }
+  }
+
+  claim trees.size == most_trees or every one in waiting { stands(trees, one.seed) }
+
+  for one in waiting {
+    if trees.size == most_trees or trees.any(other => other.seed == one.seed) { continue }
+    trees.insert(trees.find_where(other => other.seed > one.seed) else trees.size, one)
+  }
+}
+
 // The save chooses the tree in front, unless it's behind or doesn't know of the one being played.
 pub fn front_after(trees: [Tree], played: Int, saved: Snapshot, is_behind: Bool) -> Int {
   stay = trees.find_where(one => one.seed == played)

@@ -81,6 +81,15 @@ pub fn Tree.toggle_rest(edit self) {
 
 pub fn Tree.standing(self) -> Standing { Standing.of(@phrase, @is_draft) }
 
+// Whether it has lost no tile, and keeps no phrase.
+pub fn Tree.is_untouched(self) -> Bool {
+  claim if result {
+    every ring in @trunk.rings { ring.left.gone == 1 and ring.right.gone == 1 }
+  }
+
+  @trunk.tiles_eaten() == 0 and @standing() != :kept
+}
+
 // What's played becomes the draft, unless there's a kept phrase.
 pub fn Tree.learn(edit self, phrase: Phrase) {
   if @standing() == :kept { return }
