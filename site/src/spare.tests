@@ -6,7 +6,7 @@ import ./playing {
 }
 import ./rules/saves { hollowed, three_trees }
 import ./rules/tree
-import ./rules/trunk { Spot }
+import ./rules/trunk { Span, Spot }
 
 // From a fake, :timed_out means "nothing yet", so the page waits until the test sets an answer.
 data FakeFile { answer: SpareFile.fetch = :timed_out }
@@ -172,4 +172,18 @@ test "whenever saved trees arrive, they're untouched, and a fresh one goes only 
   expect not stays or tiles_eaten(tab) >= eaten
   told = notices(tab).filter(text => text.contains("no room")).map(text => text.contains(name))
   expect told == if is_hollowed and not stays { [true] } else { [] }
+}
+
+// A save of trees with these seeds, the last of which has a notch through its wall.
+fn breached(seeds: [Int]) -> Text {
+  var saved = hollowed(seeds)
+  saved.trees[seeds.size - 1].trunk.rings[20].left = Span { reach: 3, gone: 1 }
+  json.encode(saved)
+}
+
+test "one damaged trunk in the spare copy doesn't cost the others" {
+  SpareFile.answer = :found(breached([3, 4]))
+  tab = open_page()
+  expect tree_names(tab) == ["Ghost gum"]
+  expect notices(tab) == ["Your saved grove was damaged. Rescued: 1 tree. Lost: 1 tree."]
 }
