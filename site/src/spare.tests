@@ -187,3 +187,23 @@ test "one damaged trunk in the spare copy doesn't cost the others" {
   expect tree_names(tab) == ["Ghost gum"]
   expect notices(tab) == ["Your saved grove was damaged. Rescued: 1 tree. Lost: 1 tree."]
 }
+
+test "whichever copy is damaged, each tree that's whole in either stands, and the rest are named" {
+  set_time_limit(120s)
+  (save, spare_copy, lost) = each<(Text, Text, List<Int>)>(
+    (json.encode(hollowed([1, 2])), breached([3, 4]), [4]),
+    (json.encode(hollowed([1, 2, 4])), breached([3, 4]), []),
+    (breached([1, 2]), json.encode(hollowed([3, 4])), [2]),
+    (breached([1, 2]), json.encode(hollowed([2, 3, 4])), []),
+    (breached([1, 2]), breached([3, 4]), [2, 4]),
+    (breached([1, 4, 2]), breached([2, 3, 4]), []),
+  )
+
+  SpareFile.answer = :found(spare_copy)
+  tab = open_saved(save)
+  (standing, told) = (tree_names(tab), notices(tab).join(" "))
+  for seed in 1..=4 {
+    expect standing.has(tree.name_of(seed)) != lost.has(seed)
+    expect told.contains(tree.name_of(seed)) == lost.has(seed)
+  }
+}
