@@ -41,16 +41,35 @@ fn read_storage() -> Bool {
 }
 
 // If the slot can't read the text either, it keeps a copy under "grove.unread" at the next save.
-fn open_what_is_left(spare_copy: Snapshot?) {
+fn open_alone(found: Text?) {
   @has_loaded = true
-  if spare_copy is some(whole) { session.open(whole) }
-  found = Rescue.of(@stored_text else return)
-  session.open(found.saved)
-  if spare_copy is none {
-    warn(found.notice())
-  } else {
-    warn("Your saved grove was damaged, so it was opened from a spare copy.")
+  text = found else return
+  if rescue.read_whole(text) is some(whole) { return session.open(whole) }
+  left = Rescue.of(text)
+  session.open(left.saved)
+  warn(left.notice())
+}
+
+fn add_spare_copy(text: Str, save_text: Str) {
+  whole = rescue.read_whole(text)
+  spare_copy = whole else Rescue.of(text).saved
+  var news = List<Text>()
+  if rescue.read_whole(save_text) is not none {
+    session.take_in(spare_copy)
+  } else if not spare_copy.trees.is_empty() {
+    @has_loaded = true
+    session.open(spare_copy)
+    session.open(Rescue.of(save_text).saved)
+    news.push("Your saved grove was damaged, so it was opened from a spare copy.")
+  } else if not @has_loaded {
+    open_alone(save_text)
   }
+
+  if whole is none { news.push("The spare copy of your grove was damaged.") }
+  seeds = Set.of(rescue.seeds_in(save_text) + rescue.seeds_in(text))
+  lost = seeds.filter(seed => not session.grove.knows_of(seed)).map(name_of)
+  if not lost.is_empty() { news.push("Lost: {lost.join(" and ")}.") }
+  if not news.is_empty() { warn(news.join(" ")) }
 }
 
 fn warn(notice: Str) { toasts.show(notice, kind: :warning, duration: 0s) }
@@ -89,12 +108,12 @@ pub view Keeper() {
       @has_loaded = true
     }
 
-    was_whole = @has_loaded
-    spare_copy = await spare.read_copy()
-    if not @has_loaded {
-      open_what_is_left(spare_copy)
-    } else if spare_copy is some(whole) {
-      if was_whole { session.take_in(whole) } else { session.open(whole) }
+    save_text = copy @stored_text
+    spare_text = await spare.read_copy()
+    if spare_text is some(text) and spare_text != save_text {
+      if save_text is some(first) { add_spare_copy(text, first) } else { open_alone(text) }
+    } else if not @has_loaded {
+      open_alone(save_text)
     }
 
     // It has missed any save that was made while it was being read.
@@ -106,7 +125,7 @@ pub view Keeper() {
     run while not @has_loaded
 
     await sleep(5s)
-    open_what_is_left(none)
+    open_alone(@stored_text)
   }
 
   task report_crowding {

@@ -1,8 +1,6 @@
 // A second copy of the saved grove. A browser that's killed can lose a minute of its local storage,
 // but a file goes straight to disk.
 import browser
-import ./rules/rescue
-import ./rules/snapshot { Snapshot }
 
 const key = "grove.spare"
 
@@ -31,11 +29,10 @@ var written = ""
 // A copy that the browser hasn't given us may be the only one, so nothing is written over it.
 var is_out_of_reach = true
 
-pub fn read_copy() -> Snapshot? {
+pub fn read_copy() -> Text? {
   answer = await SpareFile.fetch()
   @is_out_of_reach = answer is not (:found(_) | :missing)
-  :found(text) = answer else return none
-  rescue.read_whole(text)
+  if answer is :found(text) { text } else { none }
 }
 
 pub action write_copy(text: Text) {

@@ -7,6 +7,7 @@ import ./playing {
 import ./rules/saves { hollowed, three_trees }
 import ./rules/tree
 import ./rules/trunk { Span, Spot }
+import ./rules/snapshot { Snapshot }
 
 // From a fake, :timed_out means "nothing yet", so the page waits until the test sets an answer.
 data FakeFile { answer: SpareFile.fetch = :timed_out }

@@ -144,6 +144,8 @@ spec fn is_accounted_for(grove: Grove, seed: Int) -> Bool {
   stands(grove.trees, seed) or grove.felled.has(seed) or is_crowded_out(grove, seed)
 }
 
+pub fn Grove.knows_of(self, seed: Int) -> Bool { @met.has(seed) or @felled.has(seed) }
+
 // The seeds of the trees for which there was no room.
 pub fn Grove.crowded_out(self) -> Set<Int> {
   claim every seed: Int { result.has(seed) == is_crowded_out(self, seed) }

@@ -70,6 +70,12 @@ pub fn Rescue.of(text: Str) -> Rescue {
   found
 }
 
+// Every seed that can be read, even if its trunk can't.
+pub fn seeds_in(text: Str) -> List<Int> {
+  doc = json.parse(up_to_break(text)) catch _ { return [] }
+  items_of(doc.at("trees")).filter_map(node => read_count(node.at("seed"))).map(seed => Int(seed))
+}
+
 // The JSON as far as any break in it, with its brackets closed.
 fn up_to_break(text: Str) -> Text {
   error = json.find_error(text, false) else return text
