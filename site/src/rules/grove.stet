@@ -182,7 +182,6 @@ pub fn Grove.sound(edit self, breaths: [Gesture], seconds: F64) -> List<List<Bit
 // Notes a change in the playing. Playing a trunk takes over from the phrase that it was repeating.
 pub fn Grove.hear(edit self, now_ms: Int, played: Gesture) {
   claim untouched(old @trees, @trees)
-
   claim (@trees[@front].standing() == :kept) == ((old @trees)[@front].standing() == :kept)
 
   // Only a breath changes a draft, and only on the trunk that it's blown through.
