@@ -10,7 +10,7 @@ pub var player = Hands()
 
 pub live front = @grove.trees[@grove.front]
 
-// The grove's clock.
+// The page's clock.
 pub fn now_ms() -> Int { Clock.monotonic_micros() / 1000 }
 
 pub fn breath() -> Gesture { @player.gesture_at(now_ms()) }
@@ -33,7 +33,7 @@ fn stop_playing() {
 
 pub fn leave() {
   stop_playing()
-  @grove.leave()
+  @grove.leave(now_ms())
 }
 
 pub fn take_up(seed: Int) {
@@ -43,12 +43,12 @@ pub fn take_up(seed: Int) {
 
 pub fn toggle_repeat(seed: Int) {
   if seed == @front.seed { stop_playing() }
-  @grove.toggle_repeat(seed)
+  @grove.toggle_repeat(seed, now_ms())
 }
 
 pub fn toggle_rest(seed: Int) { @grove.toggle_rest(seed) }
 
-pub fn toggle_pause() { @grove.set_paused(not @grove.is_paused) }
+pub fn toggle_pause() { @grove.set_paused(not @grove.is_paused, now_ms()) }
 
 pub fn fell(seed: Int) { @grove.fell(seed) }
 

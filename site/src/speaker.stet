@@ -72,7 +72,7 @@ task perform {
   node.connect(context.destination)
   var told = List<Part>()
   loop {
-    news = News.between(told, @parts, session.breath(), session.now_ms())
+    news = News.between(told, @parts, session.breath(), session.grove.count_at(session.now_ms()))
     told = @parts
     hands = copy session.player
     await singers.run((edit them) => them.hear(news))

@@ -1,5 +1,5 @@
 // The sound of the whole grove. It lives on the audio thread and keeps its own copy of the grove's
-// clock, so the phrases stay in time however busy the page is.
+// count, so the phrases stay in time however busy the page is.
 import math { tau }
 import ../rules/gesture { Gesture }
 import ../rules/phrase { Source }
@@ -9,8 +9,10 @@ import ./singer { Singer }
 
 const loudest_sample = 0.9
 
-// The page's clock reaches here a little late, so it's only believed if it's this far out.
-const clock_slack_ms = 120.0
+// The page's count reaches here a little late, and sound is made in bursts, so one reading says
+// little. The count is corrected by what this many agree on, or at once if it's this far behind.
+const readings_to_agree = 6
+const far_behind_ms = 120.0
 
 // One trunk's share of the music.
 pub data Part {
@@ -28,7 +30,9 @@ pub type Choir {
   sample_rate: F64,
   valley: Echo,
   seats: Map<Int, Seat> = Map(),
-  clock_ms: F64 = 0.0,
+  count_ms: F64 = 0.0,
+  // How far it was behind the page's count, at each of the last few readings.
+  lags_ms: List<F64> = List.filled(readings_to_agree, 0.0),
   breath: Gesture = Gesture {},
   breath_age_ms: F64 = 0.0,
   recent_peak: F64 = 0.0,
@@ -37,11 +41,11 @@ pub type Choir {
 pub fn Choir.new(sample_rate: F64) -> Choir { Choir { sample_rate, valley: Echo(sample_rate) } }
 
 // What the page tells the choir. `changed` has only the parts that are new or different.
-pub data News { clock_ms: Int, breath: Gesture, seeds: List<Int>, changed: List<Part> }
+pub data News { count_ms: Int, breath: Gesture, seeds: List<Int>, changed: List<Part> }
 
-pub fn News.between(before: [Part], now: [Part], breath: Gesture, clock_ms: Int) -> News {
+pub fn News.between(before: [Part], now: [Part], breath: Gesture, count_ms: Int) -> News {
   News {
-    clock_ms,
+    count_ms,
     breath,
     seeds: now.map(part => part.seed),
     changed: now.filter(part => not before.has(part)),
@@ -49,7 +53,7 @@ pub fn News.between(before: [Part], now: [Part], breath: Gesture, clock_ms: Int)
 }
 
 pub fn Choir.hear(edit self, news: News) {
-  if (F64(news.clock_ms) - @clock_ms).abs() > clock_slack_ms { @clock_ms = F64(news.clock_ms) }
+  @keep_time(F64(news.count_ms) - @count_ms)
   (@breath, @breath_age_ms) = (news.breath, 0.0)
   @seats.retain((seed, _) => news.seeds.has(seed))
   for part in news.changed {
@@ -65,6 +69,17 @@ pub fn Choir.hear(edit self, news: News) {
   }
 }
 
+fn Choir.keep_time(edit self, lag_ms: F64) {
+  is_under_way = @seats.any((_, seat) => seat.part.source is :repeating(_))
+  if not is_under_way or lag_ms > far_behind_ms { @lags_ms.fill(lag_ms) }
+  _ = @lags_ms.remove(0)
+  @lags_ms.push(lag_ms)
+  if @lags_ms.any(lag => lag * lag_ms <= 0.0) { return }
+  agreed_ms = @lags_ms.min_by(lag => lag.abs()) else panic("there's always a reading")
+  @count_ms += agreed_ms
+  for edit lag in @lags_ms { lag -= agreed_ms }
+}
+
 fn Seat.take_up(edit self, part: Part) {
   if part.voice != @part.voice {
     @singer.follow(part.voice)
@@ -78,17 +93,17 @@ fn Seat.take_up(edit self, part: Part) {
 pub fn Choir.fill(edit self, edit block: [F32]) {
   frames = block.size / 2
   var solo = List.filled(frames, 0.0), to_valley = List.filled(frames, 0.0)
-  now_ms = @clock_ms.to_int() else 0
+  count_ms = @count_ms.to_int() else 0
   breath = @breath.after(@breath_age_ms.to_int() else 0)
   block.fill(0.0)
   for _, edit seat in @seats {
-    seat.singer.sing(seat.part.source.gesture_at(now_ms, breath), edit solo)
+    seat.singer.sing(seat.part.source.gesture_at(count_ms, breath), edit solo)
     seat.add_chink(edit solo, @sample_rate)
     seat.mix(solo, edit block, edit to_valley)
   }
 
   @finish(edit block, to_valley)
-  @clock_ms += F64(frames) * 1000.0 / @sample_rate
+  @count_ms += F64(frames) * 1000.0 / @sample_rate
   @breath_age_ms += F64(frames) * 1000.0 / @sample_rate
 }
 

@@ -48,6 +48,34 @@ test "a phrase repeats by itself, from its own side" {
   }
 }
 
+fn droning_part() -> Part {
+  held = Phrase { cues: [Cue { at_ms: 0, gesture: drone }], length_ms: 480 }
+  Part { seed: 1, voice: young(), source: :repeating(held) }
+}
+
+test "a choir that's repeating nothing takes the page's count as it is" {
+  var grove = singing([Part { ..droning_part(), source: :nobody }], Gesture {})
+  _ = listen(edit grove)
+  count_ms = each(0, 990, 1010)
+  grove.hear(News.between([], [droning_part()], Gesture {}, count_ms))
+  expect grove.count_ms == F64(count_ms)
+}
+
+test "the count follows a drift or a stall, but not late or uneven news" {
+  (readings, count_ms) = each<(List<Int>, F64)>(
+    ([-300, 0, -200, -40, 0], 0.0),
+    ([20, -20, 15, -5, 20, 10, -20, 5], 0.0),
+    ([25, 20, 30, 22, 40, 21], 20.0),
+    ([-25, -20, -300, -22, -40, -21], -20.0),
+    ([5000, 4990], 5000.0),
+  )
+
+  parts = [droning_part()]
+  var grove = singing(parts, Gesture {})
+  for reading in readings { grove.hear(News.between(parts, parts, Gesture {}, reading)) }
+  expect grove.count_ms == count_ms
+}
+
 test "the player's breath doesn't sound a hushed trunk" {
   var grove = singing([Part { seed: 1, voice: young(), source: :nobody }], drone)
   expect loudness(listen(edit grove).0) < 1e-9

@@ -20,6 +20,8 @@ pub type Grove {
   met: Set<Int> = Set(),
   // While it's paused, no phrase repeats.
   pub readonly is_paused: Bool = false,
+  // When the count was at its top, on the page's clock. No save holds it.
+  pub readonly top_ms: Int = 0,
   // How often the player has chosen the tree in front, paused or resumed. A save that has counted
   // fewer is behind, and has no say in those.
   choices: Int = 0,
@@ -54,6 +56,14 @@ pub type Grove {
   claim every method except [leave, toggle_repeat, set_paused] {
     if @is_sounding() { (old self).is_sounding() }
   }
+  // The count runs on for as long as the grove sounds.
+  claim every method except [count_from] {
+    if @is_sounding() and (old self).is_sounding() { @top_ms == old @top_ms }
+  }
+
+spec fn begins_from_top(earlier: Grove, later: Grove, now_ms: Int) -> Bool {
+  if later.is_sounding() and not earlier.is_sounding() { later.count_at(now_ms) == 0 } else { true }
+}
 
 // Each tree of the earlier grove has either been felled, or still stands with none of its wood
 // back. A tree that had been felled still has been.
@@ -162,9 +172,14 @@ pub fn Grove.source(self, index: Int) -> Source {
   if index == @front { :player } else { :nobody }
 }
 
-// What each tree is being played with, at a time on the grove's clock.
+// How far the count has come from its top, at a time on the page's clock.
+pub fn Grove.count_at(self, now_ms: Int) -> Int { now_ms - @top_ms }
+
+pub fn Grove.count_from(edit self, now_ms: Int) { @top_ms = now_ms }
+
+// What each tree is being played with, at a time on the page's clock.
 pub fn Grove.breaths(self, now_ms: Int, played: Gesture) -> List<Gesture> {
-  List.filled_by(@trees.size, index => @source(index).gesture_at(now_ms, played))
+  List.filled_by(@trees.size, index => @source(index).gesture_at(@count_at(now_ms), played))
 }
 
 // Blows through each tree for a moment, and returns the tiles that fell from each.
@@ -215,8 +230,9 @@ pub fn Grove.end_phrase(edit self, now_ms: Int) {
 
 // Leaves the front tree repeating the new playing, or else the phrase that it has, and begins
 // another if there's room.
-pub fn Grove.leave(edit self) {
+pub fn Grove.leave(edit self, now_ms: Int) {
   claim untouched(old @trees, @trees)
+  claim begins_from_top(old self, self, now_ms)
   spec left = old @front
   claim every i, was in old @trees { i == left or identical(@trees[i], was) }
   claim if (old self).has_two_phrases() {
@@ -232,8 +248,8 @@ pub fn Grove.leave(edit self) {
   if @has_two_phrases() and @new_playing is some(last) { @trees[@front].keep(last) }
   @new_playing = none
   if @trees[@front].phrase is none { return }
+  @set_paused(false, now_ms)
   @trees[@front].set_repeating(true)
-  @set_paused(false)
   if @is_full() { return }
   seed = @unused_seed()
   @next_seed = seed + 1
@@ -276,17 +292,21 @@ pub fn Grove.toggle_rest(edit self, seed: Int) {
   @trees[index].toggle_rest()
 }
 
-pub fn Grove.toggle_repeat(edit self, seed: Int) {
+pub fn Grove.toggle_repeat(edit self, seed: Int, now_ms: Int) {
   claim untouched(old @trees, @trees)
+  claim begins_from_top(old self, self, now_ms)
 
   index = @index_of(seed) else return
   is_repeating = not @trees[index].is_repeating and @trees[index].phrase is not none
+  if is_repeating { @set_paused(false, now_ms) }
   @trees[index].set_repeating(is_repeating)
   if index == @front { @new_playing = none }
-  if is_repeating { @set_paused(false) }
 }
 
-pub fn Grove.set_paused(edit self, is_paused: Bool) {
+pub fn Grove.set_paused(edit self, is_paused: Bool, now_ms: Int) {
+  claim begins_from_top(old self, self, now_ms)
+
+  if not is_paused and not @is_sounding() { @count_from(now_ms) }
   @is_paused = is_paused
   @choices += 1
 }

@@ -5,7 +5,7 @@ const silence = Gesture {}
 fn play_and_leave(edit grove: Grove, played: Gesture) {
   grove.hear(0, played)
   grove.hear(900, silence)
-  grove.leave()
+  grove.leave(0)
 }
 
 fn grove_of(count: Int) -> Grove {
@@ -30,20 +30,38 @@ test "each trunk that's left repeats its own phrase, and the player has the new 
   expect grove.breaths(9590, silence) == [silence, silence, silence]
 }
 
+type Beginning = leave | switch | resume
+
+test "a silent grove begins from the top, and a sounding one counts on" {
+  var grove = grove_of(3)
+  grove.take_up(101)
+  grove.toggle_repeat(101, 1000)
+  is_silent = each(true, false)
+  grove.set_paused(is_silent, 2000)
+  match each(Beginning.all) {
+    :leave => grove.leave(5000)
+    :switch => grove.toggle_repeat(101, 5000)
+    :resume => grove.set_paused(false, 5000)
+  }
+
+  end_ms = if is_silent { 5900 } else { 5700 }
+  expect [end_ms - 1, end_ms].map(ms => grove.breaths(ms, silence)[0]) == [drone, silence]
+}
+
 test "a trunk that hasn't been played can't be left, or set repeating" {
   var grove = grove_of(2)
   grove.hear(1000, silence)
-  grove.leave()
-  grove.toggle_repeat(101)
+  grove.leave(0)
+  grove.toggle_repeat(101, 0)
   expect grove.trees.map(one => one.is_repeating) == [true, false]
 }
 
 test "a repeating trunk goes on being eaten, unless it's rested, hushed or paused" {
   var grove = grove_of(4)
   grove.toggle_rest(101)
-  grove.toggle_repeat(102)
+  grove.toggle_repeat(102, 0)
   expect eaten_alone(edit grove) == [true, false, false, false]
-  grove.set_paused(true)
+  grove.set_paused(true, 0)
   expect eaten_alone(edit grove) == [false, false, false, false]
 }
 
@@ -184,7 +202,7 @@ test "of two saves from before presses were counted, the one that rests wins" {
 
 test "a silent tab doesn't start up a grove that another has left paused" {
   var here = Grove(100), there = grove_of(2)
-  there.set_paused(true)
+  there.set_paused(true, 0)
   here.take_in(there.snapshot())
   expect eaten_alone(edit here) == [false, false]
 }

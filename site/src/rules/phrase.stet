@@ -19,9 +19,9 @@ pub data Phrase { cues: List<Cue>, length_ms: Int }
 
 pub Phrase is Json
 
-// What the phrase is doing at a time on the grove's clock. It repeats without end.
-pub fn Phrase.gesture_at(self, clock_ms: Int) -> Gesture {
-  held_at(@cues, clock_ms.floor_mod(@length_ms))
+// What the phrase is doing at a place in the grove's count. It repeats without end.
+pub fn Phrase.gesture_at(self, count_ms: Int) -> Gesture {
+  held_at(@cues, count_ms.floor_mod(@length_ms))
 }
 
 fn held_at(cues: [Cue], ms: Int) -> Gesture {
@@ -41,10 +41,10 @@ pub fn Standing.of(phrase: Phrase?, is_draft: Bool) -> Standing {
 // Who is blowing through a trunk. The sound and the termites both go by this.
 pub type Source = player | repeating(Phrase) | nobody
 
-pub fn Source.gesture_at(self, clock_ms: Int, played: Gesture) -> Gesture {
+pub fn Source.gesture_at(self, count_ms: Int, played: Gesture) -> Gesture {
   match self {
     :player => played
-    :repeating(last) => last.gesture_at(clock_ms)
+    :repeating(last) => last.gesture_at(count_ms)
     :nobody => Gesture {}
   }
 }

@@ -28,7 +28,7 @@ test "tabs that hear saves late and out of order end up alike, with every bite a
       :play => _ = here.sound(List.filled(here.trees.size, drone), 1.0)
       :leave => {
         here.hear(0, drone)
-        here.leave()
+        here.leave(0)
       }
       :take_up => here.take_up(seed)
       :fell => {

@@ -22,11 +22,11 @@ fn act(edit here: Grove, deed: Deed, seed: Int, turn: Int) {
       here.hear(now_ms + 900, Gesture { mouth })
     }
     :move_mouth => here.hear(now_ms, Gesture { mouth })
-    :leave => here.leave()
+    :leave => here.leave(now_ms)
     :take_up => here.take_up(seed)
-    :repeat => here.toggle_repeat(seed)
-    :pause => here.set_paused(true)
-    :resume => here.set_paused(false)
+    :repeat => here.toggle_repeat(seed, now_ms)
+    :pause => here.set_paused(true, now_ms)
+    :resume => here.set_paused(false, now_ms)
   }
 }
 
