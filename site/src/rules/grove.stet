@@ -46,9 +46,16 @@ pub type Grove {
   claim every method except [toggle_rest, settle, take_in, make_way_for] {
     rests_kept(old self, self)
   }
-  claim every method except [hear, end_phrase, take_over, leave, settle, take_in, make_way_for] {
-    phrases_stay(old self, self)
-  }
+  claim every method except [
+    hear,
+    end_phrase,
+    take_over,
+    leave,
+    toggle_repeat,
+    settle,
+    take_in,
+    make_way_for,
+  ] { phrases_stay(old self, self) }
   claim every method except [leave, settle, take_in, make_way_for] {
     kept_phrases_stay(old self, self)
   }
@@ -175,7 +182,16 @@ pub fn Grove.source(self, index: Int) -> Source {
 // How far the count has come from its top, at a time on the page's clock.
 pub fn Grove.count_at(self, now_ms: Int) -> Int { now_ms - @top_ms }
 
-pub fn Grove.count_from(edit self, now_ms: Int) { @top_ms = now_ms }
+pub fn Grove.count_from(edit self, now_ms: Int) {
+  @top_ms = now_ms
+  @recorder.count_from(now_ms)
+}
+
+// The length of the phrase on the highest other tree whose repeat switch is on.
+fn Grove.lead_ms(self, index: Int) -> Int? {
+  lead = try @trees.first_where(other => other.is_repeating and other.seed != @trees[index].seed)
+  lead.phrase?.length_ms
+}
 
 // What each tree is being played with, at a time on the page's clock.
 pub fn Grove.breaths(self, now_ms: Int, played: Gesture) -> List<Gesture> {
@@ -204,7 +220,8 @@ pub fn Grove.hear(edit self, now_ms: Int, played: Gesture) {
   claim every i, was in old @trees { (is_breath and i == @front) or identical(@trees[i], was) }
 
   if not played.is_sounding() and not @recorder.is_sounding() { return }
-  @recorder.hear(now_ms, played)
+  is_answering = not @is_paused and @lead_ms(@front) is not none
+  @recorder.hear(now_ms, played, top_ms: if is_answering { @top_ms } else { none })
   @take_over(now_ms)
 }
 
@@ -228,6 +245,15 @@ pub fn Grove.end_phrase(edit self, now_ms: Int) {
   @recorder = Recorder()
 }
 
+// A draft has been fitted to its lead, and any other phrase is just as it was.
+spec fn keeps_its_phrase(was: Tree, now: Tree, lead_ms: Int?) -> Bool {
+  if was.standing() == :draft and was.phrase is some(draft) {
+    now.phrase == draft.fitted(lead_ms)
+  } else {
+    identical(now.phrase, was.phrase)
+  }
+}
+
 // Leaves the front tree repeating the new playing, or else the phrase that it has, and begins
 // another if there's room.
 pub fn Grove.leave(edit self, now_ms: Int) {
@@ -235,17 +261,19 @@ pub fn Grove.leave(edit self, now_ms: Int) {
   claim begins_from_top(old self, self, now_ms)
   spec left = old @front
   claim every i, was in old @trees { i == left or identical(@trees[i], was) }
-  claim if (old self).has_two_phrases() {
-    identical(@trees[left].phrase, old @new_playing)
+  claim if (old self).has_two_phrases() and (old @new_playing) is some(played) {
+    @trees[left].phrase == played.fitted((old self).lead_ms(left))
   } else {
-    identical(@trees[left].phrase, (old @trees)[left].phrase)
+    keeps_its_phrase((old @trees)[left], @trees[left], (old self).lead_ms(left))
   }
 
   claim if @trees[left].phrase is not none {
     @trees[left].is_repeating and @trees[left].standing() == :kept
   }
 
-  if @has_two_phrases() and @new_playing is some(last) { @trees[@front].keep(last) }
+  lead_ms = @lead_ms(@front)
+  if @has_two_phrases() and @new_playing is some(last) { @trees[@front].keep(last, lead_ms) }
+  @trees[@front].keep_draft(lead_ms)
   @new_playing = none
   if @trees[@front].phrase is none { return }
   @set_paused(false, now_ms)
@@ -295,8 +323,17 @@ pub fn Grove.toggle_rest(edit self, seed: Int) {
 pub fn Grove.toggle_repeat(edit self, seed: Int, now_ms: Int) {
   claim untouched(old @trees, @trees)
   claim begins_from_top(old self, self, now_ms)
+  claim every i, was in old @trees {
+    if was.seed == seed {
+      keeps_its_phrase(was, @trees[i], (old self).lead_ms(i))
+    } else {
+      identical(@trees[i], was)
+    }
+  }
 
   index = @index_of(seed) else return
+  lead_ms = @lead_ms(index)
+  @trees[index].keep_draft(lead_ms)
   is_repeating = not @trees[index].is_repeating and @trees[index].phrase is not none
   if is_repeating { @set_paused(false, now_ms) }
   @trees[index].set_repeating(is_repeating)

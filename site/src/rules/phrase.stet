@@ -14,14 +14,54 @@ const mouth_step_ms = 40
 // From `at_ms` until the next cue, the player holds this gesture.
 pub data Cue { at_ms: Int, gesture: Gesture }
 
-pub data Phrase { cues: List<Cue>, length_ms: Int }
-  where 1 <= length_ms <= longest_ms and cues.all(cue => 0 <= cue.at_ms)
+pub data Phrase {
+  cues: List<Cue>,
+  length_ms: Int,
+  // A place in the grove's count at which it begins.
+  start_ms: Int = 0,
+  // Of two copies of a phrase, the one with the higher revision is later. It's 0 in a save from
+  // before there were starts.
+  revision: Int = 0,
+} where 1 <= length_ms <= longest_ms and cues.all(cue => 0 <= cue.at_ms)
 
+pub Cue is Json
 pub Phrase is Json
 
-// What the phrase is doing at a place in the grove's count. It repeats without end.
+// What the phrase is doing at a place in the grove's count. It goes round as though it always had.
 pub fn Phrase.gesture_at(self, count_ms: Int) -> Gesture {
-  held_at(@cues, count_ms.floor_mod(@length_ms))
+  held_at(@cues, (count_ms - @start_ms).floor_mod(@length_ms))
+}
+
+// A breath that was still held lasts to the end of the old length, and no further.
+fn Phrase.with_length(self, length_ms: Int) -> Phrase {
+  var cues = @cues
+  if @cues.last() is some(last) and last.gesture.is_sounding() {
+    silence = Gesture { mouth: last.gesture.mouth }
+    cues.push(Cue { at_ms: max(@length_ms, last.at_ms), gesture: silence })
+  }
+
+  Phrase { ..self, cues, length_ms }
+}
+
+// The later phrase has every cue of the earlier, and nothing else but silence.
+pub spec fn has_same_playing(earlier: Phrase, later: Phrase) -> Bool {
+  earlier.cues.size <= later.cues.size and every i, cue in later.cues {
+    if i < earlier.cues.size { cue == earlier.cues[i] } else { not cue.gesture.is_sounding() }
+  }
+}
+
+// The phrase as it's first kept, given the length of its lead.
+pub fn Phrase.fitted(self, lead_ms: Int?) -> Phrase {
+  claim has_same_playing(self, result) and result.length_ms >= @length_ms
+
+  // Its start is the first place from the top that comes round to where it was played.
+  claim 0 <= result.start_ms < result.length_ms
+  claim (@start_ms - result.start_ms) % result.length_ms == 0
+
+  unit_ms = lead_ms else @length_ms
+  multiple_ms = @length_ms.ceil_div(unit_ms) * unit_ms
+  length_ms = if multiple_ms <= longest_ms { multiple_ms } else { @length_ms }
+  Phrase { ..@with_length(length_ms), start_ms: @start_ms.floor_mod(length_ms) }
 }
 
 fn held_at(cues: [Cue], ms: Int) -> Gesture {
@@ -50,7 +90,11 @@ pub fn Source.gesture_at(self, count_ms: Int, played: Gesture) -> Gesture {
 }
 
 // Listens to the player all the time, and remembers only their last phrase.
-pub type Recorder { cues: List<Cue> }
+pub type Recorder {
+  cues: List<Cue>,
+  // The top of each count that the phrase was played against. It has none if it was begun alone.
+  tops_ms: List<Int> = [],
+}
 
 pub fn Recorder.new() -> Recorder { Recorder { cues: [] } }
 
@@ -59,11 +103,15 @@ pub fn Recorder.is_sounding(self) -> Bool {
   @cues.last() is some(last) and last.gesture.is_sounding()
 }
 
-pub fn Recorder.hear(edit self, now_ms: Int, heard: Gesture) {
+// `top_ms` is the top of the count, if another tree is going round.
+pub fn Recorder.hear(edit self, now_ms: Int, heard: Gesture, top_ms: Int? = none) {
   before = held_at(@cues, now_ms)
   if not before.is_sounding() {
     if not heard.is_sounding() { return }
     if now_ms - @end_ms(now_ms) >= pause_ms { @cues.clear() }
+    if @cues.is_empty() {
+      @tops_ms = if top_ms is some(top) { [top] } else { [] }
+    }
   }
 
   only_mouth_moved = Gesture { ..before, mouth: heard.mouth } == heard
@@ -74,6 +122,10 @@ pub fn Recorder.hear(edit self, now_ms: Int, heard: Gesture) {
   }
 
   while @cues.size > 1 and @cues[1].at_ms <= now_ms - longest_ms { _ = @cues.remove(0) }
+}
+
+pub fn Recorder.count_from(edit self, now_ms: Int) {
+  if not @tops_ms.is_empty() { @tops_ms.push(now_ms) }
 }
 
 // When the sound stopped, or now if it hasn't.
@@ -93,5 +145,7 @@ pub fn Recorder.phrase(self, now_ms: Int) -> Phrase? {
     if cue.at_ms > start { cues.push(Cue { ..cue, at_ms: cue.at_ms - start }) }
   }
 
-  Phrase { cues, length_ms: max((end - start).ceil_div(beat_ms), 1) * beat_ms }
+  length_ms = max((end - start).ceil_div(beat_ms), 1) * beat_ms
+  top = @tops_ms.last_where(top_ms => top_ms <= start) else start
+  Phrase { cues, length_ms, start_ms: start - top, revision: 1 }
 }

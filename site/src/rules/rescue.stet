@@ -1,7 +1,7 @@
 // Reads a saved grove, or as much as is left of one that has been damaged.
 import json { Node }
 import ./grove { most_trees }
-import ./phrase { Phrase }
+import ./phrase { Cue, Phrase, longest_ms }
 import ./snapshot { Seed, Snapshot, TreeSnapshot }
 import ./trunk { Trunk }
 
@@ -39,7 +39,11 @@ pub fn read_whole(text: Str) -> Snapshot? {
 fn is_plausible(kept: TreeSnapshot) -> Bool {
   [kept.rest_presses, kept.phrase_changes, kept.repeat_changes].all(is_count)
     and (kept.standing() == :kept or not kept.is_repeating)
+    and is_start(kept.phrase?.start_ms else 0)
+    and is_count(kept.phrase?.revision else 0)
 }
+
+fn is_start(ms: Int) -> Bool { -largest_count < ms < largest_count }
 
 fn is_count(number: Int) -> Bool { 0 <= number < largest_count }
 
@@ -85,7 +89,7 @@ fn up_to_break(text: Str) -> Text {
 // Termites whose switch can't be read are rested, since what they'd eat can't be put back. A
 // phrase counts as kept unless it's plainly a draft.
 fn read_tree(node: Node) -> TreeSnapshot? {
-  phrase = json.try_decode<Phrase>(node.at("phrase").json())
+  phrase = read_phrase(node.at("phrase"))
   is_repeating = phrase is not none and node.at("is_repeating").as_bool() == true
   TreeSnapshot {
     seed: try read_count(node.at("seed")),
@@ -98,6 +102,20 @@ fn read_tree(node: Node) -> TreeSnapshot? {
     is_repeating,
     phrase,
   }
+}
+
+// A phrase whose start can't be read starts at the top. It counts as just older than it was, so
+// that a whole copy can make it good.
+fn read_phrase(node: Node) -> Phrase? {
+  cues = try json.try_decode<List<Cue>>(node.at("cues").json())
+  length_ms = try node.at("length_ms").as_int()
+  if not (1 <= length_ms <= longest_ms) or cues.any(cue => cue.at_ms < 0) { return none }
+  revision: Int = read_count(node.at("revision")) else 0
+  if node.at("start_ms").as_int() is some(start_ms) and is_start(start_ms) {
+    return Phrase { cues, length_ms, start_ms, revision }
+  }
+
+  Phrase { cues, length_ms, revision: max(revision - 1, 0) }
 }
 
 fn read_count(node: Node) -> Seed? {

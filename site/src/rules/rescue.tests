@@ -9,6 +9,8 @@ test "a whole save is read as it is, and a rescue would miss none of its fields"
   (saved.trees[1].is_resting, saved.trees[1].rest_presses) = (true, 3)
   (saved.trees[1].phrase_changes, saved.trees[1].repeat_changes, saved.choices) = (4, 5, 6)
   (saved.trees[1].is_draft, saved.trees[1].is_repeating) = (true, false)
+  saved.trees[1].phrase =
+    saved.trees[1].phrase.map(one => Phrase { ..one, start_ms: -7, revision: 8 })
   expect read_whole(json.encode(saved)) == saved
   expect Rescue.of(json.encode(saved)) == Rescue { saved }
 }
@@ -41,6 +43,22 @@ test "a damaged phrase costs just that phrase" {
   (saved.trees[index].phrase, saved.trees[index].is_repeating) = (none, false)
   text = damaged("\"length_ms\":{480 * (index + 1)}", `"length_ms":0`)
   expect read_whole(text) is none and Rescue.of(text) == Rescue { saved, lost_phrases: 1 }
+}
+
+test "a phrase from before there were starts is whole, and starts at the top" {
+  expect read_whole(damaged(`,"start_ms":0,"revision":0`, "")) == three_trees()
+}
+
+test "a start that can't be read is the top, unless another copy has it" {
+  placed = damaged(`"start_ms":0,"revision":0`, `"start_ms":70,"revision":1`)
+  junk = each(`"soon"`, "null", "0.5", "[]", "9223372036854775807", "-9223372036854775808")
+  text = placed.replace(`"start_ms":70`, "\"start_ms\":{junk}")
+  expect read_whole(text) is none and Rescue.of(text) == Rescue { saved: three_trees() }
+
+  (first, second) = each((placed, text), (text, placed))
+  var grove = Grove.open(Rescue.of(first).saved, 5)
+  grove.take_in(Rescue.of(second).saved)
+  expect grove.trees.all(one => one.phrase?.start_ms == 70)
 }
 
 test "a damaged trunk or seed costs just that tree, and the same one is in front" {

@@ -1,6 +1,6 @@
 // One player goes from tab to tab. Whatever old saves reach them, the tab that's being used has to
 // behave like a single one that hears no saves at all, except that new playing over a kept phrase
-// stays in the tab where it was played.
+// stays in the tab where it was played, and each tab has its own count.
 import ./gesture { Gesture, Mouth }
 import ./grove { Grove }
 import ./phrase { Phrase }
@@ -30,6 +30,11 @@ fn act(edit here: Grove, deed: Deed, seed: Int, turn: Int) {
   }
 }
 
+fn count_like(edit here: Grove, other: Grove) {
+  here.set_paused(other.is_paused, other.top_ms)
+  here.count_from(other.top_ms)
+}
+
 fn is_front_kept(here: Grove) -> Bool { here.trees[here.front].standing() == :kept }
 
 fn music_of(here: Grove) -> List<(Int, Phrase?, Bool)> {
@@ -40,18 +45,22 @@ test "no save undoes what the player has done since, and only one tab sounds" (s
   set_time_limit(120s)
   var alone = Grove(100)
   var tabs = List.filled(2, alone), saves: List<Snapshot> = [alone.snapshot()]
-  var last_played: List<Int?> = [none, none]
+  var last_played: List<(Int, Grove)?> = [none, none]
   for turn, (tab, deed, which_tree, which_save) in steps {
     edit here = tabs[Int(tab)]
     seed = alone.trees[Int(which_tree) % alone.trees.size].seed
     if deed == :leave and is_front_kept(alone) {
       alone = Grove.open(alone.snapshot(), 5)
-      if last_played[Int(tab)] is some(earlier) { act(edit alone, :play, seed, earlier) }
+      if last_played[Int(tab)] is some((earlier, as_it_was)) {
+        count_like(edit alone, as_it_was)
+        act(edit alone, :play, seed, earlier)
+      }
     }
 
     front = alone.front
+    count_like(edit alone, here)
     act(edit alone, deed, seed, turn)
-    if deed == :play { last_played[Int(tab)] = turn }
+    if deed == :play { last_played[Int(tab)] = (turn, here) }
     if alone.front != front or alone.trees[front].is_repeating { last_played.fill(none) }
 
     act(edit here, deed, seed, turn)

@@ -97,15 +97,18 @@ pub fn Tree.learn(edit self, phrase: Phrase) {
   @phrase_changes += 1
 }
 
-pub fn Tree.keep(edit self, phrase: Phrase) {
-  (@phrase, @is_draft) = (phrase, false)
+pub fn Tree.keep(edit self, phrase: Phrase, lead_ms: Int?) {
+  (@phrase, @is_draft) = (phrase.fitted(lead_ms), false)
   @phrase_changes += 1
+}
+
+pub fn Tree.keep_draft(edit self, lead_ms: Int?) {
+  if @is_draft and @phrase is some(draft) { @keep(draft, lead_ms) }
 }
 
 pub fn Tree.set_repeating(edit self, is_repeating: Bool) {
   if is_repeating != @is_repeating { @repeat_changes += 1 }
   @is_repeating = is_repeating
-  if is_repeating { @is_draft = false }
 }
 
 pub spec fn is_saved_as(tree: Tree, saved: TreeSnapshot) -> Bool {
@@ -171,9 +174,11 @@ spec fn has_better_phrase(was: Tree, saved: TreeSnapshot, now: Tree) -> Bool {
     (is_ours and saved.phrase is none) or (is_theirs and was.phrase is none)
   } else if was.is_draft != saved.is_draft {
     (is_ours and saved.is_draft) or (is_theirs and was.is_draft)
+  } else if was.phrase_changes != saved.phrase_changes {
+    if was.phrase_changes > saved.phrase_changes { is_ours } else { is_theirs }
   } else {
-    (is_ours and was.phrase_changes >= saved.phrase_changes)
-      or (is_theirs and saved.phrase_changes >= was.phrase_changes)
+    (ours, theirs) = (was.phrase?.revision else 0, saved.phrase?.revision else 0)
+    (is_ours and ours >= theirs) or (is_theirs and theirs >= ours)
   }
 }
 
@@ -189,7 +194,8 @@ pub fn Tree.take_in(edit self, saved: TreeSnapshot) {
     (@is_resting, @rest_presses) = (saved.is_resting, saved.rest_presses)
   }
 
-  if (Int(saved.standing()), saved.phrase_changes) >= (Int(@standing()), @phrase_changes) {
+  ours = (Int(@standing()), @phrase_changes, @phrase?.revision else 0)
+  if (Int(saved.standing()), saved.phrase_changes, saved.phrase?.revision else 0) >= ours {
     (@phrase, @is_draft, @phrase_changes) = (saved.phrase, saved.is_draft, saved.phrase_changes)
   }
 
