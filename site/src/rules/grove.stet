@@ -1,9 +1,9 @@
 // All the trees. The one in front is played, and each of the others may repeat its last phrase.
 import ./gesture { Gesture }
-import ./phrase { Phrase, Recorder, Source }
+import ./phrase { Phrase, Recorder, Source, Step }
 import ./pooling { has_caught_up, is_in_order, stands }
 import ./snapshot { Seed, Snapshot }
-import ./tree { Bite, Tree, is_saved_as }
+import ./tree { Bite, Tree, is_arranged, is_saved_as }
 import ./trunk { no_wood_returned }
 
 pub const most_trees = 7
@@ -52,11 +52,12 @@ pub type Grove {
     take_over,
     leave,
     toggle_repeat,
+    arrange,
     settle,
     take_in,
     make_way_for,
   ] { phrases_stay(old self, self) }
-  claim every method except [leave, settle, take_in, make_way_for] {
+  claim every method except [leave, arrange, settle, take_in, make_way_for] {
     kept_phrases_stay(old self, self)
   }
   // Only the player sets a silent grove sounding.
@@ -338,6 +339,21 @@ pub fn Grove.toggle_repeat(edit self, seed: Int, now_ms: Int) {
   if is_repeating { @set_paused(false, now_ms) }
   @trees[index].set_repeating(is_repeating)
   if index == @front { @new_playing = none }
+}
+
+// Arranging isn't playing, so it changes one kept phrase and nothing else at all.
+pub fn Grove.arrange(edit self, seed: Int, step: Step, date_ms: Int) {
+  claim identical(self, Grove { ..old self, trees: @trees }) and @trees.size == old @trees.size
+  claim every i, was in old @trees {
+    if was.seed == seed {
+      is_arranged(was, step, date_ms, @trees[i])
+    } else {
+      identical(@trees[i], was)
+    }
+  }
+
+  index = @index_of(seed) else return
+  @trees[index].arrange(step, date_ms)
 }
 
 pub fn Grove.set_paused(edit self, is_paused: Bool, now_ms: Int) {

@@ -20,7 +20,7 @@ pub data Phrase {
   // A place in the grove's count at which it begins.
   start_ms: Int = 0,
   // Of two copies of a phrase, the one with the higher revision is later. It's 0 in a save from
-  // before there were starts.
+  // before there were starts, 1 as it's played, and then the date of its last arranging, in ms.
   revision: Int = 0,
 } where 1 <= length_ms <= longest_ms and cues.all(cue => 0 <= cue.at_ms)
 
@@ -62,6 +62,49 @@ pub fn Phrase.fitted(self, lead_ms: Int?) -> Phrase {
   multiple_ms = @length_ms.ceil_div(unit_ms) * unit_ms
   length_ms = if multiple_ms <= longest_ms { multiple_ms } else { @length_ms }
   Phrase { ..@with_length(length_ms), start_ms: @start_ms.floor_mod(length_ms) }
+}
+
+const fine_step_ms = 40
+
+// The ways to arrange a phrase, and what each adds to its start and its length.
+pub table Step | start_ms: Int | length_ms: Int {
+  beat_earlier | -beat_ms      | 0
+  fine_earlier | -fine_step_ms | 0
+  fine_later   | fine_step_ms  | 0
+  beat_later   | beat_ms       | 0
+  shorter      | 0             | -beat_ms
+  longer       | 0             | beat_ms
+}
+
+pub fn Phrase.allows(self, step: Step) -> Bool { 0 < @length_ms + step.length_ms <= longest_ms }
+
+pub fn Phrase.arranged(self, step: Step, date_ms: Int) -> Phrase {
+  claim has_same_playing(self, result)
+  claim if @allows(step) {
+    result.start_ms == @start_ms + step.start_ms
+      and result.length_ms == @length_ms + step.length_ms
+      and result.revision > @revision
+  } else {
+    identical(result, self)
+  }
+
+  if not @allows(step) { return self }
+
+  // The start isn't brought back within the length, since that may yet change.
+  Phrase {
+    ..@with_length(@length_ms + step.length_ms),
+    start_ms: @start_ms + step.start_ms,
+    revision: max(@revision + 1, date_ms),
+  }
+}
+
+pub proof fn opposite_steps_undo(phrase: Phrase, step: Step, opposite: Step, date_ms: Size) {
+  require phrase.allows(step)
+  require opposite.start_ms == -step.start_ms and opposite.length_ms == -step.length_ms
+
+  spec back = phrase.arranged(step, date_ms).arranged(opposite, date_ms)
+  claim back.start_ms == phrase.start_ms and back.length_ms == phrase.length_ms
+  claim has_same_playing(phrase, back)
 }
 
 fn held_at(cues: [Cue], ms: Int) -> Gesture {

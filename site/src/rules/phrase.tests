@@ -50,6 +50,18 @@ test "a pulse keeps time while the mouth moves, and the moves are thinned" {
   expect played.gesture_at(480).accent() == 1.0 and played.gesture_at(960).accent() == 1.0
 }
 
+test "a step and its opposite leave every moment as it was" {
+  played = phrase_of([(0, drone), (300, silence), (1000, hoot), (1100, each(drone, silence))], 1200)
+  pair = each<(Step, Step)>(
+    (:beat_earlier, :beat_later),
+    (:fine_earlier, :fine_later),
+    (:shorter, :longer),
+  )
+  (step, opposite) = each(pair, (pair.1, pair.0))
+  back = played.arranged(step, 0).arranged(opposite, 0)
+  for ms in 0..3000 by 20 { expect back.gesture_at(ms) == played.gesture_at(ms) }
+}
+
 type Gap = Int where 40 <= it <= 1400
 
 test "a phrase plays back what was played" (steps: [(Gap, Gesture); 10]) {

@@ -1,7 +1,7 @@
 // A tree is a trunk, the voice of its hollow and the termites that live in it.
 import ./colony { Colony }
 import ./gesture { Gesture }
-import ./phrase { Phrase, Standing }
+import ./phrase { Phrase, Standing, Step }
 import ./snapshot { TreeSnapshot }
 import ./trunk { Spot, Trunk, bites_pooled, no_wood_returned }
 import ./voice { Voice }
@@ -104,6 +104,19 @@ pub fn Tree.keep(edit self, phrase: Phrase, lead_ms: Int?) {
 
 pub fn Tree.keep_draft(edit self, lead_ms: Int?) {
   if @is_draft and @phrase is some(draft) { @keep(draft, lead_ms) }
+}
+
+pub fn Tree.arrange(edit self, step: Step, date_ms: Int) {
+  if not @is_draft and @phrase is some(kept) { @phrase = kept.arranged(step, date_ms) }
+}
+
+// Its phrase has taken the step if it's kept, and nothing else has changed.
+pub spec fn is_arranged(was: Tree, step: Step, date_ms: Int, now: Tree) -> Bool {
+  if was.standing() == :kept and was.phrase is some(kept) {
+    identical(now, Tree { ..was, phrase: kept.arranged(step, date_ms) })
+  } else {
+    identical(now, was)
+  }
 }
 
 pub fn Tree.set_repeating(edit self, is_repeating: Bool) {
