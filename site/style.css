@@ -167,7 +167,7 @@ kbd {
 .roster small { color: var(--mist); font: 0.75rem var(--font-sans); letter-spacing: 0; white-space: nowrap; }
 .roster p { margin-top: 0.6rem; }
 .roster ul { margin: 0.35rem 0 0; padding: 0; list-style: none; outline: 0; }
-.roster li { display: flex; gap: 3px; margin: 0; padding: 2px; border-radius: var(--radius); }
+.roster li { display: flex; flex-wrap: wrap; gap: 1px 3px; margin: 0; padding: 2px; border-radius: var(--radius); }
 .roster li[aria-current="true"] { background: var(--slate); }
 .roster .name { display: flex; flex: 1; align-items: center; justify-content: space-between; padding: 0 0.5rem; }
 .roster .name:hover span { text-decoration: underline; }
@@ -176,6 +176,25 @@ kbd {
 .toggle:hover:enabled { outline: 1px solid var(--mist); }
 .toggle:disabled { opacity: 0.3; }
 .toggle[aria-pressed="true"] { color: var(--night); background: var(--mint); }
+
+/* The strips. Each sound has its pad's color, and a shape and a height of its own. */
+
+.strip { display: flex; flex: 1 1 100%; align-items: center; }
+.strip small { width: 3.4rem; color: var(--mist); font-size: 0.75rem; text-align: end; white-space: nowrap; }
+.roster .strip { padding: 0 0.25rem 1px 0.5rem; }
+
+.round { position: relative; display: flex; flex: 1; height: 23px; overflow: hidden; contain: strict; }
+.round span { flex: none; border-radius: 3px; background: #23585a; box-shadow: inset -2px 0 var(--night); }
+.round span:nth-of-type(4n + 1) { background: #2f6f6a; }
+.round i { position: absolute; min-width: 2px; }
+.strip:not(.going) i { opacity: 0.65; }
+
+.mark-drone { bottom: 1px; height: 4px; background: var(--cream); }
+.mark-pulse { bottom: 5px; height: 8px; background: var(--mint); clip-path: polygon(0 0, min(100%, 9px) 100%, 0 100%); }
+.mark-hoot, .mark-high_hoot { box-sizing: border-box; height: 6px; border-radius: 3px; }
+.mark-hoot { top: 4px; background: var(--peach); }
+.mark-high_hoot { top: 0; border: 2px solid var(--peach); background: var(--night); }
+.marker { position: absolute; inset: 0; border-left: 2px solid #ffd66e; will-change: translate; }
 
 dialog { color: var(--cream); background: var(--slate); }
 dialog p { color: var(--mist); }

@@ -61,3 +61,15 @@ pub fn tree_names(tab: BrowserTab) -> List<Text> { tab.texts(css(".name span")) 
 pub fn notices(tab: BrowserTab) -> List<Text> {
   tab.texts(css("[data-kind=warning]")).map(text => text.replace(" ×", ""))
 }
+
+// Measures a row's strip on the screen. Each mark of a class is given by its place and its width,
+// in milliseconds.
+pub fn marks_in(tab: BrowserTab, row: Int, class: Str) -> List<(Int, Int)> {
+  strip = ".roster li:nth-child({row}) .round"
+  whole = tab.bounding_box(css(strip))
+  scale = F64(tab.count(css("{strip} span")) * 480) / whole.width
+  tab.bounding_boxes(css("{strip} .{class}"))
+    .map(box => (to_tens((box.x - whole.x) * scale), to_tens(box.width * scale)))
+}
+
+fn to_tens(ms: F64) -> Int { 10 * ((ms / 10.0).round().to_int() else panic("it has no size")) }

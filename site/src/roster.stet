@@ -6,6 +6,7 @@ import ./input
 import ./rules/grove { most_trees }
 import ./rules/tree { Tree }
 import ./session
+import ./strip { Strip }
 
 pub view Roster() {
   <section class="roster" aria-label="The grove">
@@ -73,5 +74,8 @@ view Row(member: Tree) {
     >
       <Icon name={icons.axe}/>
     </button>
+    if member.standing() == :kept and member.phrase is some(kept) {
+      <Strip kept={kept} is_going={member.is_repeating and not session.grove.is_paused}/>
+    }
   </li>
 }

@@ -7,15 +7,19 @@ import ./rules/tree { Bite }
 
 pub var grove = Grove(Random.below(1_000_000_000))
 pub var player = Hands()
+var frame_ms = 0
 
 pub live front = @grove.trees[@grove.front]
+
+// The count as of the last frame, which is at the top if it has begun since.
+pub live count_ms = max(@grove.count_at(@frame_ms), 0)
 
 // The page's clock.
 pub fn now_ms() -> Int { Clock.monotonic_micros() / 1000 }
 
 pub fn breath() -> Gesture { @player.gesture_at(now_ms()) }
 
-pub fn breaths() -> List<Gesture> { @grove.breaths(now_ms(), breath()) }
+pub fn breaths() -> List<Gesture> { @grove.breaths(@frame_ms, breath()) }
 
 pub fn move_hands(change: fn(edit Hands)) {
   change(edit @player)
@@ -23,7 +27,10 @@ pub fn move_hands(change: fn(edit Hands)) {
 }
 
 // Lets time pass, and returns the tiles that fell from each tree.
-pub fn advance(seconds: F64) -> List<List<Bite>> { @grove.sound(breaths(), seconds) }
+pub fn advance(seconds: F64) -> List<List<Bite>> {
+  @frame_ms = now_ms()
+  @grove.sound(breaths(), seconds)
+}
 
 // A key that's still down mustn't carry over to another trunk, or play over its own phrase.
 fn stop_playing() {

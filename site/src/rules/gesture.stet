@@ -51,14 +51,16 @@ pub fn Gesture.after(self, ms: Int) -> Gesture {
   Gesture { ..self, pulse_ms: (@pulse_ms + ms.floor_mod(beat_ms)) % beat_ms }
 }
 
+// The time from one push of a pulse to the next.
+pub table period_ms(pulse: Pulse) -> Int? {
+  :off   => none
+  :slow  => beat_ms
+  :quick => beat_ms / 3
+}
+
 // The push of a pulse, which is 1 as it lands and then dies away.
 pub fn Gesture.accent(self) -> F64 {
-  period = match @pulse {
-    :off => return 0.0
-    :slow => beat_ms
-    :quick => beat_ms / 3
-  }
-
+  period = period_ms(@pulse) else return 0.0
   (-3.5 * F64(@pulse_ms % period) / F64(period)).exp()
 }
 

@@ -32,6 +32,8 @@ pub fn Phrase.gesture_at(self, count_ms: Int) -> Gesture {
   held_at(@cues, (count_ms - @start_ms).floor_mod(@length_ms))
 }
 
+pub fn Phrase.beats(self) -> Int { @length_ms.ceil_div(beat_ms) }
+
 // A breath that was still held lasts to the end of the old length, and no further.
 fn Phrase.with_length(self, length_ms: Int) -> Phrase {
   var cues = @cues
