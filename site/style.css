@@ -174,8 +174,11 @@ kbd {
 
 .toggle { display: grid; place-items: center; width: 2rem; height: 1.55rem; border-radius: 5px; color: var(--mist); }
 .toggle:hover:enabled { outline: 1px solid var(--mist); }
-.toggle:disabled { opacity: 0.3; }
+.toggle:disabled, .toggle[aria-disabled="true"] { opacity: 0.3; }
 .toggle[aria-pressed="true"] { color: var(--night); background: var(--mint); }
+
+.arranger { display: flex; margin-right: 0.3rem; touch-action: manipulation; }
+.arranger .toggle { width: 1.5rem; color: var(--peach); }
 
 /* The strips. Each sound has its pad's color, and a shape and a height of its own. */
 

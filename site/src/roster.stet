@@ -1,6 +1,7 @@
 // The list of the grove's trees, each with its switches.
 import icons { Icon }
 import widgets/dialog
+import ./arranger { Arranger }
 import ./commands
 import ./input
 import ./rules/grove { most_trees }
@@ -40,12 +41,14 @@ action ask_to_fell(seed: Int, name: Text) {
 view Row(member: Tree) {
   live name = member.name()
   live is_front = member.seed == session.front.seed
+  live kept = if member.standing() == :kept { member.phrase } else { none }
 
   <li aria-current={@is_front}>
     <button class="plain name" aria-label="Play {@name}" on.click={session.take_up(member.seed)}>
       <span>{@name}</span>
       <small>"{member.voice.note()} · {member.trunk.percent_eaten()}%"</small>
     </button>
+    if @kept is some(kept) { <Arranger seed={member.seed} name={@name} kept={kept}/> }
     <button
       class="plain toggle"
       aria-label="Repeat {@name}"
@@ -74,7 +77,7 @@ view Row(member: Tree) {
     >
       <Icon name={icons.axe}/>
     </button>
-    if member.standing() == :kept and member.phrase is some(kept) {
+    if @kept is some(kept) {
       <Strip kept={kept} is_going={member.is_repeating and not session.grove.is_paused}/>
     }
   </li>

@@ -2,6 +2,7 @@
 import ./rules/gesture { Gesture }
 import ./rules/grove { Grove }
 import ./rules/hands { Hands }
+import ./rules/phrase { Step }
 import ./rules/snapshot { Snapshot }
 import ./rules/tree { Bite }
 
@@ -52,6 +53,8 @@ pub fn toggle_repeat(seed: Int) {
   if seed == @front.seed { stop_playing() }
   @grove.toggle_repeat(seed, now_ms())
 }
+
+pub fn arrange(seed: Int, step: Step) { @grove.arrange(seed, step, Clock.now().ms()) }
 
 pub fn toggle_rest(seed: Int) { @grove.toggle_rest(seed) }
 
