@@ -106,13 +106,13 @@ main {
 .panel {
   display: flex;
   flex-direction: column;
-  gap: 0.85rem;
-  padding: 1rem 1.15rem;
+  gap: 0.5rem;
+  padding: 0.65rem 1rem;
   overflow-y: auto;
   border-left: 2px solid var(--slate);
 }
 
-.panel h1 { margin: 0; font-size: 1.7rem; font-weight: 400; line-height: 1.1; }
+.panel h1 { margin: 0; font-size: 1.5rem; font-weight: 400; line-height: 1.1; }
 .panel > footer { margin-top: auto; color: var(--mist); font-size: 0.75rem; line-height: 1.35; }
 
 .panel p { margin: 0; color: var(--mist); font-size: 0.8rem; line-height: 1.35; }
@@ -156,7 +156,8 @@ kbd {
 .gauge { height: 11px; background: var(--slate); mask: linear-gradient(90deg, #000 85%, #0000 0) 0 / 5%; }
 .gauge div { height: 100%; background: var(--peach); }
 
-.commands { display: grid; gap: 5px; }
+.commands { display: flex; flex-wrap: wrap; gap: 5px; }
+.commands .command { flex: auto; }
 .command { justify-content: start; border: 0; color: var(--cream); background: var(--slate); font-size: 0.875rem; }
 .command:hover:enabled { filter: brightness(1.15); }
 .command kbd { margin-left: auto; }
@@ -177,8 +178,8 @@ kbd {
 .toggle:disabled, .toggle[aria-disabled="true"] { opacity: 0.3; }
 .toggle[aria-pressed="true"] { color: var(--night); background: var(--mint); }
 
-.arranger { display: flex; margin-right: 0.3rem; touch-action: manipulation; }
-.arranger .toggle { width: 1.5rem; color: var(--peach); }
+.arranger { display: flex; flex: 1 1 100%; order: 1; touch-action: manipulation; }
+.arranger .toggle { flex: auto; width: 1.5rem; color: var(--peach); }
 
 /* The strips. Each sound has its pad's color, and a shape and a height of its own. */
 
@@ -199,6 +200,10 @@ kbd {
 .mark-high_hoot { top: 0; border: 2px solid var(--peach); background: var(--night); }
 .marker { position: absolute; inset: 0; border-left: 2px solid #ffd66e; will-change: translate; }
 
+.beat { display: flex; flex: none; align-items: center; gap: 0.5rem; height: 23px; }
+.lamp, .lamp div { width: 23px; height: 23px; border-radius: 5px; background: var(--slate); }
+.lamp div { background: #ffd66e; box-shadow: var(--gloss); }
+
 dialog { color: var(--cream); background: var(--slate); }
 dialog p { color: var(--mist); }
 dialog button { color: var(--cream); background: var(--night); }
@@ -214,6 +219,20 @@ dialog button.danger { color: var(--night); background: var(--peach); }
 }
 
 @media (max-width: 760px) and (orientation: portrait) {
-  main { grid-template: 62svh auto / minmax(0, 1fr); }
+  main { grid-template: 60svh auto / minmax(0, 1fr); }
   .panel { border-left: 0; }
+}
+
+/* A wider panel has room for every strip at once. */
+@media (min-width: 1300px) {
+  main { grid-template-columns: minmax(0, 1fr) 30rem; }
+  .beat { display: none; }
+  .pads { grid-template-columns: 2fr repeat(4, 1fr); }
+  .pad { padding: 0.4rem 0; }
+  .pad:first-child { grid-column: auto; }
+  .commands .command { padding-inline: 0.5rem; font-size: 0.8rem; }
+  .readout { grid-template-columns: 1fr 1fr; align-items: center; }
+  .readout p { grid-column: 1 / -1; }
+  .arranger { flex: none; order: 0; margin-right: 0.3rem; }
+  .toggle { max-height: 1.7rem; }
 }

@@ -11,6 +11,7 @@ import ./rules/grove { Grove }
 import ./spare { BrowserFile, SpareFile }
 import ./speaker
 import ./stage
+import ./strip
 
 with SpareFile = BrowserFile {}
 
@@ -36,13 +37,14 @@ view Page() {
     <stage.Clearing/>
     <div class="panel">
       <h1>"The Hollowing Tree"</h1>
+      <strip.Beat/>
       <pads.Pads/>
+      <commands.TrunkCommands/>
       <p class="how">
         "The pointer or the arrow keys shape your mouth: across to lean on an overtone, up to open wide. "
         "Shift makes the steps finer."
       </p>
       <readout.Readout/>
-      <commands.TrunkCommands/>
       <roster.Roster/>
       <footer>
         "Inspired by the didgeridoo, an instrument of the Aboriginal peoples of northern Australia, "

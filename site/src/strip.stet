@@ -35,3 +35,25 @@ pub view Strip(kept: Phrase, is_going: Bool) {
 view Marker(length_ms: Int) {
   <b class="marker" style.translate="{percent(session.count_ms % length_ms, length_ms)}%"></b>
 }
+
+// On a small screen the list is out of sight, so this shows the beat and its highest strip by the
+// pads.
+pub view Beat() {
+  live highest = session.grove.trees.first_where(tree => tree.is_repeating)?.phrase
+
+  <div class="beat" aria-hidden="true">
+    <Lamp/>
+    if @highest is some(kept) {
+      <Strip kept={kept} is_going={session.grove.is_sounding()}/>
+    } else {
+      <p>"The beat begins once a trunk repeats."</p>
+    }
+  </div>
+}
+
+// It lights on each beat, and fades until the next.
+view Lamp() {
+  live left_ms = if session.grove.is_sounding() { beat_ms - session.count_ms % beat_ms } else { 0 }
+
+  <div class="lamp"><div style.opacity="{percent(@left_ms, beat_ms)}%"></div></div>
+}

@@ -1,5 +1,7 @@
-import test_tabs { css, wait }
+import json
+import test_tabs { BrowserTab, css, open_blank_tab, wait }
 import ./playing { hold_for, in_tree, marks_in, open_page, text_of }
+import ./rules/saves { hollowed, three_trees }
 
 with test_tabs
 
@@ -42,4 +44,52 @@ test "a marker follows the count along each strip that's repeating, from the top
   expect 1180 <= marks_in(tab, 2, "marker")[0].0 <= 1200
   tab.click(in_tree(1, "Repeat"))
   expect tab.count(css(".roster .marker")) == 1 and 1180 <= marks_in(tab, 2, "marker")[0].0 <= 1200
+}
+
+fn open_sized(trees: Int, width: Int, height: Int) -> BrowserTab {
+  var saved = hollowed(List.filled_by(trees, i => 5 + i))
+  for edit kept in saved.trees {
+    (kept.phrase, kept.is_repeating) = (three_trees().trees[2].phrase, true)
+  }
+
+  tab = open_blank_tab()
+  if each(true, false) { tab.add_touch_screen() }
+  tab.store(:local, "grove", json.encode(saved))
+  tab.resize(width, height)
+  tab.set_frame_rate(25)
+  tab.visit("/")
+  tab
+}
+
+fn bottom_of(tab: BrowserTab, selector: Str) -> F64 {
+  box = tab.bounding_box(css(selector))
+  box.y + box.height
+}
+
+test "on a laptop, seven strips and the credit fit without scrolling" {
+  set_time_limit(120s)
+  tab = open_sized(7, 1366, 768)
+  expect tab.count(css(".roster .strip")) == 7 and bottom_of(tab, ".panel > footer") <= 758.0
+  expect not tab.overflows_horizontally(css(".panel"))
+}
+
+test "on a phone, Rest, Leave and the beat are on the first screen with the pads" {
+  set_time_limit(120s)
+  tab = open_sized(2, 390, 800)
+  expect [".pads", ".commands", ".beat .strip"].all(part => bottom_of(tab, part) <= 800.0)
+  expect not tab.overflows_horizontally(css("html"))
+
+  tab.press("p")
+  for _ in 0..2 {
+    wait(60ms)
+    expect lamp_light(tab) > 0.85 and tab.count(css(".beat .marker")) == 1
+    wait(400ms)
+    expect lamp_light(tab) < 0.15
+    wait(20ms)
+  }
+}
+
+fn lamp_light(tab: BrowserTab) -> F64 {
+  style = tab.attribute(css(".lamp div"), "style") else panic("the lamp has no style")
+  style.replace("opacity: ", "").cut(';').0.to_float() else panic("the lamp has no opacity")
 }

@@ -38,7 +38,7 @@ pub fn Scene.advance(
   }
 }
 
-// All the crowns go behind all the trunks, so that no leaf hides a hollow.
+// All the crowns go behind all the trunks, so that no leaf hides a hollow, and the names go in front.
 pub fn Scene.draw(self, pen: CanvasRenderingContext2D, grove: Grove) {
   pen.reset_transform()
   pen.scale(@stage.pixel_ratio, @stage.pixel_ratio)
@@ -50,9 +50,11 @@ pub fn Scene.draw(self, pen: CanvasRenderingContext2D, grove: Grove) {
   }
 
   for i in far_to_near {
-    shown = @figure_of(grove.trees[i].seed)
-    shown.draw_trunk(pen, grove.trees[i])
-    if i != grove.front { shown.draw_name(pen, grove.trees[i]) }
+    @figure_of(grove.trees[i].seed).draw_trunk(pen, grove.trees[i])
+  }
+
+  for i, tree in grove.trees {
+    if i != grove.front { @figure_of(tree.seed).draw_name(pen, tree) }
   }
 }
 
