@@ -9,11 +9,11 @@ import ./readout
 import ./roster
 import ./rules/grove { Grove }
 import ./spare { BrowserFile, SpareFile }
-import ./speaker
+import ./speaker { BrowserOutput, Output }
 import ./stage
 import ./strip
 
-with SpareFile = BrowserFile {}
+with SpareFile = BrowserFile {}, Output = BrowserOutput {}
 
 // No handler fells a tree without asking first.
 claim before Grove.fell(_, _) { dialog.confirm returned true }

@@ -15,6 +15,7 @@ test "a call is lengthened and answered, and every tab shows them as they were l
   set_time_limit(240s)
   tab = open_page()
   hold_for(tab, "d", 200ms)
+  wait(500ms)
   tab.press("n")
   expect lengths(tab) == "1 beat"
   for _ in 0..7 { tab.click(button(1, "Longer")) }

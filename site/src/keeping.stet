@@ -28,7 +28,11 @@ live switches = (
   session.grove.front,
   session.grove.is_paused,
   session.grove.trees.map(tree => (tree.seed, tree.is_resting, tree.is_repeating)),
-  session.grove.trees.map(tree => if tree.standing() == :kept { tree.phrase?.revision } else { none }),
+  session.grove.trees.map(tree => if tree.standing() == :kept {
+    tree.phrase?.revision
+  } else {
+    none
+  }),
 )
 
 // Returns true if something new has been stored. This goes around the slot, which hides damage,

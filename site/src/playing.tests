@@ -72,4 +72,6 @@ pub fn marks_in(tab: BrowserTab, row: Int, class: Str) -> List<(Int, Int)> {
     .map(box => (to_tens((box.x - whole.x) * scale), to_tens(box.width * scale)))
 }
 
-fn to_tens(ms: F64) -> Int { 10 * ((ms / 10.0).round().to_int() else panic("it has no size")) }
+fn to_tens(ms: F64) -> Int {
+  10 * ((ms / 10.0).round().to_int() else panic("it has no size"))
+}

@@ -48,7 +48,9 @@ view Row(member: Tree) {
       <span>{@name}</span>
       <small>"{member.voice.note()} · {member.trunk.percent_eaten()}%"</small>
     </button>
-    if @kept is some(kept) { <Arranger seed={member.seed} name={@name} kept={kept}/> }
+    if @kept is some(kept) {
+      <Arranger seed={member.seed} name={@name} kept={kept}/>
+    }
     <button
       class="plain toggle"
       aria-label="Repeat {@name}"

@@ -8,7 +8,10 @@ import ./rules/tree { Bite }
 
 pub var grove = Grove(Random.below(1_000_000_000))
 pub var player = Hands()
+
+// The strips and the termites go by the moment that was reaching the speakers at the last frame.
 var frame_ms = 0
+var delay_ms = 0
 
 pub live front = @grove.trees[@grove.front]
 
@@ -29,7 +32,7 @@ pub fn move_hands(change: fn(edit Hands)) {
 
 // Lets time pass, and returns the tiles that fell from each tree.
 pub fn advance(seconds: F64) -> List<List<Bite>> {
-  @frame_ms = now_ms()
+  @frame_ms = max(now_ms() - @delay_ms, @grove.top_ms)
   @grove.sound(breaths(), seconds)
 }
 
@@ -59,6 +62,10 @@ pub fn arrange(seed: Int, step: Step) { @grove.arrange(seed, step, Clock.now().m
 pub fn toggle_rest(seed: Int) { @grove.toggle_rest(seed) }
 
 pub fn toggle_pause() { @grove.set_paused(not @grove.is_paused, now_ms()) }
+
+pub fn count_from_now() { @grove.count_from(now_ms()) }
+
+pub fn set_delay(ms: Int) { @delay_ms = ms }
 
 pub fn fell(seed: Int) { @grove.fell(seed) }
 

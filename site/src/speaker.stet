@@ -5,6 +5,21 @@ import ./audio/choir { Choir, News, Part }
 import ./picture/layout { Stage }
 import ./session
 
+// This is a port so that a test can choose the delay.
+pub port Output {
+  // How long a sound takes to reach the speakers, once it's been made.
+  delay_seconds(context: AudioContext) -> F64
+}
+
+pub data BrowserOutput {}
+
+pub BrowserOutput is Output {
+  fn delay_seconds(self, context: AudioContext) -> F64 {
+    context.base_latency
+      + (if context.supports("outputLatency") { context.output_latency } else { 0.0 })
+  }
+}
+
 pub var is_unavailable = false
 
 // A phone holds the sound back until the first finger has lifted, and may refuse it during a call.
@@ -20,6 +35,10 @@ live parts = List.filled_by(session.grove.trees.size, index => Part {
   source: session.grove.source(index),
   pan: pan_of(index, session.grove.front),
 })
+
+// Besides the parts, a change in any of these sends the choir news.
+live prompts = (session.player, resume.running, @ticks)
+var ticks = 0
 
 // Each tree is heard from where it would stand on a square stage.
 fn pan_of(index: Int, front: Int) -> F64 {
@@ -70,12 +89,41 @@ task perform {
   }
 
   node.connect(context.destination)
-  var told = List<Part>()
+
+  // The sound can take a while to start, and the top of the count mustn't go by unheard. So a new
+  // count's phrases wait until the choir is running with none of an old one, and then it begins
+  // again.
+  var told = List<Part>(), heard_top_ms: Int? = none
   loop {
-    news = News.between(told, @parts, session.breath(), session.grove.count_at(session.now_ms()))
-    told = @parts
-    hands = copy session.player
+    session.set_delay((Output.delay_seconds(context) * 1000.0).round().to_int() else 0)
+    is_running = context.state == :running
+    is_ready =
+      is_running and not told.is_empty() and told.all(part => part.source is not :repeating(_))
+    if is_ready and session.grove.top_ms != heard_top_ms {
+      session.count_from_now()
+      heard_top_ms = session.grove.top_ms
+    }
+
+    is_waiting = not is_running or session.grove.top_ms != heard_top_ms
+    sung = if is_waiting { @parts.map(without_phrase) } else { @parts }
+    news = News.between(told, sung, session.breath(), session.grove.count_at(session.now_ms()))
+    told = sung
+    (known, prompted) = copy (@parts, @prompts)
     await singers.run((edit them) => them.hear(news))
-    await until @parts != told or session.player != hands
+    if not (is_waiting and is_running) { await until @parts != known or @prompts != prompted }
+  }
+}
+
+fn without_phrase(part: Part) -> Part {
+  if part.source is :repeating(_) { Part { ..part, source: :nobody } } else { part }
+}
+
+// The audio thread's clock drifts and stalls, so it's told the count even if nothing has changed.
+task tick {
+  run while session.grove.is_sounding()
+
+  loop {
+    await sleep(100ms)
+    @ticks += 1
   }
 }

@@ -1,9 +1,17 @@
+import browser
 import json
 import test_tabs { BrowserTab, css, open_blank_tab, wait }
 import ./playing { hold_for, in_tree, marks_in, open_page, text_of }
 import ./rules/saves { hollowed, three_trees }
+import ./speaker { Output }
 
-with test_tabs
+data FakeOutput { seconds: F64 = 0.0 }
+
+FakeOutput is Output {
+  fn delay_seconds(self, _context: AudioContext) -> F64 { @seconds }
+}
+
+with test_tabs, Output = FakeOutput {}
 
 test "a call and its answer have strips that line up, and a draft has none" {
   set_time_limit(120s)
@@ -11,6 +19,7 @@ test "a call and its answer have strips that line up, and a draft has none" {
   hold_for(tab, "space", 600ms)
   hold_for(tab, "s", 300ms)
   hold_for(tab, "d", 200ms)
+  wait(500ms)
   expect tab.count(css(".strip")) == 0
   tab.press("n")
   wait(1440ms + 700ms)
@@ -37,6 +46,7 @@ test "a marker follows the count along each strip that's repeating, from the top
 
   tab.press("p")
   expect tab.count(css(".marker")) == 0
+  wait(500ms)
   tab.set_frame_rate(50)
   tab.press("p")
   wait(1200ms)
@@ -44,6 +54,33 @@ test "a marker follows the count along each strip that's repeating, from the top
   expect 1180 <= marks_in(tab, 2, "marker")[0].0 <= 1200
   tab.click(in_tree(1, "Repeat"))
   expect tab.count(css(".roster .marker")) == 1 and 1180 <= marks_in(tab, 2, "marker")[0].0 <= 1200
+}
+
+test "the count waits for the sound to start, after a reload" {
+  set_time_limit(120s)
+  tab = open_page()
+  hold_for(tab, "space", 900ms)
+  tab.press("n")
+  tab.reload()
+  tab.press("p")
+  wait(700ms)
+  hold_for(tab, "d", 200ms)
+  tab.press("n")
+  expect 600 <= marks_in(tab, 2, "mark-hoot")[0].0 < 700
+}
+
+test "the marker waits for slow speakers" {
+  set_time_limit(120s)
+  Output.seconds = 0.3
+  tab = open_page()
+  hold_for(tab, "space", 900ms)
+  wait(500ms)
+  tab.set_frame_rate(50)
+  tab.press("n")
+  wait(280ms)
+  expect marks_in(tab, 1, "marker")[0].0 == 0
+  wait(520ms)
+  expect 480 <= marks_in(tab, 1, "marker")[0].0 <= 500
 }
 
 fn open_sized(trees: Int, width: Int, height: Int) -> BrowserTab {

@@ -38,7 +38,8 @@ pub fn Scene.advance(
   }
 }
 
-// All the crowns go behind all the trunks, so that no leaf hides a hollow, and the names go in front.
+// All the crowns go behind all the trunks, so that no leaf hides a hollow, and the names go in
+// front.
 pub fn Scene.draw(self, pen: CanvasRenderingContext2D, grove: Grove) {
   pen.reset_transform()
   pen.scale(@stage.pixel_ratio, @stage.pixel_ratio)
