@@ -20,7 +20,7 @@ var stored: Snapshot? = none
 var has_loaded = false
 
 // The trees for which there was no room, and those of them that the player has been told of.
-live crowded_out = session.grove.crowded_out()
+live crowded_out = session.grove.crowded_out().difference(session.grove.gave_way)
 var reported = Set<Int>()
 
 // A change to any of these is saved at once, before another tab can save over it.
@@ -60,7 +60,7 @@ fn add_spare_copy(text: Str, save_text: Str) {
   spare_copy = whole else Rescue.of(text).saved
   var news = List<Text>()
   if rescue.read_whole(save_text) is not none {
-    session.take_in(spare_copy)
+    session.add_spare(spare_copy)
   } else if not spare_copy.trees.is_empty() {
     @has_loaded = true
     session.open(spare_copy)

@@ -6,8 +6,8 @@ import ./playing {
 }
 import ./rules/saves { hollowed, three_trees }
 import ./rules/tree
-import ./rules/trunk { Span, Spot }
-import ./rules/snapshot { Snapshot }
+import ./rules/trunk { Span, Spot, Trunk }
+import ./rules/snapshot { Snapshot, TreeSnapshot }
 
 // From a fake, :timed_out means "nothing yet", so the page waits until the test sets an answer.
 data FakeFile { answer: SpareFile.fetch = :timed_out }
@@ -80,6 +80,64 @@ test "a tree in the spare copy that there's no room for is named, once" {
   tab.store(:local, "grove", json.encode(hollowed([4])))
   wait(3s)
   expect notices(tab).is_empty() and tree_names(tab).size == 7
+}
+
+// A save that has an untouched Ironbark, and hollowed trees with these seeds.
+fn with_untouched(seeds: [Int]) -> Snapshot {
+  var saved = hollowed(seeds)
+  saved.trees.insert(0, TreeSnapshot { seed: 4, trunk: Trunk.grow(4) })
+  saved
+}
+
+test "an untouched tree gives way to seven that are hollowed, with no notice" {
+  set_time_limit(120s)
+  (save, spare_copy) = each(
+    (with_untouched([]), hollowed(seven_seeds)),
+    (with_untouched(seven_seeds[..6]), hollowed([11])),
+    (hollowed([11]), with_untouched(seven_seeds[..6])),
+    (hollowed(seven_seeds), with_untouched([])),
+  )
+
+  SpareFile.answer = :found(json.encode(spare_copy))
+  tab = open_saved(json.encode(save))
+  expect saved_grove(tab).trees == hollowed(seven_seeds).trees and notices(tab).is_empty()
+
+  // Another tab may still have it, and it's named if it's hollowed there.
+  tab.store(:local, "grove", json.encode(with_untouched([])))
+  expect notices(tab).is_empty()
+  tab.store(:local, "grove", json.encode(hollowed([4])))
+  expect notices(tab) == ["There was no room for Ironbark. A grove holds 7 trees."]
+}
+
+type Reason = room | kept_phrase | hollowed_in_spare
+
+test "a saved tree stays if there's room, if it keeps a phrase, or if either copy has hollowed it" {
+  set_time_limit(120s)
+  var save = with_untouched([5]), spare_copy = hollowed(seven_seeds)
+  reason = each(Reason.all)
+  match reason {
+    :room => spare_copy = hollowed(seven_seeds[..6])
+    :kept_phrase => save.trees[0].phrase = three_trees().trees[0].phrase
+    :hollowed_in_spare => spare_copy = hollowed([4, 6, 7, 8, 9, 10, 11])
+  }
+
+  SpareFile.answer = :found(json.encode(spare_copy))
+  tab = open_saved(json.encode(save))
+  expect tree_names(tab) == [4, 5, 6, 7, 8, 9, 10].map(tree.name_of)
+  expect notices(tab).map(text => text.contains("River gum"))
+    == if reason == :room { [] } else { [true] }
+}
+
+test "an untouched tree in a slow spare copy gives way to the one that's being hollowed" {
+  set_time_limit(120s)
+  tab = open_page()
+  tab.key_down("space")
+  expect becomes_true(4s, () => tiles_eaten(tab) > 0)
+  played = tree_names(tab)
+  SpareFile.answer = :found(json.encode(with_untouched(seven_seeds[..6])))
+  wait(500ms)
+  expect tree_names(tab) == seven_seeds[..6].map(tree.name_of) + played and notices(tab).is_empty()
+  expect saved_grove(tab).front == 6 and lit_pads(tab) == ["Space"]
 }
 
 type Meeting = spare_copy | another_tab | damaged_save | one_save

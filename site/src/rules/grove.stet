@@ -18,6 +18,9 @@ pub type Grove {
   // The seeds of all the saved trees that this visit has met, whether or not there was room, and of
   // those that they crowded out. Any other tree is fresh.
   met: Set<Int> = Set(),
+  // The seeds of the untouched trees that gave way as the page opened. They go without a notice,
+  // unless a save shows that they've been touched after all.
+  pub readonly gave_way: Set<Int> = Set(),
   // While it's paused, no phrase repeats.
   pub readonly is_paused: Bool = false,
   // When the count was at its top, on the page's clock. No save holds it.
@@ -38,7 +41,7 @@ pub type Grove {
   claim every i in 0..@trees.size { not @felled.has(@trees[i].seed) }
   claim every seed in @felled { seed < @next_seed }
   claim @new_playing is none or not @trees[@front].is_repeating
-  claim every method except [settle, make_way_for] { hollows_kept(old self, self) }
+  claim every method except [settle, make_way_for, make_room] { hollows_kept(old self, self) }
   claim every method { (old @met).all(seed => @met.has(seed)) }
   claim every method except [fell, settle, take_in, make_way_for] {
     identical(@felled, old @felled)
@@ -160,6 +163,10 @@ spec fn is_crowded_out(grove: Grove, seed: Int) -> Bool {
 
 spec fn is_accounted_for(grove: Grove, seed: Int) -> Bool {
   stands(grove.trees, seed) or grove.felled.has(seed) or is_crowded_out(grove, seed)
+}
+
+spec fn only_untouched_gave_way(grove: Grove, saved: Snapshot) -> Bool {
+  every kept in saved.trees { kept.is_untouched() or not grove.gave_way.has(kept.seed) }
 }
 
 pub fn Grove.knows_of(self, seed: Int) -> Bool { @met.has(seed) or @felled.has(seed) }
@@ -463,6 +470,7 @@ pub fn Grove.take_in(edit self, saved: Snapshot) {
   }
 
   claim every kept in saved.trees { is_accounted_for(self, kept.seed) }
+  claim only_untouched_gave_way(self, saved)
   claim every now in @trees {
     if not stands(old @trees, now.seed) and saved.tree(now.seed) is some(kept) {
       is_saved_as(now, kept)
@@ -497,6 +505,7 @@ spec fn loses_no_tree_unawares(earlier: Grove, saved: Snapshot, later: Grove) ->
 // room.
 pub fn Grove.make_way_for(edit self, saved: Snapshot) {
   claim loses_no_tree_unawares(old self, saved, self)
+  claim only_untouched_gave_way(self, saved)
 
   if @met.is_empty() and @felled.is_empty() and @trees.all(one => one.is_untouched()) {
     self = Grove.open(saved, @trees[@front].seed)
@@ -510,6 +519,58 @@ pub fn Grove.make_way_for(edit self, saved: Snapshot) {
   @met.extend(left_out)
   @settle(trees, felled, saved)
   if saved.trees.any(kept => kept.is_repeating) { @is_paused = true }
+}
+
+// As the page opens, this follows each save that's added. Untouched trees give way to the others
+// that were crowded out, whether those are the save's or stood in the grove before it was added.
+pub fn Grove.make_room(edit self, saved: Snapshot, earlier: Grove) {
+  claim @trees.size == old @trees.size
+  claim every was in old @trees {
+    was.is_untouched() or any now in @trees { identical(now, was) }
+  }
+
+  claim every seed in @gave_way {
+    (old @gave_way).has(seed)
+      or (any was in old @trees { was.seed == seed and was.is_untouched() })
+      or any kept in saved.trees {
+        kept.seed == seed and kept.is_untouched() and not earlier.met.has(seed)
+      }
+  }
+
+  // No untouched tree is left standing in the way of another.
+  claim pooling.are_all_touched(@trees)
+    or every kept in saved.trees { kept.is_untouched() or not is_crowded_out(self, kept.seed) }
+
+  claim pooling.are_all_touched(@trees)
+    or every one in earlier.trees { one.is_untouched() or not is_crowded_out(self, one.seed) }
+
+  left_out = @crowded_out()
+  if left_out.is_empty() { return }
+  theirs = saved.trees.filter(kept => left_out.has(kept.seed) and not kept.is_untouched())
+  ours = earlier.trees.filter(one => left_out.has(one.seed) and not one.is_untouched())
+  waiting = theirs.map(kept => Tree.restore(kept)) + ours.sorted_by(one => -one.trunk.tiles_eaten())
+  var trees = @trees
+  pooling.give_way(edit trees, waiting, @trees[@front].seed)
+  for was in @trees {
+    if trees.all(one => one.seed != was.seed) { @gave_way.add(was.seed) }
+  }
+
+  if pooling.are_all_touched(trees) {
+    for kept in saved.trees {
+      if kept.is_untouched() and not earlier.met.has(kept.seed) and left_out.has(kept.seed) {
+        @gave_way.add(kept.seed)
+      }
+    }
+  }
+
+  @settle(trees, copy @felled, saved)
+
+  // If the tree that was being played is back, it goes on as though it had never left.
+  played = earlier.trees[earlier.front].seed
+  if left_out.has(played) and @index_of(played) is some(index) {
+    (@front, @recorder) = (index, earlier.recorder)
+    @new_playing = if @trees[index].is_repeating { none } else { earlier.new_playing }
+  }
 }
 
 // Takes on the trees that have been pooled with a save's, and chooses which is in front.
@@ -537,5 +598,7 @@ fn Grove.settle(edit self, take trees: List<Tree>, felled: Set<Int>, saved: Snap
   if trees[front].seed != played or trees[front].is_repeating { @new_playing = none }
   (@trees, @front, @next_seed, @felled) = (trees, front, next_seed, felled)
   @choices = max(@choices, saved.choices)
+  @gave_way =
+    @gave_way.filter(seed => saved.trees.all(kept => kept.seed != seed or kept.is_untouched()))
   if @has_repeats() and not may_sound { @is_paused = true }
 }

@@ -141,6 +141,34 @@ fn put_back(edit trees: List<Tree>, waiting: [Tree]) {
   }
 }
 
+// Finds room for each waiting tree in place of an untouched one, for as long as there are any. The
+// one that's being played is the last to go.
+pub fn give_way(edit trees: List<Tree>, waiting: [Tree], played: Int) {
+  proved require is_in_order(trees)
+  proved require every one in waiting { not one.is_untouched() }
+  claim is_in_order(trees) and trees.size == old trees.size
+  claim every was in old trees {
+    was.is_untouched() or any now in trees { identical(now, was) }
+  }
+
+  claim every now in trees {
+    (any was in old trees { identical(now, was) }) or any one in waiting { identical(now, one) }
+  }
+
+  claim are_all_touched(trees) or every one in waiting { stands(trees, one.seed) }
+
+  for one in waiting {
+    if trees.any(other => other.seed == one.seed) { continue }
+    last = trees.find_last_where(other => other.is_untouched()) else continue
+    leaving =
+      trees.find_last_where(other => other.is_untouched() and other.seed != played) else last
+    _ = trees.remove(leaving)
+    trees.insert(trees.find_where(other => other.seed > one.seed) else trees.size, one)
+  }
+}
+
+pub fn are_all_touched(trees: [Tree]) -> Bool { trees.all(one => not one.is_untouched()) }
+
 // The save chooses the tree in front, unless it's behind or doesn't know of the one being played.
 pub fn front_after(trees: [Tree], played: Int, saved: Snapshot, is_behind: Bool) -> Int {
   stay = trees.find_where(one => one.seed == played)

@@ -33,6 +33,11 @@ pub Snapshot is Json
 
 pub fn TreeSnapshot.standing(self) -> Standing { Standing.of(@phrase, @is_draft) }
 
+// Whether it has lost no tile, and keeps no phrase.
+pub fn TreeSnapshot.is_untouched(self) -> Bool {
+  @trunk.tiles_eaten() == 0 and @standing() != :kept
+}
+
 pub fn Snapshot.tree(self, seed: Int) -> read TreeSnapshot? {
   claim (result is none) == every kept in @trees { kept.seed != seed }
   claim if result is some(found) {
