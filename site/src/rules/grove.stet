@@ -538,31 +538,21 @@ pub fn Grove.make_room(edit self, saved: Snapshot, earlier: Grove) {
   }
 
   // No untouched tree is left standing in the way of another.
-  claim pooling.are_all_touched(@trees)
-    or every kept in saved.trees { kept.is_untouched() or not is_crowded_out(self, kept.seed) }
+  claim pooling.are_all_touched(@trees) or every kept in saved.trees {
+    kept.is_untouched() or not is_crowded_out(old self, kept.seed) or stands(@trees, kept.seed)
+  }
 
-  claim pooling.are_all_touched(@trees)
-    or every one in earlier.trees { one.is_untouched() or not is_crowded_out(self, one.seed) }
+  claim pooling.are_all_touched(@trees) or every one in earlier.trees {
+    one.is_untouched() or not is_crowded_out(old self, one.seed) or stands(@trees, one.seed)
+  }
 
   left_out = @crowded_out()
   if left_out.is_empty() { return }
-  theirs = saved.trees.filter(kept => left_out.has(kept.seed) and not kept.is_untouched())
-  ours = earlier.trees.filter(one => left_out.has(one.seed) and not one.is_untouched())
-  waiting = theirs.map(kept => Tree.restore(kept)) + ours.sorted_by(one => -one.trunk.tiles_eaten())
+  waiting = pooling.touched_among(left_out, saved, earlier.trees)
   var trees = @trees
   pooling.give_way(edit trees, waiting, @trees[@front].seed)
-  for was in @trees {
-    if trees.all(one => one.seed != was.seed) { @gave_way.add(was.seed) }
-  }
-
-  if pooling.are_all_touched(trees) {
-    for kept in saved.trees {
-      if kept.is_untouched() and not earlier.met.has(kept.seed) and left_out.has(kept.seed) {
-        @gave_way.add(kept.seed)
-      }
-    }
-  }
-
+  @gave_way = pooling.given_way(@gave_way, @trees, trees, saved, earlier.met)
+  @next_seed = max(@next_seed, earlier.next_seed)
   @settle(trees, copy @felled, saved)
 
   // If the tree that was being played is back, it goes on as though it had never left.

@@ -60,6 +60,15 @@ pub fn Phrase.fitted(self, lead_ms: Int?) -> Phrase {
   claim 0 <= result.start_ms < result.length_ms
   claim (@start_ms - result.start_ms) % result.length_ms == 0
 
+  // It's left as it is, or grows by less than its lead to a multiple of that, if any can hold it.
+  claim result.length_ms == @length_ms
+    or (lead_ms is some(lead)
+      and result.length_ms % lead == 0
+      and result.length_ms - lead < @length_ms)
+  claim if lead_ms is some(lead) and longest_ms / lead * lead >= @length_ms {
+    result.length_ms % lead == 0
+  }
+
   unit_ms = lead_ms else @length_ms
   multiple_ms = @length_ms.ceil_div(unit_ms) * unit_ms
   length_ms = if multiple_ms <= longest_ms { multiple_ms } else { @length_ms }

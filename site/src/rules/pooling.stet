@@ -141,11 +141,32 @@ fn put_back(edit trees: List<Tree>, waiting: [Tree]) {
   }
 }
 
+// The trees with these seeds that have been touched: the save's, and then the most eaten of ours.
+pub fn touched_among(seeds: Set<Int>, saved: Snapshot, ours: [Tree]) -> List<Tree> {
+  claim every one in result {
+    seeds.has(one.seed)
+      and not one.is_untouched()
+      and (stands(ours, one.seed) or saved.tree(one.seed) is not none)
+  }
+
+  claim every kept in saved.trees {
+    kept.is_untouched() or not seeds.has(kept.seed) or stands(result, kept.seed)
+  }
+
+  claim every one in ours {
+    one.is_untouched() or not seeds.has(one.seed) or stands(result, one.seed)
+  }
+
+  both =
+    saved.trees.map(kept => Tree.restore(kept)) + ours.sorted_by(one => -one.trunk.tiles_eaten())
+  both.filter(one => seeds.has(one.seed) and not one.is_untouched())
+}
+
 // Finds room for each waiting tree in place of an untouched one, for as long as there are any. The
 // one that's being played is the last to go.
 pub fn give_way(edit trees: List<Tree>, waiting: [Tree], played: Int) {
   proved require is_in_order(trees)
-  proved require every one in waiting { not one.is_untouched() }
+  proved require every one in waiting { not one.is_untouched() and not stands(trees, one.seed) }
   claim is_in_order(trees) and trees.size == old trees.size
   claim every was in old trees {
     was.is_untouched() or any now in trees { identical(now, was) }
@@ -155,19 +176,76 @@ pub fn give_way(edit trees: List<Tree>, waiting: [Tree], played: Int) {
     (any was in old trees { identical(now, was) }) or any one in waiting { identical(now, one) }
   }
 
+  claim every was in old trees {
+    every now in trees { now.seed != was.seed or identical(now, was) }
+  }
+
   claim are_all_touched(trees) or every one in waiting { stands(trees, one.seed) }
 
-  for one in waiting {
+  for at, one in waiting {
+    invariant every i in 0..at { stands(trees, waiting[i].seed) }
+    invariant every now in trees {
+      (any was in old trees { identical(now, was) })
+        or any other in waiting { identical(now, other) }
+    }
+
     if trees.any(other => other.seed == one.seed) { continue }
-    last = trees.find_last_where(other => other.is_untouched()) else continue
+    last = trees.find_last_where(other => other.is_untouched()) else return
     leaving =
       trees.find_last_where(other => other.is_untouched() and other.seed != played) else last
-    _ = trees.remove(leaving)
-    trees.insert(trees.find_where(other => other.seed > one.seed) else trees.size, one)
+    prove stands(old trees, trees[leaving].seed)
+    swap_in(edit trees, leaving, one)
   }
 }
 
+fn swap_in(edit trees: List<Tree>, leaving: Int, one: Tree) {
+  proved require is_in_order(trees) and 0 <= leaving < trees.size and not stands(trees, one.seed)
+  claim is_in_order(trees) and trees.size == old trees.size
+  claim any now in trees { identical(now, one) }
+  claim every now in trees {
+    identical(now, one) or any was in old trees { identical(now, was) }
+  }
+
+  claim every i, was in old trees {
+    i == leaving or any now in trees { identical(now, was) }
+  }
+
+  _ = trees.remove(leaving)
+  trees.insert(trees.find_where(other => other.seed > one.seed) else trees.size, one)
+}
+
 pub fn are_all_touched(trees: [Tree]) -> Bool { trees.all(one => not one.is_untouched()) }
+
+// Adds the seeds of the trees that have gone, and of the save's untouched newcomers, if they could
+// only have stood in place of a touched one.
+pub fn given_way(
+  take seeds: Set<Int>,
+  before: [Tree],
+  after: [Tree],
+  saved: Snapshot,
+  met: Set<Int>,
+) -> Set<Int> {
+  claim every seed in result {
+    seeds.has(seed)
+      or (stands(before, seed) and not stands(after, seed))
+      or any kept in saved.trees {
+        kept.seed == seed and kept.is_untouched() and not met.has(seed)
+      }
+  }
+
+  var gone = seeds
+  for was in before {
+    if after.all(one => one.seed != was.seed) { gone.add(was.seed) }
+  }
+
+  for kept in saved.trees {
+    if are_all_touched(after) and kept.is_untouched() and not met.has(kept.seed) {
+      gone.add(kept.seed)
+    }
+  }
+
+  gone
+}
 
 // The save chooses the tree in front, unless it's behind or doesn't know of the one being played.
 pub fn front_after(trees: [Tree], played: Int, saved: Snapshot, is_behind: Bool) -> Int {
