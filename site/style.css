@@ -191,10 +191,17 @@ kbd {
 .round span { flex: none; border-radius: 3px; background: #23585a; box-shadow: inset -2px 0 var(--night); }
 .round span:nth-of-type(4n + 1) { background: #2f6f6a; }
 .round i { position: absolute; min-width: 2px; }
-.strip:not(.going) i { opacity: 0.65; }
+.strip:not(.going) .round { opacity: 0.75; }
 
 .mark-drone { bottom: 1px; height: 4px; background: var(--cream); }
-.mark-pulse { bottom: 5px; height: 8px; background: var(--mint); clip-path: polygon(0 0, min(100%, 9px) 100%, 0 100%); }
+
+/* A gradient draws the wedge, since hundreds of clip paths slow every frame. */
+.mark-pulse {
+  bottom: 5px;
+  height: 8px;
+  background: linear-gradient(to top right, var(--mint) 48%, #0000 56%) 0 0 / min(100%, 9px) 100% no-repeat;
+}
+
 .mark-hoot, .mark-high_hoot { box-sizing: border-box; height: 6px; border-radius: 3px; }
 .mark-hoot { top: 4px; background: var(--peach); }
 .mark-high_hoot { top: 0; border: 2px solid var(--peach); background: var(--night); }
