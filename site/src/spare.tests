@@ -133,11 +133,11 @@ test "an untouched tree in a slow spare copy gives way to the one that's being h
   tab = open_page()
   tab.key_down("space")
   expect becomes_true(4s, () => tiles_eaten(tab) > 0)
-  played = tree_names(tab)
+  (played, eaten) = (tree_names(tab), tiles_eaten(tab))
   SpareFile.answer = :found(json.encode(with_untouched(seven_seeds[..6])))
   wait(500ms)
   expect tree_names(tab) == seven_seeds[..6].map(tree.name_of) + played and notices(tab).is_empty()
-  expect saved_grove(tab).front == 6 and lit_pads(tab) == ["Space"]
+  expect saved_grove(tab).front == 6 and lit_pads(tab) == ["Space"] and tiles_eaten(tab) >= eaten
 }
 
 type Meeting = spare_copy | another_tab | damaged_save | one_save

@@ -43,6 +43,7 @@ pub type Grove {
   claim @new_playing is none or not @trees[@front].is_repeating
   claim every method except [settle, make_way_for, make_room] { hollows_kept(old self, self) }
   claim every method { (old @met).all(seed => @met.has(seed)) }
+  claim every method except [make_room] { @gave_way.all(seed => (old @gave_way).has(seed)) }
   claim every method except [fell, settle, take_in, make_way_for] {
     identical(@felled, old @felled)
   }
