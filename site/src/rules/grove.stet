@@ -1,9 +1,10 @@
 // All the trees. The one in front is played, and each of the others may repeat its last phrase.
 import ./gesture { Gesture }
+import ./note { Note }
 import ./phrase { Phrase, Recorder, Source, Step }
 import ./pooling { has_caught_up, is_in_order, stands }
 import ./snapshot { Seed, Snapshot }
-import ./tree { Bite, Tree, is_arranged, is_saved_as }
+import ./tree { Bite, Tree, has_chosen, is_arranged, is_saved_as }
 import ./trunk { no_wood_returned }
 
 pub const most_trees = 7
@@ -49,6 +50,9 @@ pub type Grove {
   }
   claim every method except [toggle_rest, settle, take_in, make_way_for] {
     rests_kept(old self, self)
+  }
+  claim every method except [choose_note, settle, take_in, make_way_for] {
+    stops_kept(old self, self)
   }
   claim every method except [
     hear,
@@ -107,6 +111,19 @@ spec fn rests_kept(earlier: Grove, later: Grove) -> Bool {
         now.is_resting == was.is_resting
           and now.rest_presses == was.rest_presses
           and (not was.is_resting
+            or (identical(now.trunk, was.trunk) and identical(now.voice, was.voice)))
+      }
+    }
+  }
+}
+
+// No stopping note has changed, and a tree that had stopped has the same wood and voice.
+spec fn stops_kept(earlier: Grove, later: Grove) -> Bool {
+  every was in earlier.trees {
+    every now in later.trees {
+      if now.seed == was.seed {
+        now.stop == was.stop
+          and (not was.has_stopped()
             or (identical(now.trunk, was.trunk) and identical(now.voice, was.voice)))
       }
     }
@@ -362,6 +379,21 @@ pub fn Grove.arrange(edit self, seed: Int, step: Step, date_ms: Int) {
 
   index = @index_of(seed) else return
   @trees[index].arrange(step, date_ms)
+}
+
+// Choosing isn't playing either, so it changes one tree's stopping note and nothing else at all.
+pub fn Grove.choose_note(edit self, seed: Int, note: Note?, date_ms: Int) {
+  claim identical(self, Grove { ..old self, trees: @trees }) and @trees.size == old @trees.size
+  claim every i, was in old @trees {
+    if was.seed == seed {
+      has_chosen(was, note, date_ms, @trees[i])
+    } else {
+      identical(@trees[i], was)
+    }
+  }
+
+  index = @index_of(seed) else return
+  @trees[index].choose_note(note, date_ms)
 }
 
 pub fn Grove.set_paused(edit self, is_paused: Bool, now_ms: Int) {

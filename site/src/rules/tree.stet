@@ -1,6 +1,7 @@
 // A tree is a trunk, the voice of its hollow and the termites that live in it.
 import ./colony { Colony }
 import ./gesture { Gesture }
+import ./note { Note, Stop }
 import ./phrase { Phrase, Standing, Step }
 import ./snapshot { TreeSnapshot }
 import ./trunk { Spot, Trunk, bites_pooled, no_wood_returned }
@@ -18,6 +19,7 @@ pub type Tree {
   pub readonly voice: Voice,
   pub readonly colony: Colony,
   pub readonly is_resting: Bool = false,
+  pub readonly stop: Stop = Stop {},
   // The phrase that it keeps, or until it has one, a draft of the last that was played on it.
   pub readonly phrase: Phrase? = none,
   is_draft: Bool = false,
@@ -52,15 +54,23 @@ pub fn Tree.is_eaten_out(self) -> Bool {
   @voice.modes.all(mode => not colony.has_food(@trunk, mode.ringing))
 }
 
+// Whether the drone has sunk to the stopping note, or below it.
+pub fn Tree.has_stopped(self) -> Bool {
+  @stop.note is some(goal) and @voice.drone_hz() <= goal.hz()
+}
+
 // Blows through the tree for a moment, and returns the tiles that fell.
 pub fn Tree.sound(edit self, breath: Gesture, seconds: F64) -> List<Bite> {
   claim @seed == old @seed and no_wood_returned(old @trunk, @trunk)
   claim if old @is_resting or not breath.is_sounding() { identical(self, old self) }
+  claim if (old self).has_stopped() { identical(self, old self) }
 
-  if @is_resting or not breath.is_sounding() { return [] }
+  if @is_resting or @has_stopped() or not breath.is_sounding() { return [] }
   spots = @colony.work(@trunk, breath.ringing(@voice), seconds * breath.force())
   var bites = List<Bite>()
   for spot in spots {
+    // Several termites can get through their tiles in the same moment.
+    if @has_stopped() { break }
     if @eat(spot) is some(bite) { bites.push(bite) }
   }
 
@@ -68,6 +78,8 @@ pub fn Tree.sound(edit self, breath: Gesture, seconds: F64) -> List<Bite> {
 }
 
 fn Tree.eat(edit self, spot: Spot) -> Bite? {
+  proved require not @has_stopped()
+
   depth = @trunk.span(spot).gone
   if not @trunk.bite(spot) { return none }
   @voice = voice_of(@trunk)
@@ -77,6 +89,18 @@ fn Tree.eat(edit self, spot: Spot) -> Bite? {
 pub fn Tree.toggle_rest(edit self) {
   @is_resting = not @is_resting
   @rest_presses += 1
+}
+
+pub fn Tree.choose_note(edit self, note: Note?, date_ms: Int) {
+  @stop = Stop { note, revision: max(@stop.revision + 1, date_ms) }
+}
+
+// It has the note, as a later choice than its last, and nothing else has changed.
+pub spec fn has_chosen(was: Tree, note: Note?, date_ms: Int, now: Tree) -> Bool {
+  identical(now, Tree { ..was, stop: now.stop })
+    and now.stop.note == note
+    and now.stop.revision > was.stop.revision
+    and now.stop.revision >= date_ms
 }
 
 pub fn Tree.standing(self) -> Standing { Standing.of(@phrase, @is_draft) }
