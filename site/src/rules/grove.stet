@@ -481,7 +481,11 @@ pub proof fn reload_keeps_the_trees(grove: Grove, saved: Snapshot, reloaded: Gro
   claim hollows_kept(grove, reloaded)
   claim every was in grove.trees {
     any now in reloaded.trees {
-      now.seed == was.seed and now.trunk == was.trunk and now.is_resting == was.is_resting
+      now.seed == was.seed
+        and now.trunk == was.trunk
+        and now.is_resting == was.is_resting
+        and now.stop == was.stop
+        and now.has_stopped() == was.has_stopped()
     }
   }
 }

@@ -1,9 +1,10 @@
 import ./gesture { Gesture, Mouth }
 import ./grove { Grove }
+import ./note { Note }
 import ./trunk { Trunk }
 
 type Tab = first | second | third
-type Deed = play | leave | take_up | fell | rest | save | take_in | reload
+type Deed = play | leave | take_up | fell | rest | choose | save | take_in | reload
 
 // The number picks a tree, or one of all the saves that have ever been made.
 type Steps = [(Tab, Deed, u8); 20]
@@ -14,13 +15,13 @@ fn depths(wood: Trunk) -> List<Int> {
 
 fn quiet_snapshot(one: Grove) -> Snapshot { Snapshot { ..one.snapshot(), was_sounding: false } }
 
-test "tabs that hear saves late and out of order end up alike, with every bite and felling" (
+test "tabs that hear saves late and out of order end up alike, with every bite, felling and last choice" (
   steps: Steps,
 ) {
   set_time_limit(120s)
   var tabs = List.filled(3, Grove(100)), saves: List<Snapshot> = [Grove(100).snapshot()]
-  var deepest = Map<Int, List<Int>>(), felled = Set<Int>()
-  for (tab, deed, number) in steps {
+  var deepest = Map<Int, List<Int>>(), felled = Set<Int>(), chosen = Map<Int, Note?>()
+  for turn, (tab, deed, number) in steps {
     edit here = tabs[Int(tab)]
     seed = here.trees[Int(number) % here.trees.size].seed
     drone = Gesture { mouth: Mouth { tongue: 200 * Int(tab) }, is_droning: true }
@@ -36,6 +37,10 @@ test "tabs that hear saves late and out of order end up alike, with every bite a
         here.fell(seed)
       }
       :rest => here.toggle_rest(seed)
+      :choose => {
+        chosen[seed] = Note.all.get(Int(number) % 9)
+        here.choose_note(seed, chosen[seed], 1000 + turn)
+      }
       :save => saves.push(here.snapshot())
       :take_in => here.take_in(saves[Int(number) % saves.size])
       :reload => here = Grove.open(here.snapshot(), 5)
@@ -53,6 +58,7 @@ test "tabs that hear saves late and out of order end up alike, with every bite a
   }
 
   expect tabs.all(other => quiet_snapshot(other) == quiet_snapshot(tabs[0]))
+  expect tabs[0].trees.all(one => one.stop.note == chosen.get_or_insert(one.seed, none))
   for seed, most in deepest {
     standing = tabs[0].trees.filter(one => one.seed == seed).map(one => depths(one.trunk))
     expect standing == if felled.has(seed) { [] } else { [most] }

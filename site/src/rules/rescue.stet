@@ -1,6 +1,7 @@
 // Reads a saved grove, or as much as is left of one that has been damaged.
 import json { Node }
 import ./grove { most_trees }
+import ./note { Note, Stop }
 import ./phrase { Cue, Phrase, longest_ms }
 import ./snapshot { Seed, Snapshot, TreeSnapshot }
 import ./trunk { Trunk }
@@ -37,7 +38,7 @@ pub fn read_whole(text: Str) -> Snapshot? {
 }
 
 fn is_plausible(kept: TreeSnapshot) -> Bool {
-  [kept.rest_presses, kept.phrase_changes, kept.repeat_changes].all(is_count)
+  [kept.rest_presses, kept.phrase_changes, kept.repeat_changes, kept.stop.revision].all(is_count)
     and (kept.standing() == :kept or not kept.is_repeating)
     and is_start(kept.phrase?.start_ms else 0)
     and is_count(kept.phrase?.revision else 0)
@@ -86,15 +87,17 @@ fn up_to_break(text: Str) -> Text {
   json.complete_partial(text.first_bytes(error.offset else text.size)) else ""
 }
 
-// Termites whose switch can't be read are rested, since what they'd eat can't be put back. A
-// phrase counts as kept unless it's plainly a draft.
+// Termites whose switch or stopping note can't be read are rested, since what they'd eat can't be
+// put back. A phrase counts as kept unless it's plainly a draft.
 fn read_tree(node: Node) -> TreeSnapshot? {
   phrase = read_phrase(node.at("phrase"))
   is_repeating = phrase is not none and node.at("is_repeating").as_bool() == true
+  stop = read_stop(node)
   TreeSnapshot {
     seed: try read_count(node.at("seed")),
+    stop: stop else Stop {},
     trunk: try json.try_decode<Trunk>(node.at("trunk").json()),
-    is_resting: node.at("is_resting").as_bool() else true,
+    is_resting: stop is none or (node.at("is_resting").as_bool() else true),
     rest_presses: read_count(node.at("rest_presses")) else 0,
     phrase_changes: read_count(node.at("phrase_changes")) else 0,
     repeat_changes: read_count(node.at("repeat_changes")) else 0,
@@ -102,6 +105,16 @@ fn read_tree(node: Node) -> TreeSnapshot? {
     is_repeating,
     phrase,
   }
+}
+
+// A tree from before there were stopping notes has none. A note whose date can't be read is kept,
+// as the oldest of choices.
+fn read_stop(tree: Node) -> Stop? {
+  node = tree.get("stop") else return Stop {}
+  _ = try node.as_object()
+  revision: Int = read_count(node.at("revision")) else 0
+  if not node.at("note").has_value() { return Stop { revision } }
+  Stop { note: try Note.from_name(try node.at("note").as_text()), revision }
 }
 
 // A phrase whose start can't be read starts at the top. It counts as just older than it was, so

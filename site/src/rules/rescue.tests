@@ -1,6 +1,6 @@
 import ./gesture { Gesture }
 import ./grove { Grove }
-import ./saves { damaged, three_trees }
+import ./saves { before_stopping_notes, damaged, three_trees }
 
 fn seeds_of(found: Rescue) -> List<Int> { found.saved.trees.map(kept => Int(kept.seed)) }
 
@@ -8,6 +8,8 @@ test "a whole save is read as it is, and a rescue would miss none of its fields"
   var saved = three_trees()
   (saved.trees[1].is_resting, saved.trees[1].rest_presses) = (true, 3)
   (saved.trees[1].phrase_changes, saved.trees[1].repeat_changes, saved.choices) = (4, 5, 6)
+  (saved.trees[1].stop, saved.trees[2].stop) =
+    (Stop { note: :e2, revision: 9 }, Stop { revision: 2 })
   (saved.trees[1].is_draft, saved.trees[1].is_repeating) = (true, false)
   saved.trees[1].phrase =
     saved.trees[1].phrase.map(one => Phrase { ..one, start_ms: -7, revision: 8 })
@@ -94,6 +96,40 @@ test "other damage costs no tree" {
 test "termites whose switch is damaged are rested" {
   found = Rescue.of(damaged(`"is_resting":false`, `"is_resting":0`))
   expect found.saved.trees.map(kept => kept.is_resting) == [true, true, true]
+}
+
+test "a save from before stopping notes is whole, and no tree has one" {
+  expect read_whole(before_stopping_notes()) == three_trees()
+  expect Rescue.of(before_stopping_notes()) == Rescue { saved: three_trees() }
+}
+
+const on_e2 = `"stop":{"note":"e2","revision":7}`
+
+fn with_stop(part: Str) -> Text { damaged(`"stop":{"revision":0}`, part) }
+
+test "termites whose stopping note is damaged are rested, and another copy brings the note back" {
+  junk = each(`{"note":"g9","revision":7}`, `{"note":3,"revision":7}`, "null", "[]", `"e2"`)
+  text = with_stop("\"stop\":{junk}")
+  expect read_whole(text) is none
+  expect Rescue.of(text).saved.trees.map(kept => (kept.is_resting, kept.stop))
+    == List.filled(3, (true, Stop {}))
+
+  (first, second) = each((with_stop(on_e2), text), (text, with_stop(on_e2)))
+  var grove = Grove.open(Rescue.of(first).saved, 5)
+  grove.take_in(Rescue.of(second).saved)
+  expect grove.trees.all(one => one.stop.note == :e2)
+}
+
+test "a stopping note outlasts damage to its date, and a cut that its trunk outlasts" {
+  text = with_stop(on_e2.replace("7", each(`"soon"`, "-1", "9223372036854775807")))
+  expect read_whole(text) is none
+  expect Rescue.of(text).saved.trees.map(kept => (kept.is_resting, kept.stop))
+    == List.filled(3, (false, Stop { note: :e2 }))
+
+  whole = with_stop(on_e2)
+  for size in 0..whole.size by 23 {
+    expect Rescue.of(whole.first_bytes(size)).saved.trees.all(kept => kept.stop.note == :e2)
+  }
 }
 
 test "an eighth tree is reported as lost" {

@@ -30,6 +30,8 @@ pub fn damaged(part: Str, replacement: Str) -> Text {
   whole.replace(part, replacement)
 }
 
+pub fn before_stopping_notes() -> Text { damaged(`"stop":{"revision":0},`, "") }
+
 // A save of a Ghost gum as it grew, and a second tree whose rings have been written by hand.
 pub fn with_edited_trunk(seed: Int, rings: [Ring]) -> Text {
   rows = rings.map(ring => "\{\"left\":{written(ring.left)},\"right\":{written(ring.right)}}")

@@ -1,5 +1,6 @@
 // What's saved of a grove. It has no voices, since those are always worked out from the trunks.
 import json { Json }
+import ./note { Stop }
 import ./phrase { Phrase, Standing }
 import ./trunk { Trunk }
 
@@ -8,6 +9,8 @@ pub type Seed = Int where 0 <= it < 1 << 53
 
 pub data TreeSnapshot {
   seed: Seed,
+  // This is written before the trunk, so that a save that's cut short has no trunk without it.
+  stop: Stop = Stop {},
   trunk: Trunk,
   is_resting: Bool = false,
   rest_presses: Int = 0,

@@ -3,9 +3,9 @@ import ./air
 import ./gesture { Gesture, Hoot, Mouth, Pulse }
 import ./grove { Grove }
 import ./note { Note }
-import ./timing { places, play }
+import ./timing { places, play, reloaded }
 import ./tree { Bite, Tree }
-import ./trunk { Trunk }
+import ./trunk { Spot, Trunk }
 
 // From a published table of pitches, and not from the code.
 pub table pitch_of(note: Note) -> F64 {
@@ -130,4 +130,64 @@ test "a tree stops at the back too, and its phrase goes on" {
   expect here.trees.map(one => one.stop.note) == [some(Note.f_sharp2), none]
   expect 91.7 <= here.trees[0].voice.drone_hz() <= 92.5
   expect here.breaths(3000 + 3360 * 50, Gesture {})[0] == drone_on(3) and places(here) == [(0, 7)]
+}
+
+// A grove of one tree, which has been droned until it stopped on E2.
+pub fn stopped_on_e2() -> Grove {
+  var here = Grove(100)
+  here.choose_note(100, :e2, 1000)
+  for _ in 0..150 { _ = here.sound([drone_on(0)], 0.2) }
+  here
+}
+
+test "a stopped tree stays on its note through a reload, in another tab, and after any older save" {
+  var earlier = Grove(100)
+  if each(true, false) { earlier.choose_note(100, :b1, 999) }
+  first = stopped_on_e2()
+  var other = copy earlier
+  other.take_in(first.snapshot())
+  var here = each(copy first, reloaded(first), other)
+  here.take_in(earlier.snapshot())
+  for _ in 0..50 { _ = here.sound([drone_on(3)], 0.2) }
+  expect here.trees[0].stop.note == :e2 and here.trees[0].trunk == first.trees[0].trunk
+}
+
+test "the later choice wins however many came before it, and a tie goes to the sooner stop" {
+  (note, date_ms, winner) = each<(Note?, Int, Note?)>(
+    (:d2, 31, :d2),
+    (none, 31, none),
+    (:f2, 29, :e2),
+    (:f2, 30, :f2),
+    (:d2, 30, :e2),
+    (none, 30, :e2),
+  )
+
+  var here = Grove(100), there = Grove(100)
+  for earlier_ms in [10, 20, 30] { here.choose_note(100, :e2, earlier_ms) }
+  there.choose_note(100, note, date_ms)
+  sent = here.snapshot()
+  here.take_in(there.snapshot())
+  there.take_in(sent)
+  expect here.trees[0].stop.note == winner and here.snapshot() == there.snapshot()
+}
+
+test "a choice wins over one that it follows, even if the clock has been put back" {
+  var here = Grove(100)
+  here.choose_note(100, :e2, 4_000_000_000_000)
+  earlier = here.snapshot()
+  here.choose_note(100, :d2, 5)
+  here.take_in(earlier)
+  expect here.trees[0].stop.note == :d2
+}
+
+test "a tree that another tab's bites lift above its note is eaten back down to it" {
+  var here = stopped_on_e2(), elsewhere = Grove(100).snapshot()
+  for ring in 36..48 {
+    _ = elsewhere.trees[0].trunk.bite(Spot { ring, side: :left })
+  }
+
+  here.take_in(elsewhere)
+  expect cents_below(pitch_of(:e2), here.trees[0].voice.drone_hz()) > 15.0
+  for _ in 0..150 { _ = here.sound([drone_on(0)], 0.2) }
+  expect 81.7 <= here.trees[0].voice.drone_hz() <= 82.41
 }

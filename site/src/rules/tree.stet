@@ -153,6 +153,7 @@ pub spec fn is_saved_as(tree: Tree, saved: TreeSnapshot) -> Bool {
     and identical(tree.trunk, saved.trunk)
     and tree.is_resting == saved.is_resting
     and tree.rest_presses == saved.rest_presses
+    and tree.stop == saved.stop
     and identical(tree.phrase, saved.phrase)
     and tree.is_draft == saved.is_draft
     and tree.phrase_changes == saved.phrase_changes
@@ -161,6 +162,7 @@ pub spec fn is_saved_as(tree: Tree, saved: TreeSnapshot) -> Bool {
 pub fn Tree.snapshot(self) -> TreeSnapshot {
   TreeSnapshot {
     seed: @seed,
+    stop: @stop,
     trunk: @trunk,
     is_resting: @is_resting,
     rest_presses: @rest_presses,
@@ -179,6 +181,7 @@ pub fn Tree.restore(saved: TreeSnapshot) -> Tree {
     ..Tree(saved.seed, saved.trunk),
     is_resting: saved.is_resting,
     rest_presses: saved.rest_presses,
+    stop: saved.stop,
     phrase: saved.phrase,
     is_draft: saved.is_draft,
     phrase_changes: saved.phrase_changes,
@@ -195,6 +198,8 @@ pub spec fn has_taken_in(was: Tree, saved: TreeSnapshot, now: Tree) -> Bool {
     and now.is_resting
       == ((was.is_resting and was.rest_presses >= saved.rest_presses)
         or (saved.is_resting and saved.rest_presses >= was.rest_presses))
+    and (now.stop == was.stop or now.stop == saved.stop)
+    and now.stop.revision == max(was.stop.revision, saved.stop.revision)
     and has_better_phrase(was, saved, now)
 }
 
@@ -219,8 +224,8 @@ spec fn has_better_phrase(was: Tree, saved: TreeSnapshot, now: Tree) -> Bool {
   }
 }
 
-// Adds a snapshot's bites, and takes its phrase and switches unless they're behind. Only a later
-// press wakes the termites, since what they'd eat can't be put back.
+// Adds a snapshot's bites, and takes its phrase, note and switches unless they're behind. Only a
+// later press wakes the termites, since what they'd eat can't be put back.
 pub fn Tree.take_in(edit self, saved: TreeSnapshot) {
   claim has_taken_in(old self, saved, self)
 
@@ -230,6 +235,8 @@ pub fn Tree.take_in(edit self, saved: TreeSnapshot) {
       or (saved.rest_presses == @rest_presses and saved.is_resting) {
     (@is_resting, @rest_presses) = (saved.is_resting, saved.rest_presses)
   }
+
+  if saved.stop.beats(@stop) { @stop = saved.stop }
 
   ours = (Int(@standing()), @phrase_changes, @phrase?.revision else 0)
   if (Int(saved.standing()), saved.phrase_changes, saved.phrase?.revision else 0) >= ours {
@@ -245,4 +252,12 @@ pub proof fn old_save_keeps_the_voice(was: Tree, saved: TreeSnapshot, now: Tree)
   require was.is_resting and has_taken_in(was, saved, now)
   require no_wood_returned(saved.trunk, was.trunk) and saved.rest_presses <= was.rest_presses
   claim now.is_resting and identical(now.trunk, was.trunk) and identical(now.voice, was.voice)
+}
+
+// Nor can it move a tree off the note where it has stopped.
+pub proof fn old_save_keeps_the_note(was: Tree, saved: TreeSnapshot, now: Tree) {
+  require was.has_stopped() and has_taken_in(was, saved, now)
+  require no_wood_returned(saved.trunk, was.trunk)
+  require saved.stop == was.stop or saved.stop.revision < was.stop.revision
+  claim now.has_stopped() and now.stop == was.stop and identical(now.voice, was.voice)
 }
