@@ -178,6 +178,12 @@ kbd {
 .toggle:disabled, .toggle[aria-disabled="true"] { opacity: 0.3; }
 .toggle[aria-pressed="true"] { color: var(--night); background: var(--mint); }
 
+.notes { display: flex; align-items: center; gap: 2px; touch-action: manipulation; }
+.notes small { margin-right: 0.2rem; color: var(--mist); font-size: 0.75rem; white-space: nowrap; }
+.notes .toggle { flex: 1; width: auto; font-size: 0.72rem; font-weight: 600; white-space: nowrap; }
+.notes .toggle:first-of-type { flex: 1.4; }
+.notes .toggle[aria-pressed="false"] { color: var(--cream); background: var(--slate); }
+
 .arranger { display: flex; flex: 1 1 100%; order: 1; touch-action: manipulation; }
 .arranger .toggle { flex: auto; width: 1.5rem; color: var(--peach); }
 
@@ -233,13 +239,17 @@ dialog button.danger { color: var(--night); background: var(--peach); }
 /* A wider panel has room for every strip at once. */
 @media (min-width: 1300px) {
   main { grid-template-columns: minmax(0, 1fr) 30rem; }
+  .panel { gap: 0.375rem; }
   .beat { display: none; }
   .pads { grid-template-columns: 2fr repeat(4, 1fr); }
   .pad { padding: 0.4rem 0; }
   .pad:first-child { grid-column: auto; }
   .commands .command { padding-inline: 0.5rem; font-size: 0.8rem; }
-  .readout { grid-template-columns: 1fr 1fr; align-items: center; }
-  .readout p { grid-column: 1 / -1; }
+  .readout { grid-template: auto auto auto / 5.4rem 1fr 50%; align-items: center; gap: 0.2rem 0; }
+  .readout h2 { grid-area: 1 / 1 / 3 / 3; }
+  .readout p { display: contents; }
+  .eaten { grid-area: 2 / 3; text-align: end; }
+  .notes { grid-column: 2 / -1; }
   .arranger { flex: none; order: 0; margin-right: 0.3rem; }
   .toggle { max-height: 1.7rem; }
 }

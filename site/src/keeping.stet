@@ -27,7 +27,7 @@ var reported = Set<Int>()
 live switches = (
   session.grove.front,
   session.grove.is_paused,
-  session.grove.trees.map(tree => (tree.seed, tree.is_resting, tree.is_repeating)),
+  session.grove.trees.map(tree => (tree.seed, tree.is_resting, tree.is_repeating, tree.stop)),
   session.grove.trees.map(tree => if tree.standing() == :kept {
     tree.phrase?.revision
   } else {

@@ -53,6 +53,8 @@ pub fn eaten_from_each(tab: BrowserTab) -> List<Int> {
   })
 }
 
+pub fn chosen_note(tab: BrowserTab) -> Text { text_of(tab, ".notes [aria-pressed=true]") }
+
 // The keys of the pads that are lit.
 pub fn lit_pads(tab: BrowserTab) -> List<Text> { tab.texts(css(".pad[aria-pressed=true] kbd")) }
 

@@ -1,4 +1,5 @@
-// What has become of the front trunk's voice.
+// What has become of the front trunk's voice, and the note where it's to stop.
+import ./rules/note { Note }
 import ./session
 
 pub view Readout() {
@@ -14,5 +15,22 @@ pub view Readout() {
         "{session.front.trunk.tiles_eaten().with_noun("tile", "tiles")} eaten · {@percent}%"
       </span>
     </p>
+    <div class="notes" role="group" aria-label="Stopping note">
+      <small aria-hidden="true">"Stop on"</small>
+      <NoteButton note={none}/>
+      for note in Note.all { <NoteButton note={note}/> }
+    </div>
   </section>
+}
+
+// These are plain buttons, since a select would take Space, the arrows and the letters from the
+// playing.
+view NoteButton(note: Note?) {
+  <button
+    class="plain toggle"
+    aria-pressed={note == session.front.stop.note}
+    on.click={session.choose_note(note)}
+  >
+    {note?.label else "None"}
+  </button>
 }

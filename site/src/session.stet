@@ -2,6 +2,7 @@
 import ./rules/gesture { Gesture }
 import ./rules/grove { Grove }
 import ./rules/hands { Hands }
+import ./rules/note { Note }
 import ./rules/phrase { Step }
 import ./rules/snapshot { Snapshot }
 import ./rules/tree { Bite }
@@ -58,6 +59,8 @@ pub fn toggle_repeat(seed: Int) {
 }
 
 pub fn arrange(seed: Int, step: Step) { @grove.arrange(seed, step, Clock.now().ms()) }
+
+pub fn choose_note(note: Note?) { @grove.choose_note(@front.seed, note, Clock.now().ms()) }
 
 pub fn toggle_rest(seed: Int) { @grove.toggle_rest(seed) }
 
