@@ -187,6 +187,17 @@ kbd {
 .arranger { display: flex; flex: 1 1 100%; order: 1; touch-action: manipulation; }
 .arranger .toggle { flex: auto; width: 1.5rem; color: var(--peach); }
 
+/* Once any tree has a stopping note every row leaves room for one, so the strips still line up. */
+.below { display: grid; flex: 1 1 100%; grid-template-columns: 0 1fr; align-items: center; }
+.below:empty { display: none; }
+.below .strip { grid-column: 2; }
+.roster ul:has(.stop) .below { grid-template-columns: 4.4rem 1fr; }
+
+.stop { margin-left: 0.5rem; border: 1px solid; border-radius: 5px; font-size: 0.72rem; font-weight: 600; text-align: center; white-space: nowrap; }
+.stop-to { border-style: dashed; color: var(--mist); }
+.stop-at { border-color: var(--mint); color: var(--night); background: var(--mint); }
+.stop-past { color: var(--peach); }
+
 /* The strips. Each sound has its pad's color, and a shape and a height of its own. */
 
 .strip { display: flex; flex: 1 1 100%; align-items: center; }

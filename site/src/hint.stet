@@ -1,15 +1,26 @@
 // One line over the picture, which says what to try next.
 import ./rules/colony
+import ./rules/note { Note }
 import ./session
 import ./speaker
 
-live advice = next_step()
+live advice = if arrival() is some(news) { "{news} {next_step()}" } else { next_step() }
 
 fn next_step() -> Text {
   trouble = sound_trouble()
   if not session.grove.has_two_phrases() { return trouble else grove_advice() else trunk_advice() }
   choices = "Leave it repeating to keep the new phrase, or press its repeat switch for the old one."
   if trouble is some(first) { "{first} {choices}" } else { choices }
+}
+
+// This comes before any advice.
+fn arrival() -> Text? {
+  (progress, goal) = try session.front.progress()
+  match progress {
+    :to => none
+    :at => "This tree has stopped on {goal.label}."
+    :past => "This tree has stopped, but it's already past {goal.label}."
+  }
 }
 
 fn sound_trouble() -> Text? {
@@ -37,6 +48,7 @@ fn trunk_advice() -> Text {
   tree = session.front
   held = session.player.gesture_at(0)
   if tree.is_resting { return "The termites are resting, so this voice will keep." }
+  if tree.has_stopped() { return eating_again(tree.voice.drone_hz() > Note.b1.hz()) }
   if not colony.has_food(tree.trunk, held.ringing(tree.voice)) {
     if tree.is_eaten_out() {
       return "They've eaten all that rings, and they'll never touch the bark."
@@ -46,6 +58,11 @@ fn trunk_advice() -> Text {
   }
 
   lesson(session.grove.trees.size, tree.trunk.tiles_eaten())
+}
+
+table eating_again(has_lower_note: Bool) -> Str {
+  true  => "Choose a note below its pitch, or None, to carve on."
+  false => "Choose None to carve on."
 }
 
 table lesson(trees: Int, tiles_eaten: Int) -> Str {

@@ -79,8 +79,13 @@ view Row(member: Tree) {
     >
       <Icon name={icons.axe}/>
     </button>
-    if @kept is some(kept) {
-      <Strip kept={kept} is_going={member.is_repeating and not session.grove.is_paused}/>
-    }
+    <div class="below">
+      if member.progress() is some((progress, goal)) {
+        <b class="stop stop-{progress.name}">"{progress.name} {goal.label}"</b>
+      }
+      if @kept is some(kept) {
+        <Strip kept={kept} is_going={member.is_repeating and not session.grove.is_paused}/>
+      }
+    </div>
   </li>
 }

@@ -2,6 +2,7 @@ import browser
 import json
 import test_tabs { BrowserTab, css, open_blank_tab, wait }
 import ./playing { hold_for, in_tree, marks_in, open_page, text_of }
+import ./rules/note { Note }
 import ./rules/saves { hollowed, three_trees }
 import ./speaker { Output }
 
@@ -83,10 +84,12 @@ test "the marker waits for slow speakers" {
   expect 480 <= marks_in(tab, 1, "marker")[0].0 <= 500
 }
 
-fn open_sized(trees: Int, width: Int, height: Int) -> BrowserTab {
+// Every tree but the second has the note.
+fn open_sized(trees: Int, width: Int, height: Int, note: Note? = none) -> BrowserTab {
   var saved = hollowed(List.filled_by(trees, i => 5 + i))
   for edit kept in saved.trees {
     (kept.phrase, kept.is_repeating) = (three_trees().trees[2].phrase, true)
+    if kept.seed != 6 { kept.stop.note = note }
   }
 
   tab = open_blank_tab()
@@ -103,9 +106,13 @@ fn bottom_of(tab: BrowserTab, selector: Str) -> F64 {
   box.y + box.height
 }
 
-test "on a laptop, seven strips and the credit fit without scrolling" {
+test "on a laptop, seven strips, their stopping notes and the credit fit without scrolling" {
   set_time_limit(120s)
-  tab = open_sized(7, 1366, 768)
+  note = each<Note?>(none, :c_sharp2)
+  tab = open_sized(7, 1366, 768, note: note)
+  expect tab.count(css(".stop")) == if note is none { 0 } else { 6 }
+  boxes = tab.bounding_boxes(css(".roster .round"))
+  expect boxes.all(box => (box.x, box.width) == (boxes[0].x, boxes[0].width))
   expect tab.count(css(".roster .strip")) == 7 and bottom_of(tab, ".panel > footer") <= 758.0
   expect not tab.overflows_horizontally(css(".panel"))
 }

@@ -8,7 +8,8 @@ import ./hollow { Air }
 import ./layout { outward, ring_y, tile_x }
 
 pub fn draw(pen: CanvasRenderingContext2D, tree: Tree, bends: [F64], air: Air) {
-  bustle = if tree.is_resting { 0.0 } else { 0.15 + min(air.loudness, 1.0) }
+  is_resting = tree.is_resting or tree.has_stopped()
+  bustle = if is_resting { 0.0 } else { 0.15 + min(air.loudness, 1.0) }
   pen.line_width = 0.09
   pen.stroke_style = "#3a1d14"
   for i, termite in tree.colony.termites {
@@ -22,8 +23,8 @@ pub fn draw(pen: CanvasRenderingContext2D, tree: Tree, bends: [F64], air: Air) {
     pen.save()
     pen.translate(wall - outward(termite.side) * 0.5, ring_y(termite.height) + slant * 0.2)
     pen.scale(outward(termite.side), 1)
-    pen.rotate(heading(termite, tree.is_resting, slant) + wriggle * 0.13)
-    draw_body(pen, wriggle, tree.is_resting)
+    pen.rotate(heading(termite, is_resting, slant) + wriggle * 0.13)
+    draw_body(pen, wriggle, is_resting)
     pen.restore()
   }
 }

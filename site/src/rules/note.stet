@@ -15,6 +15,9 @@ pub table Note | label: Str | semitones_down: Int {
 
 pub fn Note.hz(self) -> F64 { 440.0 * 2.0.pow(-F64(@semitones_down) / 12.0) }
 
+// How far a pitch is above the note, in hundredths of a semitone.
+pub fn Note.cents_to(self, hz: F64) -> F64 { 1200.0 * (hz / @hz()).log2() }
+
 // A tree's stopping note. Of two choices, the one with the higher revision is later. That's 0 until
 // one is made, and then its date, in ms.
 pub data Stop { note: Note? = none, revision: Int = 0 }

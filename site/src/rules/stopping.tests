@@ -4,7 +4,7 @@ import ./gesture { Gesture, Hoot, Mouth, Pulse }
 import ./grove { Grove }
 import ./note { Note }
 import ./timing { places, play, reloaded }
-import ./tree { Bite, Tree }
+import ./tree { Bite, Progress, Tree }
 import ./trunk { Spot, Trunk }
 
 // From a published table of pitches, and not from the code.
@@ -190,4 +190,20 @@ test "a tree that another tab's bites lift above its note is eaten back down to 
   expect cents_below(pitch_of(:e2), here.trees[0].voice.drone_hz()) > 15.0
   for _ in 0..150 { _ = here.sound([drone_on(0)], 0.2) }
   expect 81.7 <= here.trees[0].voice.drone_hz() <= 82.41
+}
+
+test "a tree is at its note down to 15 cents below it, and then past it" {
+  var tree = Tree.grow(1), seen = Set<Progress>()
+  expect tree.progress() is none
+  for _ in 0..400 {
+    _ = tree.sound(drone_on(3), 0.2)
+    var chosen = copy tree
+    chosen.choose_note(:f_sharp2, 1)
+    hz = tree.voice.drone_hz()
+    expected: Progress = if hz > 92.4986 { :to } else if hz > 91.7006 { :at } else { :past }
+    expect chosen.progress() == (expected, Note.f_sharp2)
+    seen.add(expected)
+  }
+
+  expect seen.size == 3
 }

@@ -59,6 +59,18 @@ pub fn Tree.has_stopped(self) -> Bool {
   @stop.note is some(goal) and @voice.drone_hz() <= goal.hz()
 }
 
+// Whether a tree is on its way to its stopping note, is there, or is too low to sound it.
+pub type Progress = to | at | past
+
+// No one bite lowers a drone this far.
+const in_tune_cents = 15.0
+
+pub fn Tree.progress(self) -> (Progress, Note)? {
+  goal = try @stop.note
+  if not @has_stopped() { return (:to, goal) }
+  (if goal.cents_to(@voice.drone_hz()) < -in_tune_cents { :past } else { :at }, goal)
+}
+
 // Blows through the tree for a moment, and returns the tiles that fell.
 pub fn Tree.sound(edit self, breath: Gesture, seconds: F64) -> List<Bite> {
   claim @seed == old @seed and no_wood_returned(old @trunk, @trunk)
