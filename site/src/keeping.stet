@@ -33,6 +33,8 @@ live switches = (
   } else {
     none
   }),
+  // If two tabs each took a tree's last few bites unawares, together they'd take it past its note.
+  session.grove.trees.filter(tree => tree.is_near_its_note()).map(tree => tree.trunk.tiles_eaten()),
 )
 
 // Returns true if something new has been stored. This goes around the slot, which hides damage,

@@ -96,3 +96,21 @@ test "a tree that's already below the note isn't said to be on it, and loses no 
   expect text_of(tab, ".pitch, .stop") == "E2 · 82 Hz | past F2" and tiles_eaten(tab) == eaten
   expect text_of(tab, ".hint").starts_with("This tree has stopped, but it's already past F2.")
 }
+
+test "two tabs that play one tree at once stop it on its note, and not past it" {
+  set_time_limit(240s)
+  (first, second) = (open_page(), open_page())
+  first.click("F2")
+  for tab in [first, second] {
+    tab.set_frame_rate(10)
+    tab.press("left")
+  }
+
+  first.press("left")
+  first.key_down("space")
+  wait(each(50ms, 750ms, 1450ms))
+  second.key_down("space")
+  wait(15s)
+  for tab in [first, second] { expect text_of(tab, ".stop") == "at F2" }
+  expect 86.56 <= saved_hz(first) <= 87.31 and tiles_eaten(first) == tiles_eaten(second)
+}

@@ -71,6 +71,11 @@ pub fn Tree.progress(self) -> (Progress, Note)? {
   (if goal.cents_to(@voice.drone_hz()) < -in_tune_cents { :past } else { :at }, goal)
 }
 
+// Whether the drone is less than a semitone above the stopping note, or has stopped.
+pub fn Tree.is_near_its_note(self) -> Bool {
+  @stop.note is some(goal) and goal.cents_to(@voice.drone_hz()) < 100.0
+}
+
 // Blows through the tree for a moment, and returns the tiles that fell.
 pub fn Tree.sound(edit self, breath: Gesture, seconds: F64) -> List<Bite> {
   claim @seed == old @seed and no_wood_returned(old @trunk, @trunk)
