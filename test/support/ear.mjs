@@ -22,7 +22,8 @@ function observe() {
   ear.getFloatFrequencyData(levels)
   const decibels = Math.max(...levels, -200)
   const hz = levels.indexOf(decibels) * ear.context.sampleRate / ear.fftSize
-  return { shown, widths, decibels, hz, hint: document.querySelector(".hint").textContent }
+  const stop = document.querySelector(".stop")?.textContent
+  return { shown, widths, decibels, hz, stop, hint: document.querySelector(".hint").textContent }
 }
 
 export const sounds = (now, hz) => now.decibels > -55 && Math.abs(now.hz - hz) < 4
