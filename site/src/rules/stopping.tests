@@ -97,6 +97,14 @@ test "no one bite can take a drone from above a note to 15 cents below it" (stre
   }
 }
 
+test "the furthest bite that a search could find lowers the drone by under 12 cents" {
+  crown = [3, 3, 4, 5, 5, 6, 7, 8, 9, 12, 13, 15, 13]
+  var widths = [23] + List.filled(34, 2) + crown
+  hz = drone_of(widths)
+  widths[0] += 1
+  expect 11.5 < cents_below(drone_of(widths), hz) < 12.0
+}
+
 test "a lower note or none sets the termites eating again, and a higher one doesn't" {
   (next, eats) = each<(Note?, Bool)>((:e2, true), (none, true), (:f2, false), (:f_sharp2, false))
   var tree = Tree.grow(1)
