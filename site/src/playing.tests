@@ -12,6 +12,16 @@ pub fn open_saved(text: Str?) -> BrowserTab {
   visit_page(tab)
 }
 
+// The first tap lets the sound in.
+pub fn open_on_phone(text: Str? = none) -> BrowserTab {
+  tab = open_blank_tab()
+  tab.add_touch_screen()
+  tab.resize(390, 844)
+  tab.store(:local, "grove", text)
+  visit_page(tab).tap(css("h1"))
+  tab
+}
+
 fn visit_page(take tab: BrowserTab) -> BrowserTab {
   tab.set_frame_rate(5)
   tab.visit("/")
@@ -76,4 +86,15 @@ pub fn marks_in(tab: BrowserTab, row: Int, class: Str) -> List<(Int, Int)> {
 
 fn to_tens(ms: F64) -> Int {
   10 * ((ms / 10.0).round().to_int() else panic("it has no size"))
+}
+
+// Puts a finger on the middle of something.
+pub fn touch(tab: BrowserTab, target: Str, finger: Int) {
+  box = tab.bounding_box(target)
+  tab.finger_down(target, box.width / 2.0, box.height / 2.0, finger: finger)
+}
+
+pub fn tap_with(tab: BrowserTab, target: Str, finger: Int) {
+  touch(tab, target, finger)
+  tab.finger_up(finger: finger)
 }
