@@ -1,6 +1,8 @@
 // Presses buttons while other fingers are playing.
-import test_tabs { css, wait }
+import json
+import test_tabs { BrowserTab, css, open_blank_tab, wait }
 import ./playing { in_tree, lit_pads, open_on_phone, tap_with, text_of, tiles_eaten, touch }
+import ./rules/saves { three_trees }
 
 with test_tabs
 
@@ -38,4 +40,99 @@ test "another finger leaves just one tree, and makes its phrase just one beat lo
   tab.finger_down(css(".stage"), 200.0, 480.0)
   tap_with(tab, in_tree(1, "Longer"), 2)
   expect text_of(tab, ".roster .strip small") == "6 beats" and lit_pads(tab) == ["Space"]
+}
+
+// The save has lost a phrase, so there's a notice to dismiss as well. Nothing is being eaten.
+fn open_every_button(browser: Str) -> BrowserTab {
+  var saved = three_trees()
+  for edit kept in saved.trees { kept.is_resting = true }
+  tab = open_blank_tab(browser: browser)
+  tab.store(:local, "grove", json.encode(saved).replace(`"length_ms":960`, `"length_ms":0`))
+  tab.resize(1366, 768)
+  tab.set_frame_rate(2)
+  tab.visit("/")
+  tab.click(css("h1"))
+  tab
+}
+
+// It finds the buttons on the page, so it covers any that are added later.
+test "every button does by another finger just what it does by mouse while Space is held" {
+  set_time_limit(300s)
+  (mouse, fingers) = (open_every_button("mouse"), open_every_button("fingers"))
+  buttons = mouse.count(css("button"))
+  for index in reverse 0..buttons {
+    box = mouse.bounding_boxes(css("button"))[index]
+    (x, y) = (box.x + box.width / 2.0, box.y + box.height / 2.0)
+    mouse.key_down("space")
+    mouse.point_at(css("main"), x, y)
+    mouse.pointer_down()
+    mouse.pointer_up()
+    touch(fingers, css("[aria-label=Drone]"), 1)
+    fingers.finger_down(css("main"), x, y, finger: 2)
+    fingers.finger_up(finger: 2)
+    if mouse.count(css("dialog")) > 0 {
+      answer = if mouse.count(css(".roster li")) == 3 { "Fell it" } else { "Cancel" }
+      mouse.click(answer)
+      tap_with(fingers, answer, 2)
+    }
+
+    expect fingers.screen() == mouse.screen()
+    mouse.key_up("space")
+    fingers.finger_up()
+  }
+
+  expect buttons >= 40 and not fingers.is_visible("Dismiss")
+}
+
+type Company = nobody | before | after | leaving_first | passing | mouse
+
+test "a tap acts once, whenever another pointer comes and goes" {
+  set_time_limit(120s)
+  company = each(Company.all)
+  tab = open_on_phone(text: json.encode(three_trees()))
+  tab.focus(in_tree(1, "Longer"))
+  if company is :before | :leaving_first { tab.finger_down(css(".stage"), 200.0, 480.0) }
+  if company == :mouse {
+    tab.point_at(css(".stage"), 200.0, 480.0)
+    tab.pointer_down()
+  }
+
+  touch(tab, in_tree(1, "Longer"), 2)
+  if company is :after | :passing { tab.finger_down(css(".stage"), 200.0, 480.0) }
+  if company is :leaving_first | :passing { tab.finger_up() }
+  tab.finger_move(in_tree(1, "Longer"), 20.0, 20.0, finger: 2)
+  tab.finger_up(finger: 2)
+  wait(1s)
+  expect text_of(tab, ".roster .strip small") == "2 beats | 2 beats | 3 beats"
+}
+
+type Slip = scroll | slide_off | slide_back | interruption
+
+test "a finger that scrolls, slides off its button or is interrupted presses nothing" {
+  set_time_limit(120s)
+  tab = open_on_phone()
+  if each(true, false) { touch(tab, css(".stage"), 1) }
+  tab.finger_down("Rest the termites", 100.0, 4.0, finger: 2)
+  slip = each(Slip.all)
+  match slip {
+    :scroll => tab.finger_move("Rest the termites", 100.0, 28.0, finger: 2)
+    :slide_off | :slide_back => tab.finger_move("Rest the termites", 100.0, -30.0, finger: 2)
+    :interruption => tab.cancel_touch()
+  }
+
+  if slip == :slide_back { tab.finger_move("Rest the termites", 100.0, 4.0, finger: 2) }
+  if slip != :interruption { tab.finger_up(finger: 2) }
+  expect tab.is_visible("Rest the termites")
+}
+
+test "another finger that slips just over a button's edge presses neither it nor the next" {
+  set_time_limit(120s)
+  tab = open_on_phone()
+  touch(tab, css(".stage"), 1)
+  wait(500ms)
+  bottom = tab.bounding_box("Rest the termites").height
+  tab.finger_down("Rest the termites", 100.0, bottom - 2.0, finger: 2)
+  tab.finger_move("Rest the termites", 100.0, bottom + 8.0, finger: 2)
+  tab.finger_up(finger: 2)
+  expect tab.is_visible("Rest the termites") and tab.count(css(".roster li")) == 1
 }

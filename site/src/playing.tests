@@ -12,13 +12,13 @@ pub fn open_saved(text: Str?) -> BrowserTab {
   visit_page(tab)
 }
 
-// The first tap lets the sound in.
+// The click lets the sound in.
 pub fn open_on_phone(text: Str? = none) -> BrowserTab {
   tab = open_blank_tab()
   tab.add_touch_screen()
   tab.resize(390, 844)
   tab.store(:local, "grove", text)
-  visit_page(tab).tap(css("h1"))
+  visit_page(tab).click(css("h1"))
   tab
 }
 
