@@ -5,6 +5,7 @@ import ./commands
 import ./input
 import ./keeping
 import ./pads
+import ./presses
 import ./readout
 import ./roster
 import ./rules/grove { Grove }
@@ -21,6 +22,7 @@ claim before Grove.fell(_, _) { dialog.confirm returned true }
 view Page() {
   <main
     class="dark"
+    on.mount={presses.listen()}
     on.keydown={
       speaker.wake()
       input.key_down(event)

@@ -1,16 +1,19 @@
 // Presses buttons while other fingers are playing.
 import json
 import test_tabs { BrowserTab, css, open_blank_tab, wait }
-import ./playing { in_tree, lit_pads, open_on_phone, tap_with, text_of, tiles_eaten, touch }
+import ./playing { in_tree, open_on_phone, saved_grove, tap_with, text_of, tiles_eaten, touch }
 import ./rules/saves { three_trees }
 
 with test_tabs
 
+// A phone's pads don't show their keys.
+fn held_pads(tab: BrowserTab) -> Text { text_of(tab, ".pad[aria-pressed=true]") }
+
 test "another finger rests and wakes the termites, while the drone goes on" {
   set_time_limit(120s)
-  (held, lit) = each<(List<Text>, List<Text>)>(
-    ([css(".stage")], ["Space"]),
-    ([css("[aria-label=Drone]"), css("[aria-label=Pulse]")], ["Space", "A"]),
+  (held, lit) = each<(List<Text>, Text)>(
+    ([css(".stage")], "Drone"),
+    ([css("[aria-label=Drone]"), css("[aria-label=Pulse]")], "Drone | Pulse"),
   )
 
   tab = open_on_phone()
@@ -19,10 +22,10 @@ test "another finger rests and wakes the termites, while the drone goes on" {
   tap_with(tab, "Rest the termites", 3)
   eaten = tiles_eaten(tab)
   wait(4s)
-  expect tiles_eaten(tab) == eaten and eaten > 0 and lit_pads(tab) == lit
+  expect tiles_eaten(tab) == eaten and eaten > 0 and held_pads(tab) == lit
   tap_with(tab, "Wake the termites", 3)
   wait(4s)
-  expect tiles_eaten(tab) > eaten and lit_pads(tab) == lit
+  expect tiles_eaten(tab) > eaten and held_pads(tab) == lit
 }
 
 test "another finger leaves just one tree, and makes its phrase just one beat longer" {
@@ -39,7 +42,7 @@ test "another finger leaves just one tree, and makes its phrase just one beat lo
   tab.focus(in_tree(1, "Longer"))
   tab.finger_down(css(".stage"), 200.0, 480.0)
   tap_with(tab, in_tree(1, "Longer"), 2)
-  expect text_of(tab, ".roster .strip small") == "6 beats" and lit_pads(tab) == ["Space"]
+  expect text_of(tab, ".roster .strip small") == "6 beats" and held_pads(tab) == "Drone"
 }
 
 // The save has lost a phrase, so there's a notice to dismiss as well. Nothing is being eaten.
@@ -89,21 +92,20 @@ type Company = nobody | before | after | leaving_first | passing | mouse
 test "a tap acts once, whenever another pointer comes and goes" {
   set_time_limit(120s)
   company = each(Company.all)
-  tab = open_on_phone(text: json.encode(three_trees()))
-  tab.focus(in_tree(1, "Longer"))
-  if company is :before | :leaving_first { tab.finger_down(css(".stage"), 200.0, 480.0) }
+  tab = open_on_phone()
+  if company is :before | :leaving_first { touch(tab, css(".stage"), 1) }
   if company == :mouse {
-    tab.point_at(css(".stage"), 200.0, 480.0)
+    tab.hover(css(".stage"))
     tab.pointer_down()
   }
 
-  touch(tab, in_tree(1, "Longer"), 2)
-  if company is :after | :passing { tab.finger_down(css(".stage"), 200.0, 480.0) }
+  tab.finger_down("Rest the termites", 100.0, 16.0, finger: 2)
+  if company is :after | :passing { touch(tab, css(".stage"), 1) }
   if company is :leaving_first | :passing { tab.finger_up() }
-  tab.finger_move(in_tree(1, "Longer"), 20.0, 20.0, finger: 2)
+  tab.finger_move("Rest the termites", 104.0, 19.0, finger: 2)
   tab.finger_up(finger: 2)
   wait(1s)
-  expect text_of(tab, ".roster .strip small") == "2 beats | 2 beats | 3 beats"
+  expect saved_grove(tab).trees[0].rest_presses == 1
 }
 
 type Slip = scroll | slide_off | slide_back | interruption

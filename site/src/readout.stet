@@ -30,13 +30,7 @@ view NoteButton(note: Note?) {
     class="plain toggle"
     aria-pressed={note == session.front.stop.note}
     on.click={session.choose_note(note)}
-    // A tap makes no click while another finger is holding the drone.
-    on.pointerup={if event.touch and is_inside(event) { session.choose_note(note) }}
   >
     {note?.label else "None"}
   </button>
-}
-
-fn is_inside(event: PointerEvent) -> Bool {
-  0.0 <= event.x <= event.width and 0.0 <= event.y <= event.height
 }
