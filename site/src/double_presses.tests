@@ -1,7 +1,7 @@
 // Presses twice on a spot where the first press changes what lies there.
 import json
 import test_tabs { BrowserTab, css, open_blank_tab, wait }
-import ./playing { in_tree, saved_grove, text_of }
+import ./playing { in_tree, lit_pads, saved_grove, text_of }
 import ./rules/saves { three_trees }
 import ./rules/snapshot { Snapshot }
 
@@ -9,8 +9,8 @@ with test_tabs
 
 type Device = laptop | phone
 
-fn open_on(device: Device, text: Str) -> BrowserTab {
-  tab = open_blank_tab()
+fn open_on(device: Device, text: Str, browser: Str = "tab") -> BrowserTab {
+  tab = open_blank_tab(browser: browser)
   if device == :phone { tab.add_touch_screen() }
   if device == :phone { tab.resize(390, 844) } else { tab.resize(1366, 768) }
   tab.store(:local, "grove", text)
@@ -87,4 +87,88 @@ test "a double press on Cancel leaves a draft alone, and a press a second later 
   expect saved_grove(tab).trees.map(kept => kept.phrase) == saved.trees.map(kept => kept.phrase)
   press_down(tab, device, spot)
   expect text_of(tab, ".pad[aria-pressed=true]") == under
+}
+
+// Each button that brings something else under the pointer, and how far the page has been scrolled.
+type Change = answer(label: Text, scroll: F64) | axe | dismiss
+
+fn prepare(device: Device, change: Change, browser: Str) -> (BrowserTab, (F64, F64)) {
+  whole = json.encode(rested_grove())
+  text = if change == :dismiss { whole.replace(`"length_ms":1440`, `"length_ms":0`) } else { whole }
+  tab = open_on(device, text, browser: browser)
+  match change {
+    :answer(label, scroll) => {
+      tab.focus(in_tree(1, "Fell"))
+      tab.scroll_by(css("h1"), 0.0, scroll)
+      (tab, ask_to_fell(tab, label))
+    }
+    :axe => {
+      // In this window, Fell it appears over the axe.
+      tab.resize(390, 440)
+      (_, y) = ask_to_fell(tab, "Fell it")
+      tab.press("escape")
+      tab.scroll_by(in_tree(1, "Fell"), 0.0, spot_of(tab, in_tree(1, "Fell")).1 - y)
+      wait(1s)
+      (tab, (340.0, y))
+    }
+    :dismiss => {
+      tab.resize(390, 660)
+      wait(1s)
+      (tab, spot_of(tab, "Dismiss"))
+    }
+  }
+}
+
+// The screen, the mouth, the focus and the save.
+fn state_of(tab: BrowserTab) -> (Text, Text?, List<Text>, Snapshot) {
+  (tab.screen(), tab.attribute(css(".lips"), "style"), tab.texts(css(":focus")), saved_grove(tab))
+}
+
+test "a double press does just what a single one does, whatever comes under it" {
+  set_time_limit(120s)
+  (device, change) = each<(Device, Change)>(
+    (:laptop, :answer("Fell it", 0.0)),
+    (:laptop, :dismiss),
+    (:phone, :answer("Cancel", 0.0)),
+    (:phone, :answer("Fell it", 40.0)),
+    (:phone, :answer("Cancel", 90.0)),
+    (:phone, :answer("Fell it", 265.0)),
+    (:phone, :axe),
+    (:phone, :dismiss),
+  )
+
+  (once, spot) = prepare(device, change, "once")
+  (twice, _) = prepare(device, change, "twice")
+  before = once.screen()
+  for tab in [once, twice] { press_at(tab, device, spot) }
+
+  // The second half is as late as it can be, a little off, and held for a while.
+  wait(495ms)
+  near = (spot.0 - 3.0, spot.1 + 4.0)
+  press_down(twice, device, near)
+  wait(600ms)
+  lift(twice, device)
+  wait(2s)
+  if device == :laptop { once.point_at(css("main"), near.0, near.1) }
+  expect state_of(twice) == state_of(once) and once.screen() != before
+}
+
+test "just after an answer, keys play at once, and so does a press on another spot" {
+  set_time_limit(120s)
+  tab = open_on(:laptop, json.encode(rested_grove()))
+  spot = ask_to_fell(tab, "Cancel")
+  press_at(tab, :laptop, spot)
+  tab.key_down("d")
+  press_down(tab, :laptop, (spot.0 - 60.0, spot.1))
+  expect lit_pads(tab) == ["Space", "D"]
+}
+
+test "a button that stays where it is takes both halves of a double press" {
+  set_time_limit(120s)
+  device = each(Device.all)
+  tab = open_on(device, json.encode(rested_grove()))
+  tab.focus(in_tree(2, "Longer"))
+  spot = spot_of(tab, in_tree(2, "Longer"))
+  for _ in 0..2 { press_at(tab, device, spot) }
+  expect text_of(tab, ".roster .strip small") == "1 beat | 11 beats | 3 beats"
 }
