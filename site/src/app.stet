@@ -19,6 +19,9 @@ with SpareFile = BrowserFile {}, Output = BrowserOutput {}
 // No handler fells a tree without asking first.
 claim before Grove.fell(_, _) { dialog.confirm returned true }
 
+// The termites eat only in the stage's frames, where a claim holds them to the sound.
+claim never uses Grove.sound except [stage.animate]
+
 view Page() {
   <main
     class="dark"

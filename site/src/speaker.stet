@@ -59,6 +59,17 @@ pub fn wake() {
   if context.state != :running { resume(context) }
 }
 
+// Whether the page is waiting to be allowed its sound. A browser that can never make it isn't.
+pub fn check_waiting() -> Bool {
+  is_silent = if @audio is some(context) {
+    context.state != :running
+  } else {
+    session.grove.is_sounding()
+  }
+
+  is_silent and not @is_unavailable
+}
+
 action resume(context: AudioContext) {
   restart if running
 

@@ -5,7 +5,9 @@ import ./input
 import ./ladder
 import ./picture/layout { Stage }
 import ./picture/scene { Scene }
+import ./rules/grove { Grove }
 import ./session
+import ./speaker
 
 // A reset of the browser's graphics wipes every canvas, including the scene's painted sheets.
 var is_wiped = false
@@ -27,7 +29,10 @@ fn set_scene(canvas: HTMLCanvasElement) -> Scene {
   Scene(size)
 }
 
-fn animate(canvas: HTMLCanvasElement) {
+pub fn animate(canvas: HTMLCanvasElement) {
+  // No wood is eaten while the page is waiting to be allowed its sound.
+  claim before Grove.sound(_, _, _) { last speaker.check_waiting() returned false }
+
   pen = canvas.get_context("2d") else return
   canvas.on_contextrestored(_ => @is_wiped = true)
   var picture = set_scene(canvas)
