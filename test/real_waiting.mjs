@@ -12,8 +12,9 @@ await listenTo(async ({ send, run, key, expect }) => {
   const picture = { x: 170, y: 300 }
 
   // The page saves as it's left, so this is the first tree's count at this moment.
-  const eaten = () => run(() => {
+  const eaten = () => run(async () => {
     dispatchEvent(new Event("pagehide"))
+    await new Promise(done => setTimeout(done))
     const [{ trunk, rest_presses }] = JSON.parse(localStorage.grove).trees
     return rest_presses ? NaN : trunk.rings.reduce((sum, ring) => sum + ring.left.gone + ring.right.gone - 2, 0)
   })

@@ -31,9 +31,11 @@ pub fn move_hands(change: fn(edit Hands)) {
   @grove.hear(now_ms(), breath())
 }
 
-// Lets time pass, and returns the tiles that fell from each tree.
-pub fn advance(seconds: F64) -> List<List<Bite>> {
+// Lets time pass, and returns the tiles that fell from each tree. Time that's spent waiting for the
+// sound is lost to the termites.
+pub fn advance(seconds: F64, is_waiting: Bool) -> List<List<Bite>> {
   @frame_ms = max(now_ms() - @delay_ms, @grove.top_ms)
+  if is_waiting { return @grove.trees.map(_ => []) }
   @grove.sound(breaths(), seconds)
 }
 

@@ -23,9 +23,10 @@ pub BrowserOutput is Output {
 pub var is_unavailable = false
 
 // A phone holds the sound back until the first finger has lifted, and may refuse it during a call.
-pub live is_held_back = @was_refused or (resume.running and @has_waited)
-var has_waited = false
-var was_refused = false
+var awaits_sound = false
+
+// It has been refused, or has waited for longer than the sound takes to start.
+pub var is_held_back = false
 
 var audio: AudioContext? = none
 
@@ -55,7 +56,6 @@ pub fn wake() {
 
   context = @audio else AudioContext()
   @audio = context
-  @was_refused = false
   if context.state != :running { resume(context) }
 }
 
@@ -67,21 +67,22 @@ pub fn check_waiting() -> Bool {
     session.grove.is_sounding()
   }
 
-  is_silent and not @is_unavailable
+  @awaits_sound = is_silent and not @is_unavailable
+  if not @awaits_sound { @is_held_back = false }
+  @awaits_sound
 }
 
 action resume(context: AudioContext) {
   restart if running
 
-  await context.resume() catch _ { @was_refused = true }
+  await context.resume() catch _ { @is_held_back = true }
 }
 
 task notice_delay {
-  run while resume.running
+  run while @awaits_sound
 
-  @has_waited = false
   await sleep(600ms)
-  @has_waited = true
+  @is_held_back = true
 }
 
 task perform {

@@ -43,7 +43,7 @@ pub fn animate(canvas: HTMLCanvasElement) {
     // A hidden tab gets no frames, and nothing is eaten that nobody could have watched.
     seconds = min(now - last_frame, 250.0) / 1000.0
     last_frame = now
-    bites = session.advance(seconds)
+    bites = session.advance(seconds, speaker.check_waiting())
     if @is_wiped or measure(canvas) != picture.stage { picture = set_scene(canvas) }
     picture.advance(session.grove, session.breaths(), bites, seconds)
     picture.draw(pen, session.grove)
