@@ -28,3 +28,25 @@ pub fn pitch(samples: [F64], lowest: Int, highest: Int) -> F64 {
   best = lags.max_by(lag => math.dot(samples[..3000], samples[lag..lag + 3000]))
   rate / F64(best else panic("there's no pitch between the limits"))
 }
+
+// How far a sound is above a pitch, in cents: the median over frames of 60 milliseconds. Each looks
+// a semitone either way, for where the sound is most like itself.
+pub fn median_cents(samples: [F64], hz: F64) -> F64 {
+  period = rate / hz
+  shortest = (period / 1.06).to_int() else panic("there's no such pitch")
+  longest = (period * 1.06 + 1.0).to_int() else panic("there's no such pitch")
+  cents = samples.chunks(960).filter(frame => frame.size == 960).map(frame => {
+    width = frame.size - longest - 1
+    likeness = List.filled_by(longest - shortest + 3, i => {
+      later = frame[shortest - 1 + i..][..width]
+      math.dot(frame[..width], later) / math.dot(later, later).sqrt()
+    })
+
+    best = List.filled_by(likeness.size - 2, i => i + 1).max_by(i => likeness[i]) else 1
+    (before, at, after) = (likeness[best - 1], likeness[best], likeness[best + 1])
+    lag = F64(shortest - 1 + best) + (before - after) / (2.0 * (before - 2.0 * at + after))
+    1200.0 * (period / lag).log2()
+  })
+
+  cents.sorted()[cents.size / 2]
+}
