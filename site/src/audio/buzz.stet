@@ -13,6 +13,9 @@ pub type Buzz {
   // This runs over two cycles, since a growl makes every other one stronger.
   phase: F64 = 0.0,
   pub readonly force: F64 = 0.0,
+  // How slack the lips still are since the breath began, from 1 down to 0.
+  slack: F64 = 0.0,
+  is_blown: Bool = false,
 }
 
 pub fn Buzz.new() -> Buzz { Buzz {} }
@@ -63,11 +66,15 @@ pub fn Buzz.loudness_near(self, center_hz: F64, sharpness: F64) -> F64 {
 pub data Drive { seconds: F64, rise: F64, fall: F64, growl: F64 }
 
 pub fn Buzz.next(edit self, force: F64, drive: Drive) -> F64 {
+  if force > 0.0 and not @is_blown { @slack = max(1.0 - @force, 0.0) }
+  @is_blown = force > 0.0
   if force == 0.0 and @is_silent() { return 0.0 }
   @force += (force - @force) * (if force > @force { drive.rise } else { drive.fall })
 
-  // Slack lips sound flat, so each note scoops up to its pitch.
-  @phase += @hz * drive.seconds * (0.975 + 0.025 * @force)
+  // Slack lips sound flat, so each breath scoops up to its pitch, and then holds it however hard
+  // it's blown. The tiny constant keeps the slack clear of subnormal numbers, which are very slow.
+  @slack += (1e-20 - @slack) * drive.rise
+  @phase += @hz * drive.seconds * (1.0 - 0.025 * @slack)
   if @phase >= 2.0 { @phase -= 2.0 }
   (half_sin, half_cos) = ((@phase * tau / 2.0).sin(), (@phase * tau / 2.0).cos())
   wave =
