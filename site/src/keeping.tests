@@ -126,6 +126,27 @@ test "resuming a grove pauses it in the other tab, even if nothing is being eate
   }
 }
 
+test "a tab that was away pauses if another has resumed since, whatever a third has done" {
+  set_time_limit(120s)
+  away = open_page()
+  away.press("r")
+  begin_another(away)
+
+  // These are in another browser, so that the first tab hears nothing from them.
+  resumed = open_saved(away.stored(:local, "grove"), browser: "elsewhere")
+  resumed.click("Resume")
+  third = open_saved(resumed.stored(:local, "grove"), browser: "elsewhere")
+  third.click(in_tree(1, "Play"))
+  away.store(:local, "grove", third.stored(:local, "grove"), is_heard: false)
+  wait(2s)
+  resumed.store(:local, "grove", away.stored(:local, "grove"))
+  expect away.is_visible("Resume") and resumed.is_visible("Pause")
+
+  away.click("Resume")
+  resumed.store(:local, "grove", away.stored(:local, "grove"))
+  expect away.is_visible("Pause") and resumed.is_visible("Resume")
+}
+
 test "a saved trunk whose wall is breached isn't believed" {
   earlier = open_page()
   whole = earlier.stored(:local, "grove") else ""

@@ -6,8 +6,8 @@ import ./rules/snapshot { Snapshot }
 pub fn open_page() -> BrowserTab { visit_page(open_blank_tab()) }
 
 // Opens the page on what an earlier visit saved.
-pub fn open_saved(text: Str?) -> BrowserTab {
-  tab = open_blank_tab()
+pub fn open_saved(text: Str?, browser: Str = "tab") -> BrowserTab {
+  tab = open_blank_tab(browser: browser)
   tab.store(:local, "grove", text)
   visit_page(tab)
 }
@@ -17,7 +17,6 @@ pub fn open_on_phone(text: Str? = none) -> BrowserTab {
   tab = open_blank_tab()
   tab.add_touch_screen()
   tab.resize(390, 844)
-  tab.store(:local, "grove", text)
   visit_page(tab).click(css("h1"))
   tab
 }

@@ -51,13 +51,16 @@ async function launch(chromium, flags, address, prepare) {
   })
   const exited = once(browser, "exit")
   const call = connect(browser)
-  const { targetId } = await call("Target.createTarget", { url: "about:blank" })
-  const { sessionId } = await call("Target.attachToTarget", { targetId, flatten: true })
-  const send = (method, params) => call(method, params, sessionId)
-  await send("Page.enable")
-  await send("Page.addScriptToEvaluateOnNewDocument", { source: `(${prepare})()` })
-  await send("Page.navigate", { url: address })
-  return { send, kill: () => process.kill(-browser.pid, "SIGKILL") && exited }
+  async function openTab() {
+    const { targetId } = await call("Target.createTarget", { url: "about:blank" })
+    const { sessionId } = await call("Target.attachToTarget", { targetId, flatten: true })
+    const send = (method, params) => call(method, params, sessionId)
+    await send("Page.enable")
+    await send("Page.addScriptToEvaluateOnNewDocument", { source: `(${prepare})()` })
+    await send("Page.navigate", { url: address })
+    return send
+  }
+  return { send: await openTab(), openTab, kill: () => process.kill(-browser.pid, "SIGKILL") && exited }
 }
 
 // `prepare` runs in the page before the page's own script does. `observe` runs there for each look.
@@ -102,9 +105,16 @@ export async function withPage({ prepare = () => {}, observe, flags = [] }, use)
     browser = await start()
   }
 
+  // Later steps go to the new tab. What's returned goes back to the one before.
+  async function openTab() {
+    const before = browser.send
+    browser.send = await browser.openTab()
+    return () => (browser.send = before)("Page.bringToFront")
+  }
+
   try {
     browser = await start()
-    await use({ send, run, key, look, expect, reload, killAndReopen })
+    await use({ send, run, key, look, expect, reload, killAndReopen, openTab })
   } finally {
     server.close()
     await browser?.kill()
