@@ -74,3 +74,47 @@ test "no save undoes what the player has done since, and only one tab sounds" (s
     expect tabs.count(one => one.is_sounding()) <= 1
   }
 }
+
+type Window = a | b | c
+
+// The numbers pick a tree, and the save that the tab hears first, if it hears any.
+type Visits = [(Window, Deed, u8, u8?); 12]
+
+test "whichever saves three tabs miss, only the one that was resumed last goes on sounding" (
+  visits: Visits,
+) {
+  set_time_limit(120s)
+
+  // The first tree is never touched again, so there's always something to repeat.
+  var grove = Grove(100)
+  for turn, deed in [Deed.play, :leave, :play, :leave, :pause] { act(edit grove, deed, 100, turn) }
+  var tabs = List.filled(3, grove), saves: List<Snapshot> = [grove.snapshot()]
+  var sounding: Window? = none
+  for turn, (tab, deed, which_tree, which_save) in visits {
+    edit here = tabs[Int(tab)]
+    if which_save is some(heard) { here.take_in(saves[Int(heard) % saves.size]) }
+    if sounding == tab { expect here.is_sounding() }
+    picked = copy here.trees[1 + Int(which_tree) % (here.trees.size - 1)]
+    is_resuming = match deed {
+      :resume => true
+      :leave => here.trees[here.front].phrase is not none
+      :repeat => picked.phrase is not none and not picked.is_repeating
+      else => false
+    }
+
+    act(edit here, deed, picked.seed, 5 + turn)
+    if is_resuming { sounding = tab } else if deed == :pause and sounding == tab { sounding = none }
+    saves.push(here.snapshot())
+  }
+
+  // They all come back, and each reads only the save that was written last.
+  var stored = saves[saves.size - 1]
+  for _ in 0..2 {
+    for edit here in tabs {
+      here.take_in(stored)
+      stored = here.snapshot()
+    }
+  }
+
+  expect tabs.map(one => one.is_sounding()) == Window.all.map(tab => sounding == tab)
+}
