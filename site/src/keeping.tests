@@ -147,6 +147,20 @@ test "a tab that was away pauses if another has resumed since, whatever a third 
   expect away.is_visible("Pause") and resumed.is_visible("Resume")
 }
 
+test "a tab that sets the grove sounding takes over from one that it hadn't heard from" {
+  set_time_limit(120s)
+  whole = json.encode(three_trees())
+  (earlier, later) = (open_saved(whole), open_saved(whole, browser: "elsewhere"))
+  for _ in 0..5 { earlier.press("p") }
+  wait(100ms)
+  later.click(in_tree(3, "Repeat"))
+  later.click(each<Text>("Resume", in_tree(3, "Repeat"), "Leave it repeating, begin another"))
+  saves = [earlier, later].map(tab => tab.stored(:local, "grove"))
+  earlier.store(:local, "grove", saves[1])
+  later.store(:local, "grove", saves[0])
+  expect earlier.is_visible("Resume") and later.is_visible("Pause")
+}
+
 test "a saved trunk whose wall is breached isn't believed" {
   earlier = open_page()
   whole = earlier.stored(:local, "grove") else ""

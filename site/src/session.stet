@@ -47,7 +47,7 @@ fn stop_playing() {
 
 pub fn leave() {
   stop_playing()
-  @grove.leave(now_ms())
+  @grove.leave(now_ms(), date_ms: Clock.now().ms())
 }
 
 pub fn take_up(seed: Int) {
@@ -57,7 +57,7 @@ pub fn take_up(seed: Int) {
 
 pub fn toggle_repeat(seed: Int) {
   if seed == @front.seed { stop_playing() }
-  @grove.toggle_repeat(seed, now_ms())
+  @grove.toggle_repeat(seed, now_ms(), date_ms: Clock.now().ms())
 }
 
 pub fn arrange(seed: Int, step: Step) { @grove.arrange(seed, step, Clock.now().ms()) }
@@ -66,7 +66,9 @@ pub fn choose_note(note: Note?) { @grove.choose_note(@front.seed, note, Clock.no
 
 pub fn toggle_rest(seed: Int) { @grove.toggle_rest(seed) }
 
-pub fn toggle_pause() { @grove.set_paused(not @grove.is_paused, now_ms()) }
+pub fn toggle_pause() {
+  @grove.set_paused(not @grove.is_paused, now_ms(), date_ms: Clock.now().ms())
+}
 
 pub fn count_from_now() { @grove.count_from(now_ms()) }
 

@@ -6,6 +6,7 @@ import ./pooling { has_caught_up, is_in_order, stands }
 import ./snapshot { Seed, Snapshot }
 import ./tree { Bite, Tree, has_chosen, is_arranged, is_saved_as }
 import ./trunk { no_wood_returned }
+import ./turn { Turn }
 
 pub const most_trees = 7
 
@@ -27,8 +28,10 @@ pub type Grove {
   // When the count was at its top, on the page's clock. No save holds it.
   pub readonly top_ms: Int = 0,
   // How often the player has chosen the tree in front, paused or resumed. A save that has counted
-  // fewer is behind, and has no say in those.
+  // fewer is behind, and has no say in which is in front.
   choices: Int = 0,
+  // The latest turn that this tab knows of, which is its own for as long as it's sounding.
+  turn: Turn = Turn {},
   recorder: Recorder = Recorder(),
   // The last phrase that was played since this trunk came to the front, or was set repeating. No
   // save holds it.
@@ -68,10 +71,15 @@ pub type Grove {
   claim every method except [leave, arrange, settle, take_in, make_way_for] {
     kept_phrases_stay(old self, self)
   }
-  // Only the player sets a silent grove sounding.
+  // Only the player sets a silent grove sounding, and a tab never sounds on another's turn.
   claim every method except [leave, toggle_repeat, set_paused] {
-    if @is_sounding() { (old self).is_sounding() }
+    if @is_sounding() { (old self).is_sounding() and @turn == old @turn }
   }
+  // A silent grove begins to sound only on a new turn.
+  claim every method {
+    if @is_sounding() and not (old self).is_sounding() { @turn.is_after(old @turn) }
+  }
+  claim every method except [make_way_for] { not (old @turn).is_after(@turn) }
   // The count runs on for as long as the grove sounds.
   claim every method except [count_from] {
     if @is_sounding() and (old self).is_sounding() { @top_ms == old @top_ms }
@@ -282,7 +290,7 @@ spec fn keeps_its_phrase(was: Tree, now: Tree, lead_ms: Int?) -> Bool {
 
 // Leaves the front tree repeating the new playing, or else the phrase that it has, and begins
 // another if there's room.
-pub fn Grove.leave(edit self, now_ms: Int) {
+pub fn Grove.leave(edit self, now_ms: Int, date_ms: Int = 0) {
   claim untouched(old @trees, @trees)
   claim begins_from_top(old self, self, now_ms)
   spec left = old @front
@@ -302,7 +310,7 @@ pub fn Grove.leave(edit self, now_ms: Int) {
   @trees[@front].keep_draft(lead_ms)
   @new_playing = none
   if @trees[@front].phrase is none { return }
-  @set_paused(false, now_ms)
+  @set_paused(false, now_ms, date_ms: date_ms)
   @trees[@front].set_repeating(true)
   if @is_full() { return }
   seed = @unused_seed()
@@ -346,7 +354,7 @@ pub fn Grove.toggle_rest(edit self, seed: Int) {
   @trees[index].toggle_rest()
 }
 
-pub fn Grove.toggle_repeat(edit self, seed: Int, now_ms: Int) {
+pub fn Grove.toggle_repeat(edit self, seed: Int, now_ms: Int, date_ms: Int = 0) {
   claim untouched(old @trees, @trees)
   claim begins_from_top(old self, self, now_ms)
   claim every i, was in old @trees {
@@ -361,7 +369,7 @@ pub fn Grove.toggle_repeat(edit self, seed: Int, now_ms: Int) {
   lead_ms = @lead_ms(index)
   @trees[index].keep_draft(lead_ms)
   is_repeating = not @trees[index].is_repeating and @trees[index].phrase is not none
-  if is_repeating { @set_paused(false, now_ms) }
+  if is_repeating { @set_paused(false, now_ms, date_ms: date_ms) }
   @trees[index].set_repeating(is_repeating)
   if index == @front { @new_playing = none }
 }
@@ -396,10 +404,12 @@ pub fn Grove.choose_note(edit self, seed: Int, note: Note?, date_ms: Int) {
   @trees[index].choose_note(note, date_ms)
 }
 
-pub fn Grove.set_paused(edit self, is_paused: Bool, now_ms: Int) {
+// Resuming takes a turn. Its date ranks it against those that this tab hasn't heard of.
+pub fn Grove.set_paused(edit self, is_paused: Bool, now_ms: Int, date_ms: Int = 0) {
   claim begins_from_top(old self, self, now_ms)
 
   if not is_paused and not @is_sounding() { @count_from(now_ms) }
+  if not is_paused { @turn = @turn.next(date_ms, now_ms) }
   @is_paused = is_paused
   @choices += 1
 }
@@ -434,7 +444,7 @@ spec fn is_kept_in(grove: Grove, saved: Snapshot) -> Bool {
 }
 
 pub fn Grove.snapshot(self) -> Snapshot {
-  claim is_kept_in(self, result)
+  claim is_kept_in(self, result) and result.turn == @turn
 
   Snapshot {
     trees: @trees.map(one => one.snapshot()),
@@ -443,6 +453,7 @@ pub fn Grove.snapshot(self) -> Snapshot {
     felled: @felled.keys().sorted().map(seed => Seed(seed)),
     was_sounding: @is_sounding(),
     choices: @choices,
+    turn: @turn,
   }
 }
 
@@ -459,21 +470,21 @@ spec fn is_opened_from(grove: Grove, saved: Snapshot) -> Bool {
 // The grove of an earlier visit, which begins paused, since a page can't make a sound until it's
 // touched. The seed is only used if that visit left no tree.
 pub fn Grove.open(saved: Snapshot, seed: Int) -> Grove {
-  claim is_opened_from(result, saved)
+  claim is_opened_from(result, saved) and result.turn == saved.turn
   claim every kept in saved.trees { is_accounted_for(result, kept.seed) }
 
   met = pooling.met_in_either(Set(), saved)
   felled = pooling.felled_in_either(Set(), saved)
   var trees = List<Tree>(), next_seed = saved.first_unused_seed()
   pooling.add_newcomers(edit trees, saved, felled)
-  choices = saved.choices
+  (choices, turn) = (saved.choices, saved.turn)
   if trees.is_empty() {
-    return Grove { ..Grove(max(seed, next_seed)), felled, met, choices }
+    return Grove { ..Grove(max(seed, next_seed)), felled, met, choices, turn }
   }
 
   front = pooling.saved_front(trees, saved) else 0
   is_paused = trees.any(one => one.is_repeating)
-  Grove { trees, front, next_seed, felled, met, is_paused, choices }
+  Grove { trees, front, next_seed, felled, met, is_paused, choices, turn }
 }
 
 pub proof fn reload_keeps_the_trees(grove: Grove, saved: Snapshot, reloaded: Grove) {
@@ -491,9 +502,22 @@ pub proof fn reload_keeps_the_trees(grove: Grove, saved: Snapshot, reloaded: Gro
 }
 
 // Adds what was saved by another tab. However old that is, it brings back no wood and takes away no
-// tree that wasn't felled. If the other tab has since begun sounding this one pauses, so the grove
+// tree that wasn't felled. If any other tab has since begun sounding this one pauses, so the grove
 // is heard only once.
 pub fn Grove.take_in(edit self, saved: Snapshot) {
+  claim if saved.turn.is_after(old @turn) {
+    @turn == saved.turn and not @is_sounding()
+  } else {
+    @turn == old @turn
+  }
+
+  // The tab that was resumed last goes on.
+  claim if saved.turn != Turn {}
+      and not saved.turn.is_after(old @turn)
+      and (old self).is_sounding() {
+    not @is_paused
+  }
+
   claim every seed: Int {
     @felled.has(seed) == ((old @felled).has(seed) or saved.has_felled(seed))
   }
@@ -619,12 +643,17 @@ fn Grove.settle(edit self, take trees: List<Tree>, felled: Set<Int>, saved: Snap
 
   played = @trees[@front].seed
   (is_behind, is_ahead) = (saved.choices < @choices, saved.choices > @choices)
-  may_sound = @is_sounding() and not (is_ahead and saved.was_sounding)
+
+  // A tab that's still running a version with no turns only says whether it's sounding.
+  has_lost_turn =
+    saved.turn.is_after(@turn) or (saved.turn == Turn {} and is_ahead and saved.was_sounding)
+  may_sound = @is_sounding() and not has_lost_turn
   front = pooling.front_after(trees, played, saved, is_behind)
   if trees[front].seed != played { @recorder = Recorder() }
   if trees[front].seed != played or trees[front].is_repeating { @new_playing = none }
   (@trees, @front, @next_seed, @felled) = (trees, front, next_seed, felled)
   @choices = max(@choices, saved.choices)
+  if saved.turn.is_after(@turn) { @turn = saved.turn }
   @gave_way =
     @gave_way.filter(seed => saved.trees.all(kept => kept.seed != seed or kept.is_untouched()))
   if @has_repeats() and not may_sound { @is_paused = true }

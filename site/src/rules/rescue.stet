@@ -5,6 +5,7 @@ import ./note { Note, Stop }
 import ./phrase { Cue, Phrase, longest_ms }
 import ./snapshot { Seed, Snapshot, TreeSnapshot }
 import ./trunk { Trunk }
+import ./turn { Turn }
 
 // No playing takes a seed or a count this far, and it leaves room to go on counting.
 const largest_count = 1 << 52
@@ -33,6 +34,7 @@ pub fn read_whole(text: Str) -> Snapshot? {
     and Set.of(saved.trees.map(kept => Int(kept.seed))).size == saved.trees.size
     and saved.first_unused_seed() <= largest_count
     and is_count(saved.choices)
+    and is_count(saved.turn.date_ms)
     and saved.trees.all(kept => is_plausible(kept) and not saved.felled.has(kept.seed))
   if is_whole { saved } else { none }
 }
@@ -72,6 +74,10 @@ pub fn Rescue.of(text: Str) -> Rescue {
     items_of(doc.at("felled")).filter_map(read_count).filter(seed => saved.tree(seed) is none)
   saved.next_seed = read_count(doc.at("next_seed")) else (saved.first_unused_seed() + seeds_to_skip)
   saved.choices = read_count(doc.at("choices")) else 0
+  if json.try_decode<Turn>(doc.at("turn").json()) is some(last) and is_count(last.date_ms) {
+    saved.turn = last
+  }
+
   found
 }
 

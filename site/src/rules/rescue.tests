@@ -8,6 +8,7 @@ test "a whole save is read as it is, and a rescue would miss none of its fields"
   var saved = three_trees()
   (saved.trees[1].is_resting, saved.trees[1].rest_presses) = (true, 3)
   (saved.trees[1].phrase_changes, saved.trees[1].repeat_changes, saved.choices) = (4, 5, 6)
+  saved.turn = Turn { date_ms: 10, page_ms: 11 }
   (saved.trees[1].stop, saved.trees[2].stop) =
     (Stop { note: :e2, revision: 9 }, Stop { revision: 2 })
   (saved.trees[1].is_draft, saved.trees[1].is_repeating) = (true, false)
@@ -23,7 +24,8 @@ test "a save from before fellings and presses were recorded is whole" {
     .replace(`,"phrase_changes":0`, "")
     .replace(`,"repeat_changes":0`, "")
     .replace(`,"choices":0`, "")
-  expect read_whole(text) == Snapshot { ..three_trees(), felled: [] }
+    .replace(`,"turn":{"date_ms":0,"page_ms":0}`, "")
+  expect read_whole(text) == Snapshot { ..three_trees(), felled: [] } and not text.contains("turn")
 }
 
 test "a phrase is kept if its save is from before drafts, or doesn't plainly call it one" {
@@ -88,6 +90,8 @@ test "other damage costs no tree" {
     damaged(`"phrase_changes":0`, `"phrase_changes":9223372036854775807`),
     damaged(`"repeat_changes":0`, `"repeat_changes":9223372036854775807`),
     damaged(`"choices":0`, `"choices":9223372036854775807`),
+    damaged(`"date_ms":0`, `"date_ms":9223372036854775807`),
+    damaged(`"date_ms":0`, `"date_ms":"0"`),
   )
 
   expect read_whole(text) is none and seeds_of(Rescue.of(text)) == [101, 102, 103]

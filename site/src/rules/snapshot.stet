@@ -3,6 +3,7 @@ import json { Json }
 import ./note { Stop }
 import ./phrase { Phrase, Standing }
 import ./trunk { Trunk }
+import ./turn { Turn }
 
 // A larger one can only come from a damaged save, and would leave no room for the next.
 pub type Seed = Int where 0 <= it < 1 << 53
@@ -30,6 +31,7 @@ pub data Snapshot {
   // Whether phrases were repeating in the tab that saved it.
   was_sounding: Bool = false,
   choices: Int = 0,
+  turn: Turn = Turn {},
 }
 
 pub Snapshot is Json

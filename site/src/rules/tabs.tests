@@ -4,6 +4,7 @@
 import ./gesture { Gesture, Mouth }
 import ./grove { Grove }
 import ./phrase { Phrase }
+import ./saves { three_trees }
 import ./snapshot { Snapshot }
 
 type Tab = first | second
@@ -22,11 +23,11 @@ fn act(edit here: Grove, deed: Deed, seed: Int, turn: Int) {
       here.hear(now_ms + 900, Gesture { mouth })
     }
     :move_mouth => here.hear(now_ms, Gesture { mouth })
-    :leave => here.leave(now_ms)
+    :leave => here.leave(now_ms, date_ms: now_ms)
     :take_up => here.take_up(seed)
-    :repeat => here.toggle_repeat(seed, now_ms)
+    :repeat => here.toggle_repeat(seed, now_ms, date_ms: now_ms)
     :pause => here.set_paused(true, now_ms)
-    :resume => here.set_paused(false, now_ms)
+    :resume => here.set_paused(false, now_ms, date_ms: now_ms)
   }
 }
 
@@ -117,4 +118,26 @@ test "whichever saves three tabs miss, only the one that was resumed last goes o
   }
 
   expect tabs.map(one => one.is_sounding()) == Window.all.map(tab => sounding == tab)
+}
+
+fn paused_grove() -> Grove { Grove.open(three_trees(), 5) }
+
+test "of two tabs that resume unawares, one goes on, though the dates tie or are far ahead" {
+  var first = paused_grove()
+  first.set_paused(false, 0, date_ms: each(0, 1 << 50))
+  var second = Grove.open(first.snapshot(), 5)
+  first.set_paused(false, 70, date_ms: 1000)
+  second.set_paused(false, 30, date_ms: 1000)
+  sent = first.snapshot()
+  first.take_in(second.snapshot())
+  second.take_in(sent)
+  expect first.is_sounding() != second.is_sounding()
+}
+
+test "a tab of the version before turns still takes the sound, but not by an old save" {
+  var here = paused_grove()
+  here.set_paused(false, 0, date_ms: 1000)
+  (choices, goes_on) = each((1, true), (2, false))
+  here.take_in(Snapshot { ..three_trees(), was_sounding: true, choices })
+  expect here.is_sounding() == goes_on
 }
