@@ -1,9 +1,10 @@
 // Presses twice on a spot where the first press changes what lies there.
 import json
 import test_tabs { BrowserTab, css, open_blank_tab, wait }
-import ./playing { in_tree, lit_pads, saved_grove, text_of }
+import ./playing { in_tree, lit_pads, saved_grove, text_of, touch }
 import ./rules/saves { three_trees }
 import ./rules/snapshot { Snapshot }
+import ./rules/turn { Turn }
 
 with test_tabs
 
@@ -119,9 +120,10 @@ fn prepare(device: Device, change: Change, browser: Str) -> (BrowserTab, (F64, F
   }
 }
 
-// The screen, the mouth, the focus and the save.
+// The screen, the mouth, the focus and the save, but for the time when it was resumed.
 fn state_of(tab: BrowserTab) -> (Text, Text?, List<Text>, Snapshot) {
-  (tab.screen(), tab.attribute(css(".lips"), "style"), tab.texts(css(":focus")), saved_grove(tab))
+  saved = Snapshot { ..saved_grove(tab), turn: Turn {} }
+  (tab.screen(), tab.attribute(css(".lips"), "style"), tab.texts(css(":focus")), saved)
 }
 
 test "a double press does just what a single one does, whatever comes under it" {
@@ -161,6 +163,17 @@ test "just after an answer, keys play at once, and so does a press on another sp
   tab.key_down("d")
   press_down(tab, :laptop, (spot.0 - 60.0, spot.1))
   expect lit_pads(tab) == ["Space", "D"]
+}
+
+test "a finger that leaves a pad between the halves of a double tap doesn't let the second through" {
+  set_time_limit(120s)
+  (tab, spot) = prepare(:phone, :dismiss, "tab")
+  touch(tab, css("[aria-label=Drone]"), 2)
+  press_at(tab, :phone, spot)
+  tab.finger_up(finger: 2)
+  before = tab.screen()
+  press_at(tab, :phone, spot)
+  expect tab.screen() == before and not tab.is_visible("Dismiss")
 }
 
 test "a button that stays where it is takes both halves of a double press" {

@@ -26,8 +26,8 @@ var presses = Map<Int, Press>()
 // Whether to stop the browser's click for the pointer that lifted last, should it make one.
 var stops_click = false
 
-// The button that has just been pressed, and where.
-var first_half: (HTMLButtonElement, Point)? = none
+// The buttons that have just been pressed, and where, oldest first.
+var first_halves = List<(HTMLButtonElement, Point)>()
 
 fn point_of(event: MouseEvent) -> Point { Point { x: event.client_x, y: event.client_y } }
 
@@ -46,17 +46,20 @@ fn ignore(event: Event) {
 // Whether this is the second half of a double press on a button that has since gone, or is behind
 // the dialog. It wasn't aimed at whatever is there now.
 fn has_lost_its_button(event: browser.PointerEvent) -> Bool {
-  (button, spot) = @first_half else return false
+  @first_halves.any(((button, spot)) => distance(spot, point_of(event)) <= same_spot and is_out_of_reach(button))
+}
+
+fn is_out_of_reach(button: HTMLButtonElement) -> Bool {
   is_covered = document.query_selector("dialog") is not none and button.closest("dialog") is none
-  distance(spot, point_of(event)) <= same_spot and (is_covered or not button.is_connected)
+  is_covered or not button.is_connected
 }
 
 action expect_second_half(button: HTMLButtonElement, spot: Point) {
-  restart if running
+  overlap if running
 
-  @first_half = (button, spot)
+  @first_halves.push((button, spot))
   await sleep(double_press_time)
-  @first_half = none
+  _ = @first_halves.remove(0)
 }
 
 fn land(event: browser.PointerEvent) {
