@@ -46,7 +46,9 @@ fn ignore(event: Event) {
 // Whether this is the second half of a double press on a button that has since gone, or is behind
 // the dialog. It wasn't aimed at whatever is there now.
 fn has_lost_its_button(event: browser.PointerEvent) -> Bool {
-  @first_halves.any(((button, spot)) => distance(spot, point_of(event)) <= same_spot and is_out_of_reach(button))
+  @first_halves.any(
+    ((button, spot)) => distance(spot, point_of(event)) <= same_spot and is_out_of_reach(button)
+  )
 }
 
 fn is_out_of_reach(button: HTMLButtonElement) -> Bool {
