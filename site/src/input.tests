@@ -96,6 +96,38 @@ test "two fingers and a key play together, and an interrupted touch leaves just 
   expect lit_pads(tab) == ["A"]
 }
 
+test "a key that's pressed with Ctrl, Alt or Command plays nothing" {
+  set_time_limit(120s)
+  tab = open_page()
+  modifier = each("ctrl", "alt", "meta")
+  tab.key_down(modifier)
+  tab.key_down("a")
+  expect lit_pads(tab).is_empty()
+  for key in ["a", modifier] { tab.key_up(key) }
+  tab.key_down("a")
+  expect lit_pads(tab) == ["A"]
+}
+
+test "Command lets go of a held key, and Ctrl doesn't" {
+  set_time_limit(120s)
+  (modifier, lit) = each<(Text, List<Text>)>(("ctrl", ["Space"]), ("meta", []))
+  tab = open_page()
+  tab.key_down("space")
+  tab.key_down(modifier)
+  expect lit_pads(tab) == lit
+}
+
+test "Enter holds the pad that has the focus, until it's let go" {
+  set_time_limit(120s)
+  tab = open_page()
+  tab.focus(css("[aria-label=Hoot]"))
+  tab.key_down("enter")
+  wait(1s)
+  expect lit_pads(tab) == ["D"]
+  tab.key_up("enter")
+  expect lit_pads(tab).is_empty()
+}
+
 test "leaving the tab lets go of the keys" {
   tab = open_page()
   tab.key_down("space")

@@ -1,10 +1,10 @@
 import json
 import test_tabs { becomes_true, css, wait }
 import ./playing {
-  begin_another, eaten_from_each, hold_for, in_tree, open_page, open_saved, saved_grove, text_of,
-  tiles_eaten,
+  begin_another, eaten_from_each, hold_for, in_tree, notices, open_page, open_saved, saved_grove,
+  text_of, tiles_eaten,
 }
-import ./rules/saves { damaged, three_trees, with_edited_trunk }
+import ./rules/saves { damaged, hollowed, three_trees, with_edited_trunk }
 import ./rules/trunk { Ring, Span, Spot }
 
 with test_tabs
@@ -226,6 +226,16 @@ test "a felled tree goes from every tab, and a late save can't bring it back aft
   tab.reload()
   tab.store(:local, "grove", two_trees)
   expect tab.texts(css(".name span")) == names[1..]
+}
+
+test "a full grove keeps its own trees, and one notice names those of another tab" {
+  set_time_limit(120s)
+  ours = hollowed([5, 6, 7, 8, 9, 10, 11])
+  tab = open_saved(json.encode(ours))
+  tab.store(:local, "grove", json.encode(hollowed([3, 4])))
+  wait(3s)
+  expect saved_grove(tab).trees == ours.trees and tab.count(css(".roster li")) == 7
+  expect notices(tab) == ["There was no room for Ghost gum or Ironbark. A grove holds 7 trees."]
 }
 
 test "a save that failed is tried again, even if nothing more changes" {

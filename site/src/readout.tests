@@ -4,7 +4,7 @@ import ./playing {
   chosen_note, hold_for, in_tree, lit_pads, notices, open_page, open_saved, saved_grove, text_of,
   tiles_eaten,
 }
-import ./rules/saves { before_stopping_notes, three_trees }
+import ./rules/saves { before_stopping_notes, even_hollow, three_trees }
 
 with test_tabs
 
@@ -13,6 +13,17 @@ fn notes_of_each(tab: BrowserTab) -> List<Text> {
     tab.click(in_tree(row + 1, "Play"))
     chosen_note(tab)
   })
+}
+
+test "a wider hollow has another character, and a lower note" {
+  set_time_limit(120s)
+  (width, readout) = each(
+    (3, "Clearing its throat | F♯2 · 92 Hz"),
+    (6, "Deep and round | E♭2 · 79 Hz"),
+    (8, "Cavernous | D2 · 72 Hz"),
+  )
+
+  expect text_of(open_saved(json.encode(even_hollow(width))), ".readout h2, .pitch") == readout
 }
 
 test "an older save opens with no notice and no notes, and each tree then takes its own" {

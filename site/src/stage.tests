@@ -1,7 +1,7 @@
 import json
 import test_tabs { BrowserTab, css, wait }
 import ./picture/layout { Place }
-import ./playing { hold_for, open_page, open_saved, text_of }
+import ./playing { hold_for, in_tree, open_page, open_saved, text_of, tiles_eaten }
 import ./rules/snapshot { Snapshot, TreeSnapshot }
 import ./rules/trunk { Ring, Span, Trunk }
 
@@ -78,6 +78,25 @@ test "with only bark left, playing eats nothing and the page says why" {
   hold_for(tab, "space", 5s)
   expect text_of(tab, ".eaten") == "576 tiles eaten · 100%"
   expect text_of(tab, ".hint").ends_with("never touch the bark.")
+}
+
+// test/real_hidden.mjs listens to the phrase meanwhile.
+test "a hidden tab loses no tile, and doesn't make up the time once it's shown" {
+  set_time_limit(120s)
+  tab = open_page()
+  hold_for(tab, "space", 1s)
+  tab.press("n")
+  tab.click(in_tree(1, "Play"))
+  wait(4s)
+  eaten = tiles_eaten(tab)
+  tab.hide()
+  wait(10s)
+  expect tiles_eaten(tab) == eaten and eaten > 0
+  tab.show()
+
+  // Some 2 tiles fall each second, so making up ten seconds would take about 20 more.
+  wait(4s)
+  expect 3 <= tiles_eaten(tab) - eaten <= 15
 }
 
 test "on a phone, the picture and the pads fit on the first screen" {

@@ -4,6 +4,7 @@ import test_tabs { BrowserTab, css, wait }
 import ./playing { chosen_note, hold_for, open_page, open_saved, saved_grove, text_of, tiles_eaten }
 import ./rules/air
 import ./rules/gesture { Gesture }
+import ./rules/saves { even_hollow }
 import ./rules/stopping { stopped_on_e2 }
 
 with test_tabs
@@ -95,6 +96,16 @@ test "a tree that's already below the note isn't said to be on it, and loses no 
   hold_for(tab, "space", 5s)
   expect text_of(tab, ".pitch, .stop") == "E2 · 82 Hz | past F2" and tiles_eaten(tab) == eaten
   expect text_of(tab, ".hint").starts_with("This tree has stopped, but it's already past F2.")
+}
+
+test "a tree that's below the lowest note loses no tile, and is offered only None" {
+  set_time_limit(120s)
+  tab = open_saved(json.encode(even_hollow(14)))
+  tab.click("B1")
+  hold_for(tab, "space", 3s)
+  expect tiles_eaten(tab) == 576 and text_of(tab, ".stop") == "past B1"
+  expect text_of(tab, ".hint")
+    == "This tree has stopped, but it's already past B1. Choose None to carve on."
 }
 
 test "two tabs that play one tree at once stop it on its note, and not past it" {

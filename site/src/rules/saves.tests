@@ -3,7 +3,7 @@ import json
 import ./gesture { Gesture }
 import ./phrase { Cue, Phrase }
 import ./snapshot { Snapshot, TreeSnapshot }
-import ./trunk { Ring, Span, Spot, Trunk }
+import ./trunk { Ring, Side, Span, Spot, Trunk }
 
 // The trees have lost 1, 2 and 3 tiles from one spot, and their phrases last 1, 2 and 3 beats.
 pub fn three_trees() -> Snapshot {
@@ -52,4 +52,22 @@ pub fn hollowed(seeds: [Int]) -> Snapshot {
   })
 
   Snapshot { trees }
+}
+
+// A tree that has lost this many tiles, a ring at a time from its foot.
+pub fn eaten_by(seed: Int, tiles: Int) -> TreeSnapshot {
+  var wood = Trunk.grow(seed)
+  for bite in 0..tiles {
+    _ = wood.bite(Spot { ring: bite % 48, side: Side.all[bite / 48 % 2] })
+  }
+
+  TreeSnapshot { seed, trunk: wood }
+}
+
+// A Ghost gum whose hollow has the same width in every ring, with 5 more tiles on each side.
+pub fn even_hollow(width: Int) -> Snapshot {
+  [left, right] = [width / 2, width - width / 2].map(gone => Span { reach: gone + 5, gone })
+    else panic("there are two sides")
+  trunk = Trunk { rings: List.filled(48, Ring { left, right }) }
+  Snapshot { trees: [TreeSnapshot { seed: 3, trunk }] }
 }
