@@ -24,7 +24,7 @@ fn open_on(device: Device, text: Str, browser: Str = "tab") -> BrowserTab {
 // Of three rested trees that repeat, the second is in front, with a kept phrase of 9 beats.
 fn rested_grove() -> Snapshot {
   var saved = Snapshot { ..three_trees(), front: 1 }
-  for edit kept in saved.trees { kept.is_resting = true }
+  for edit one in saved.trees { one.is_resting = true }
   if edit saved.trees[1].phrase is some(kept) { kept.length_ms = 9 * 480 }
   saved
 }
@@ -68,7 +68,7 @@ test "a double press on Fell it leaves the front tree repeating its phrase" {
   press_at(tab, device, spot)
   wait(each(60ms, 120ms, 250ms))
   press_at(tab, device, spot)
-  expect saved_grove(tab).trees.map(kept => kept.is_repeating) == [true, true]
+  expect saved_grove(tab).trees.map(one => one.is_repeating) == [true, true]
   tab.press("n")
   expect text_of(tab, ".roster .strip small") == "9 beats | 3 beats"
 }
@@ -85,7 +85,7 @@ test "a double press on Cancel leaves a draft alone, and a press a second later 
   press_at(tab, device, spot)
   wait(1s)
   tab.press("r")
-  expect saved_grove(tab).trees.map(kept => kept.phrase) == saved.trees.map(kept => kept.phrase)
+  expect saved_grove(tab).trees.map(one => one.phrase) == saved.trees.map(one => one.phrase)
   press_down(tab, device, spot)
   expect text_of(tab, ".pad[aria-pressed=true]") == under
 }

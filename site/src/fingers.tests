@@ -48,7 +48,7 @@ test "another finger leaves just one tree, and makes its phrase just one beat lo
 // The save has lost a phrase, so there's a notice to dismiss as well. Nothing is being eaten.
 fn open_every_button(browser: Str) -> BrowserTab {
   var saved = three_trees()
-  for edit kept in saved.trees { kept.is_resting = true }
+  for edit one in saved.trees { one.is_resting = true }
   tab = open_blank_tab(browser: browser)
   tab.store(:local, "grove", json.encode(saved).replace(`"length_ms":960`, `"length_ms":0`))
   tab.resize(1366, 768)

@@ -28,11 +28,7 @@ live switches = (
   session.grove.front,
   session.grove.is_paused,
   session.grove.trees.map(tree => (tree.seed, tree.is_resting, tree.is_repeating, tree.stop)),
-  session.grove.trees.map(tree => if tree.standing() == :kept {
-    tree.phrase?.revision
-  } else {
-    none
-  }),
+  session.grove.trees.map(tree => tree.kept_phrase()?.revision),
   // If two tabs each took a tree's last few bites unawares, together they'd take it past its note.
   session.grove.trees.filter(tree => tree.is_near_its_note()).map(tree => tree.trunk.tiles_eaten()),
 )

@@ -51,9 +51,9 @@ test "a note is chosen by keyboard alone, while the tree repeats and the mouth s
   tab.press("enter")
   expect chosen_note(tab) == "C2" and tab.attribute(css(".lips"), "style") == lips
   expect tab.count(css(".roster .marker")) == 3 and lit_pads(tab).is_empty()
-  expect saved_grove(tab).trees.map(kept => (kept.phrase, kept.is_repeating))
-    == three_trees().trees.map(kept => (kept.phrase, true))
-  expect saved_grove(tab).trees.map(kept => kept.stop.note) == [none, some(Note.c2), none]
+  expect saved_grove(tab).trees.map(one => (one.phrase, one.is_repeating))
+    == three_trees().trees.map(one => (one.phrase, true))
+  expect saved_grove(tab).trees.map(one => one.stop.note) == [none, some(Note.c2), none]
 }
 
 test "choosing lets go of no key, and the keys still play while a note has the focus" {

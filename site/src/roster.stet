@@ -41,7 +41,7 @@ action ask_to_fell(seed: Int, name: Text) {
 view Row(member: Tree) {
   live name = member.name()
   live is_front = member.seed == session.front.seed
-  live kept = if member.standing() == :kept { member.phrase } else { none }
+  live kept = member.kept_phrase()
 
   <li aria-current={@is_front}>
     <button class="plain name" aria-label="Play {@name}" on.click={session.take_up(member.seed)}>

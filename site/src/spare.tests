@@ -44,7 +44,7 @@ test "saving begins after five seconds, even if the spare copy never answers" {
   wait(3s)
   tab.key_up("space")
   wait(3s)
-  expect saved_grove(tab).trees.map(kept => kept.trunk.tiles_eaten()) == [tiles_eaten(tab)]
+  expect saved_grove(tab).trees.map(one => one.trunk.tiles_eaten()) == [tiles_eaten(tab)]
   expect tiles_eaten(tab) > 0
 }
 
@@ -146,7 +146,7 @@ test "however two copies meet, each tree stands, was felled or is named in a not
   set_time_limit(240s)
   ours = hollowed([0, 2, 4, 6, 8])
   theirs = each(hollowed([1, 2, 3, 5, 7]), Snapshot { ..hollowed([1, 2, 3, 5]), felled: [0] })
-  both = ours.trees + theirs.trees.filter(kept => kept.seed != 2)
+  both = ours.trees + theirs.trees.filter(one => one.seed != 2)
   meeting = each(Meeting.all)
   SpareFile.answer = if meeting is :spare_copy | :damaged_save {
     :found(json.encode(theirs))
@@ -156,20 +156,18 @@ test "however two copies meet, each tree stands, was felled or is named in a not
 
   tab = open_saved(match meeting {
     :damaged_save => json.encode(ours) + "sawdust"
-    :one_save => json.encode(Snapshot {
-      ..theirs,
-      trees: both.filter(kept => not theirs.felled.has(kept.seed)),
-    })
+    :one_save =>
+      json.encode(Snapshot { ..theirs, trees: both.filter(one => not theirs.felled.has(one.seed)) })
     else => json.encode(ours)
   })
 
   if meeting == :another_tab { tab.store(:local, "grove", json.encode(theirs)) }
   (standing, told) = (tree_names(tab), notices(tab))
   expect standing.size == 7
-  for kept in both {
-    name = tree.name_of(kept.seed)
+  for one in both {
+    name = tree.name_of(one.seed)
     mentions = (standing + told).count(text => text.contains(name))
-    expect (name, mentions) == (name, if theirs.felled.has(kept.seed) { 0 } else { 1 })
+    expect (name, mentions) == (name, if theirs.felled.has(one.seed) { 0 } else { 1 })
   }
 }
 

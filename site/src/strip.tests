@@ -87,9 +87,9 @@ test "the marker waits for slow speakers" {
 // Every tree but the second has the note.
 fn open_sized(trees: Int, width: Int, height: Int, note: Note? = none) -> BrowserTab {
   var saved = hollowed(List.filled_by(trees, i => 5 + i))
-  for edit kept in saved.trees {
-    (kept.phrase, kept.is_repeating) = (three_trees().trees[2].phrase, true)
-    if kept.seed != 6 { kept.stop.note = note }
+  for edit one in saved.trees {
+    (one.phrase, one.is_repeating) = (three_trees().trees[2].phrase, true)
+    if one.seed != 6 { one.stop.note = note }
   }
 
   tab = open_blank_tab()

@@ -11,7 +11,7 @@ const fade_seconds = 3.4
 // The hills soak up the sound above about this pitch.
 const muffle_hz = 2400.0
 
-type Line { samples: List<F64>, kept: F64, at: Int = 0, heard: F64 = 0.0 }
+type Line { samples: List<F64>, feedback: F64, at: Int = 0, heard: F64 = 0.0 }
 
 pub type Echo {
   lines: List<Line>,
@@ -23,7 +23,7 @@ pub type Echo {
 pub fn Echo.new(sample_rate: F64) -> Echo {
   lines = delay_seconds.map(seconds => Line {
     samples: List.filled((seconds * sample_rate).to_int_clamped(1, 1_000_000), 0.0),
-    kept: 0.001.pow(seconds / fade_seconds),
+    feedback: 0.001.pow(seconds / fade_seconds),
   })
 
   Echo { lines, clarity: 1.0 - (-math.tau * muffle_hz / sample_rate).exp() }
@@ -33,7 +33,7 @@ pub fn Echo.new(sample_rate: F64) -> Echo {
 pub fn Echo.pass(edit self, sample: F64) {
   var total = 0.0
   for edit line in @lines {
-    line.heard += (line.samples[line.at] * line.kept - line.heard) * @clarity
+    line.heard += (line.samples[line.at] * line.feedback - line.heard) * @clarity
     total += line.heard
   }
 

@@ -45,17 +45,17 @@ pub type Grove {
   claim every i in 0..@trees.size { not @felled.has(@trees[i].seed) }
   claim every seed in @felled { seed < @next_seed }
   claim @new_playing is none or not @trees[@front].is_repeating
-  claim every method except [settle, make_way_for, make_room] { hollows_kept(old self, self) }
+  claim every method except [settle, make_way_for, make_room] { hollows_stay(old self, self) }
   claim every method { (old @met).all(seed => @met.has(seed)) }
   claim every method except [make_room] { @gave_way.all(seed => (old @gave_way).has(seed)) }
   claim every method except [fell, settle, take_in, make_way_for] {
     identical(@felled, old @felled)
   }
   claim every method except [toggle_rest, settle, take_in, make_way_for] {
-    rests_kept(old self, self)
+    rests_stay(old self, self)
   }
   claim every method except [choose_note, settle, take_in, make_way_for] {
-    stops_kept(old self, self)
+    stops_stay(old self, self)
   }
   claim every method except [
     hear,
@@ -91,7 +91,7 @@ spec fn begins_from_top(earlier: Grove, later: Grove, now_ms: Int) -> Bool {
 
 // Each tree of the earlier grove has either been felled, or still stands with none of its wood
 // back. A tree that had been felled still has been.
-spec fn hollows_kept(earlier: Grove, later: Grove) -> Bool {
+spec fn hollows_stay(earlier: Grove, later: Grove) -> Bool {
   (every seed in earlier.felled { later.felled.has(seed) }) and every was in earlier.trees {
     later.felled.has(was.seed) or any now in later.trees {
       now.seed == was.seed and no_wood_returned(was.trunk, now.trunk)
@@ -102,8 +102,8 @@ spec fn hollows_kept(earlier: Grove, later: Grove) -> Bool {
 // So the rule holds over any number of calls, and a tree can't vanish in one to be whole in
 // another.
 pub proof fn wood_never_returns(first: Grove, between: Grove, last: Grove) {
-  require hollows_kept(first, between) and hollows_kept(between, last)
-  claim hollows_kept(first, last)
+  require hollows_stay(first, between) and hollows_stay(between, last)
+  claim hollows_stay(first, last)
   claim every was in first.trees {
     every now in last.trees {
       if now.seed == was.seed { no_wood_returned(was.trunk, now.trunk) }
@@ -112,7 +112,7 @@ pub proof fn wood_never_returns(first: Grove, between: Grove, last: Grove) {
 }
 
 // No termites have been rested or woken, and a resting tree has the same wood and voice.
-spec fn rests_kept(earlier: Grove, later: Grove) -> Bool {
+spec fn rests_stay(earlier: Grove, later: Grove) -> Bool {
   every was in earlier.trees {
     every now in later.trees {
       if now.seed == was.seed {
@@ -126,7 +126,7 @@ spec fn rests_kept(earlier: Grove, later: Grove) -> Bool {
 }
 
 // No stopping note has changed, and a tree that had stopped has the same wood and voice.
-spec fn stops_kept(earlier: Grove, later: Grove) -> Bool {
+spec fn stops_stay(earlier: Grove, later: Grove) -> Bool {
   every was in earlier.trees {
     every now in later.trees {
       if now.seed == was.seed {
@@ -150,8 +150,8 @@ spec fn phrases_stay(earlier: Grove, later: Grove) -> Bool {
 spec fn kept_phrases_stay(earlier: Grove, later: Grove) -> Bool {
   every was in earlier.trees {
     every now in later.trees {
-      if now.seed == was.seed and was.standing() == :kept {
-        now.standing() == :kept
+      if now.seed == was.seed and was.phrase_state() == :kept {
+        now.phrase_state() == :kept
           and identical(now.phrase, was.phrase)
           and now.phrase_changes == was.phrase_changes
       }
@@ -160,7 +160,7 @@ spec fn kept_phrases_stay(earlier: Grove, later: Grove) -> Bool {
 }
 
 // Every tree is still in its place, with just the wood that it had.
-spec fn untouched(earlier: [Tree], later: [Tree]) -> Bool {
+spec fn has_same_wood(earlier: [Tree], later: [Tree]) -> Bool {
   earlier.size <= later.size and every i in 0..earlier.size {
     later[i].seed == earlier[i].seed and later[i].trunk == earlier[i].trunk
   }
@@ -178,7 +178,7 @@ pub fn Grove.is_sounding(self) -> Bool { @has_repeats() and not @is_paused }
 
 // Whether the front trunk has both a kept phrase and new playing.
 pub fn Grove.has_two_phrases(self) -> Bool {
-  @trees[@front].standing() == :kept and @new_playing is not none
+  @trees[@front].phrase_state() == :kept and @new_playing is not none
 }
 
 pub fn Grove.index_of(self, seed: Int) -> Int? { @trees.find_where(one => one.seed == seed) }
@@ -192,7 +192,9 @@ spec fn is_accounted_for(grove: Grove, seed: Int) -> Bool {
 }
 
 spec fn only_untouched_gave_way(grove: Grove, saved: Snapshot) -> Bool {
-  every kept in saved.trees { kept.is_untouched() or not grove.gave_way.has(kept.seed) }
+  every saved_tree in saved.trees {
+    saved_tree.is_untouched() or not grove.gave_way.has(saved_tree.seed)
+  }
 }
 
 pub fn Grove.knows_of(self, seed: Int) -> Bool { @met.has(seed) or @felled.has(seed) }
@@ -246,8 +248,8 @@ pub fn Grove.sound(edit self, breaths: [Gesture], seconds: F64) -> List<List<Bit
 
 // Notes a change in the playing. Playing a trunk takes over from the phrase that it was repeating.
 pub fn Grove.hear(edit self, now_ms: Int, played: Gesture) {
-  claim untouched(old @trees, @trees)
-  claim (@trees[@front].standing() == :kept) == ((old @trees)[@front].standing() == :kept)
+  claim has_same_wood(old @trees, @trees)
+  claim (@trees[@front].phrase_state() == :kept) == ((old @trees)[@front].phrase_state() == :kept)
 
   // Only a breath changes a draft, and only on the trunk that it's blown through.
   spec is_breath = played.is_sounding() or (old @recorder).is_sounding()
@@ -268,12 +270,12 @@ fn Grove.take_over(edit self, now_ms: Int) {
 
 // Ends the phrase here, even if a key is still down.
 pub fn Grove.end_phrase(edit self, now_ms: Int) {
-  claim untouched(old @trees, @trees)
+  claim has_same_wood(old @trees, @trees)
   claim every i, was in old @trees {
     ((old @recorder).is_sounding() and i == @front) or identical(@trees[i], was)
   }
 
-  claim (@trees[@front].standing() == :kept) == ((old @trees)[@front].standing() == :kept)
+  claim (@trees[@front].phrase_state() == :kept) == ((old @trees)[@front].phrase_state() == :kept)
 
   if @recorder.is_sounding() { @take_over(now_ms) }
   @recorder = Recorder()
@@ -281,7 +283,7 @@ pub fn Grove.end_phrase(edit self, now_ms: Int) {
 
 // A draft has been fitted to its lead, and any other phrase is just as it was.
 spec fn keeps_its_phrase(was: Tree, now: Tree, lead_ms: Int?) -> Bool {
-  if was.standing() == :draft and was.phrase is some(draft) {
+  if was.phrase_state() == :draft and was.phrase is some(draft) {
     now.phrase == draft.fitted(lead_ms)
   } else {
     identical(now.phrase, was.phrase)
@@ -291,7 +293,7 @@ spec fn keeps_its_phrase(was: Tree, now: Tree, lead_ms: Int?) -> Bool {
 // Leaves the front tree repeating the new playing, or else the phrase that it has, and begins
 // another if there's room.
 pub fn Grove.leave(edit self, now_ms: Int, date_ms: Int = 0) {
-  claim untouched(old @trees, @trees)
+  claim has_same_wood(old @trees, @trees)
   claim begins_from_top(old self, self, now_ms)
   spec left = old @front
   claim every i, was in old @trees { i == left or identical(@trees[i], was) }
@@ -302,7 +304,7 @@ pub fn Grove.leave(edit self, now_ms: Int, date_ms: Int = 0) {
   }
 
   claim if @trees[left].phrase is not none {
-    @trees[left].is_repeating and @trees[left].standing() == :kept
+    @trees[left].is_repeating and @trees[left].phrase_state() == :kept
   }
 
   lead_ms = @lead_ms(@front)
@@ -341,7 +343,7 @@ pub fn Grove.take_up(edit self, seed: Int) {
 }
 
 pub fn Grove.toggle_rest(edit self, seed: Int) {
-  claim untouched(old @trees, @trees)
+  claim has_same_wood(old @trees, @trees)
   claim every i, was in old @trees {
     if was.seed == seed {
       @trees[i].is_resting != was.is_resting and @trees[i].rest_presses > was.rest_presses
@@ -355,7 +357,7 @@ pub fn Grove.toggle_rest(edit self, seed: Int) {
 }
 
 pub fn Grove.toggle_repeat(edit self, seed: Int, now_ms: Int, date_ms: Int = 0) {
-  claim untouched(old @trees, @trees)
+  claim has_same_wood(old @trees, @trees)
   claim begins_from_top(old self, self, now_ms)
   claim every i, was in old @trees {
     if was.seed == seed {
@@ -437,14 +439,14 @@ pub fn Grove.fell(edit self, seed: Int) {
   if index < @front { @front -= 1 }
 }
 
-spec fn is_kept_in(grove: Grove, saved: Snapshot) -> Bool {
+spec fn is_saved_in(grove: Grove, saved: Snapshot) -> Bool {
   saved.trees.size == grove.trees.size
     and (every i in 0..grove.trees.size { is_saved_as(grove.trees[i], saved.trees[i]) })
     and (every seed: Int { saved.has_felled(seed) == grove.felled.has(seed) })
 }
 
 pub fn Grove.snapshot(self) -> Snapshot {
-  claim is_kept_in(self, result) and result.turn == @turn
+  claim is_saved_in(self, result) and result.turn == @turn
 
   Snapshot {
     trees: @trees.map(one => one.snapshot()),
@@ -459,11 +461,13 @@ pub fn Grove.snapshot(self) -> Snapshot {
 
 spec fn is_opened_from(grove: Grove, saved: Snapshot) -> Bool {
   (every seed: Int { grove.felled.has(seed) == saved.has_felled(seed) })
-    and (every kept in saved.trees {
-      saved.trees.size > most_trees or saved.has_felled(kept.seed) or stands(grove.trees, kept.seed)
+    and (every saved_tree in saved.trees {
+      saved.trees.size > most_trees
+        or saved.has_felled(saved_tree.seed)
+        or stands(grove.trees, saved_tree.seed)
     })
     and (every one in grove.trees {
-      if saved.tree(one.seed) is some(kept) { is_saved_as(one, kept) }
+      if saved.tree(one.seed) is some(saved_tree) { is_saved_as(one, saved_tree) }
     })
 }
 
@@ -471,7 +475,7 @@ spec fn is_opened_from(grove: Grove, saved: Snapshot) -> Bool {
 // touched. The seed is only used if that visit left no tree.
 pub fn Grove.open(saved: Snapshot, seed: Int) -> Grove {
   claim is_opened_from(result, saved) and result.turn == saved.turn
-  claim every kept in saved.trees { is_accounted_for(result, kept.seed) }
+  claim every saved_tree in saved.trees { is_accounted_for(result, saved_tree.seed) }
 
   met = pooling.met_in_either(Set(), saved)
   felled = pooling.felled_in_either(Set(), saved)
@@ -488,8 +492,8 @@ pub fn Grove.open(saved: Snapshot, seed: Int) -> Grove {
 }
 
 pub proof fn reload_keeps_the_trees(grove: Grove, saved: Snapshot, reloaded: Grove) {
-  require is_kept_in(grove, saved) and is_opened_from(reloaded, saved)
-  claim hollows_kept(grove, reloaded)
+  require is_saved_in(grove, saved) and is_opened_from(reloaded, saved)
+  claim hollows_stay(grove, reloaded)
   claim every was in grove.trees {
     any now in reloaded.trees {
       now.seed == was.seed
@@ -526,15 +530,15 @@ pub fn Grove.take_in(edit self, saved: Snapshot) {
     saved.has_felled(was.seed) or any now in @trees { has_caught_up(was, saved, now) }
   }
 
-  claim every kept in saved.trees {
-    @felled.has(kept.seed) or @trees.size == most_trees or stands(@trees, kept.seed)
+  claim every saved_tree in saved.trees {
+    @felled.has(saved_tree.seed) or @trees.size == most_trees or stands(@trees, saved_tree.seed)
   }
 
-  claim every kept in saved.trees { is_accounted_for(self, kept.seed) }
+  claim every saved_tree in saved.trees { is_accounted_for(self, saved_tree.seed) }
   claim only_untouched_gave_way(self, saved)
   claim every now in @trees {
-    if not stands(old @trees, now.seed) and saved.tree(now.seed) is some(kept) {
-      is_saved_as(now, kept)
+    if not stands(old @trees, now.seed) and saved.tree(now.seed) is some(saved_tree) {
+      is_saved_as(now, saved_tree)
     }
   }
 
@@ -552,7 +556,7 @@ spec fn loses_no_tree_unawares(earlier: Grove, saved: Snapshot, later: Grove) ->
   (every seed: Int {
     later.felled.has(seed) == (earlier.felled.has(seed) or saved.has_felled(seed))
   })
-    and (every kept in saved.trees { is_accounted_for(later, kept.seed) })
+    and (every saved_tree in saved.trees { is_accounted_for(later, saved_tree.seed) })
     and every was in earlier.trees {
       saved.has_felled(was.seed)
         or (any now in later.trees { has_caught_up(was, saved, now) })
@@ -579,7 +583,7 @@ pub fn Grove.make_way_for(edit self, saved: Snapshot) {
   left_out = pooling.make_way(edit trees, saved, felled, @met)
   @met.extend(left_out)
   @settle(trees, felled, saved)
-  if saved.trees.any(kept => kept.is_repeating) { @is_paused = true }
+  if saved.trees.any(saved_tree => saved_tree.is_repeating) { @is_paused = true }
 }
 
 // As the page opens, this follows each save that's added. Untouched trees give way to the others
@@ -593,14 +597,16 @@ pub fn Grove.make_room(edit self, saved: Snapshot, earlier: Grove) {
   claim every seed in @gave_way {
     (old @gave_way).has(seed)
       or (any was in old @trees { was.seed == seed and was.is_untouched() })
-      or any kept in saved.trees {
-        kept.seed == seed and kept.is_untouched() and not earlier.met.has(seed)
+      or any saved_tree in saved.trees {
+        saved_tree.seed == seed and saved_tree.is_untouched() and not earlier.met.has(seed)
       }
   }
 
   // No untouched tree is left standing in the way of another.
-  claim pooling.are_all_touched(@trees) or every kept in saved.trees {
-    kept.is_untouched() or not is_crowded_out(old self, kept.seed) or stands(@trees, kept.seed)
+  claim pooling.are_all_touched(@trees) or every saved_tree in saved.trees {
+    saved_tree.is_untouched()
+      or not is_crowded_out(old self, saved_tree.seed)
+      or stands(@trees, saved_tree.seed)
   }
 
   claim pooling.are_all_touched(@trees) or every one in earlier.trees {
@@ -654,7 +660,8 @@ fn Grove.settle(edit self, take trees: List<Tree>, felled: Set<Int>, saved: Snap
   (@trees, @front, @next_seed, @felled) = (trees, front, next_seed, felled)
   @choices = max(@choices, saved.choices)
   if saved.turn.is_after(@turn) { @turn = saved.turn }
-  @gave_way =
-    @gave_way.filter(seed => saved.trees.all(kept => kept.seed != seed or kept.is_untouched()))
+  @gave_way = @gave_way.filter(
+    seed => saved.trees.all(saved_tree => saved_tree.seed != seed or saved_tree.is_untouched())
+  )
   if @has_repeats() and not may_sound { @is_paused = true }
 }

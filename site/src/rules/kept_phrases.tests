@@ -8,7 +8,7 @@ type Deed = play | leave | repeat | take_up | pause | reload | old_save
 // The number picks a tree, or one of all the saves that have been made so far.
 type Steps = [(Deed, u8); 20]
 
-// Each turn plays with the tongue in a place of its own, so a number stands for a phrase.
+// Each step plays with the tongue in a place of its own, so a number stands for a phrase.
 data Music { kept: Int? = none, played: Int? = none, is_on: Bool = false }
 data Model { trees: List<Music> = [Music {}], front: Int = 0 }
 
@@ -21,9 +21,9 @@ fn Model.bring_to_front(edit self, row: Int) {
   @front = row
 }
 
-fn Model.act(edit self, deed: Deed, row: Int, turn: Int) {
+fn Model.act(edit self, deed: Deed, row: Int, step: Int) {
   match deed {
-    :play => @trees[@front] = Music { kept: @trees[@front].kept, played: turn }
+    :play => @trees[@front] = Music { kept: @trees[@front].kept, played: step }
     :leave => {
       last = @trees[@front].played else @trees[@front].kept else return
       @trees[@front] = Music { kept: last, is_on: true }
@@ -42,9 +42,9 @@ fn Model.act(edit self, deed: Deed, row: Int, turn: Int) {
   }
 }
 
-fn play(edit here: Grove, turn: Int) {
-  here.hear(turn * 10_000, Gesture { mouth: Mouth { tongue: turn }, is_droning: true })
-  here.hear(turn * 10_000 + 900, Gesture {})
+fn play(edit here: Grove, step: Int) {
+  here.hear(step * 10_000, Gesture { mouth: Mouth { tongue: step }, is_droning: true })
+  here.hear(step * 10_000 + 900, Gesture {})
 }
 
 fn phrase_in(here: Grove, row: Int) -> Int? {
@@ -55,18 +55,18 @@ data Session { here: Grove = Grove(100), model: Model = Model {}, saves: List<Sn
 
 fn Session.act(edit self, deed: Deed, number: Int) {
   @saves.push(@here.snapshot())
-  (row, turn) = (number % @model.trees.size, @saves.size)
+  (row, step) = (number % @model.trees.size, @saves.size)
   seed = @here.trees[row].seed
-  @model.act(deed, row, turn)
-  if deed is :leave | :take_up | :repeat { @here.end_phrase(turn * 10_000) }
+  @model.act(deed, row, step)
+  if deed is :leave | :take_up | :repeat { @here.end_phrase(step * 10_000) }
   match deed {
-    :play => play(edit @here, turn)
-    :leave => @here.leave(turn * 10_000)
-    :repeat => @here.toggle_repeat(seed, turn * 10_000)
+    :play => play(edit @here, step)
+    :leave => @here.leave(step * 10_000)
+    :repeat => @here.toggle_repeat(seed, step * 10_000)
     :take_up => @here.take_up(seed)
-    :pause => @here.set_paused(not @here.is_paused, turn * 10_000)
+    :pause => @here.set_paused(not @here.is_paused, step * 10_000)
     :reload => @here = Grove.open(@here.snapshot(), 5)
-    :old_save => @here.take_in(@saves[number % turn])
+    :old_save => @here.take_in(@saves[number % step])
   }
 }
 
@@ -94,7 +94,7 @@ test "however far behind another tab is, and however long it plays, no kept phra
   var session = Session {}
   for (deed, number) in steps { session.act(deed, number) }
   var there = Grove.open(session.saves[Int(opened) % steps.size], 5)
-  for turn in 100..140 { play(edit there, turn) }
+  for step in 100..140 { play(edit there, step) }
   there.take_in(session.saves[Int(heard) % steps.size])
 
   sent = session.here.snapshot()

@@ -126,9 +126,9 @@ fn held_at(cues: [Cue], ms: Int) -> Gesture {
 
 // How firm a trunk's phrase is. It's a draft until it has been set repeating, and kept from then
 // on.
-pub type Standing = missing | draft | kept
+pub type PhraseState = missing | draft | kept
 
-pub fn Standing.of(phrase: Phrase?, is_draft: Bool) -> Standing {
+pub fn PhraseState.of(phrase: Phrase?, is_draft: Bool) -> PhraseState {
   if phrase is none { :missing } else if is_draft { :draft } else { :kept }
 }
 

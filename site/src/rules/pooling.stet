@@ -15,8 +15,8 @@ pub spec fn stands(trees: [Tree], seed: Int) -> Bool {
 }
 
 pub spec fn has_caught_up(was: Tree, saved: Snapshot, now: Tree) -> Bool {
-  if saved.tree(was.seed) is some(kept) {
-    has_taken_in(was, kept, now)
+  if saved.tree(was.seed) is some(saved_tree) {
+    has_taken_in(was, saved_tree, now)
   } else {
     identical(now, was)
   }
@@ -34,11 +34,12 @@ pub fn felled_in_either(here: Set<Int>, saved: Snapshot) -> Set<Int> {
 
 pub fn met_in_either(take here: Set<Int>, saved: Snapshot) -> Set<Int> {
   claim every seed: Int {
-    result.has(seed) == (here.has(seed) or any kept in saved.trees { kept.seed == seed })
+    result.has(seed)
+      == (here.has(seed) or any saved_tree in saved.trees { saved_tree.seed == seed })
   }
 
   var met = here
-  for kept in saved.trees { met.add(kept.seed) }
+  for saved_tree in saved.trees { met.add(saved_tree.seed) }
   met
 }
 
@@ -49,7 +50,7 @@ pub fn catch_up(edit trees: List<Tree>, saved: Snapshot) {
   }
 
   for edit one in trees {
-    if saved.tree(one.seed) is some(kept) { one.take_in(kept) }
+    if saved.tree(one.seed) is some(saved_tree) { one.take_in(saved_tree) }
   }
 }
 
@@ -64,25 +65,27 @@ pub fn add_newcomers(edit trees: List<Tree>, saved: Snapshot, felled: Set<Int>) 
   claim every now in trees {
     stands(old trees, now.seed)
       or (not felled.has(now.seed)
-        and saved.tree(now.seed) is some(kept)
-        and is_saved_as(now, kept))
+        and saved.tree(now.seed) is some(saved_tree)
+        and is_saved_as(now, saved_tree))
   }
 
   spec is_crowded = old trees.size + saved.trees.size > most_trees
-  claim every kept in saved.trees {
-    felled.has(kept.seed) or stands(trees, kept.seed) or (is_crowded and trees.size == most_trees)
+  claim every saved_tree in saved.trees {
+    felled.has(saved_tree.seed)
+      or stands(trees, saved_tree.seed)
+      or (is_crowded and trees.size == most_trees)
   }
 
-  for at, kept in saved.trees {
+  for at, saved_tree in saved.trees {
     invariant trees.size <= old trees.size + at
 
-    is_known = felled.has(kept.seed) or trees.any(one => one.seed == kept.seed)
+    is_known = felled.has(saved_tree.seed) or trees.any(one => one.seed == saved_tree.seed)
     if is_known or trees.size == most_trees { continue }
 
     // An earlier tree with this seed would already have been added.
-    prove saved.tree(kept.seed) is some(first) and identical(first, kept)
-    index = trees.find_where(one => one.seed > kept.seed) else trees.size
-    trees.insert(index, Tree.restore(kept))
+    prove saved.tree(saved_tree.seed) is some(first) and identical(first, saved_tree)
+    index = trees.find_where(one => one.seed > saved_tree.seed) else trees.size
+    trees.insert(index, Tree.restore(saved_tree))
   }
 }
 
@@ -95,7 +98,7 @@ pub fn make_way(
   met: Set<Int>,
 ) -> List<Int> {
   proved require is_in_order(trees) and trees.size <= most_trees
-  proved require every kept in saved.trees { met.has(kept.seed) }
+  proved require every saved_tree in saved.trees { met.has(saved_tree.seed) }
   claim is_in_order(trees) and trees.size <= most_trees
   claim every now in trees {
     stands(old trees, now.seed) or (not felled.has(now.seed) and saved.tree(now.seed) is not none)
@@ -149,16 +152,16 @@ pub fn touched_among(seeds: Set<Int>, saved: Snapshot, ours: [Tree]) -> List<Tre
       and (stands(ours, one.seed) or saved.tree(one.seed) is not none)
   }
 
-  claim every kept in saved.trees {
-    kept.is_untouched() or not seeds.has(kept.seed) or stands(result, kept.seed)
+  claim every saved_tree in saved.trees {
+    saved_tree.is_untouched() or not seeds.has(saved_tree.seed) or stands(result, saved_tree.seed)
   }
 
   claim every one in ours {
     one.is_untouched() or not seeds.has(one.seed) or stands(result, one.seed)
   }
 
-  both =
-    saved.trees.map(kept => Tree.restore(kept)) + ours.sorted_by(one => -one.trunk.tiles_eaten())
+  both = saved.trees.map(saved_tree => Tree.restore(saved_tree))
+    + ours.sorted_by(one => -one.trunk.tiles_eaten())
   both.filter(one => seeds.has(one.seed) and not one.is_untouched())
 }
 
@@ -228,8 +231,8 @@ pub fn given_way(
   claim every seed in result {
     seeds.has(seed)
       or (stands(before, seed) and not stands(after, seed))
-      or any kept in saved.trees {
-        kept.seed == seed and kept.is_untouched() and not met.has(seed)
+      or any saved_tree in saved.trees {
+        saved_tree.seed == seed and saved_tree.is_untouched() and not met.has(seed)
       }
   }
 
@@ -238,9 +241,9 @@ pub fn given_way(
     if after.all(one => one.seed != was.seed) { gone.add(was.seed) }
   }
 
-  for kept in saved.trees {
-    if are_all_touched(after) and kept.is_untouched() and not met.has(kept.seed) {
-      gone.add(kept.seed)
+  for saved_tree in saved.trees {
+    if are_all_touched(after) and saved_tree.is_untouched() and not met.has(saved_tree.seed) {
+      gone.add(saved_tree.seed)
     }
   }
 

@@ -21,7 +21,7 @@ test "tabs that hear saves late and out of order end up alike, with every bite, 
   set_time_limit(120s)
   var tabs = List.filled(3, Grove(100)), saves: List<Snapshot> = [Grove(100).snapshot()]
   var deepest = Map<Int, List<Int>>(), felled = Set<Int>(), chosen = Map<Int, Note?>()
-  for turn, (tab, deed, number) in steps {
+  for step, (tab, deed, number) in steps {
     edit here = tabs[Int(tab)]
     seed = here.trees[Int(number) % here.trees.size].seed
     drone = Gesture { mouth: Mouth { tongue: 200 * Int(tab) }, is_droning: true }
@@ -39,7 +39,7 @@ test "tabs that hear saves late and out of order end up alike, with every bite, 
       :rest => here.toggle_rest(seed)
       :choose => {
         chosen[seed] = Note.all.get(Int(number) % 9)
-        here.choose_note(seed, chosen[seed], 1000 + turn)
+        here.choose_note(seed, chosen[seed], 1000 + step)
       }
       :save => saves.push(here.snapshot())
       :take_in => here.take_in(saves[Int(number) % saves.size])
@@ -52,9 +52,9 @@ test "tabs that hear saves late and out of order end up alike, with every bite, 
     }
   }
 
-  for turn in 0..6 {
-    sent = tabs[turn % 3].snapshot()
-    tabs[(turn + 1) % 3].take_in(sent)
+  for step in 0..6 {
+    sent = tabs[step % 3].snapshot()
+    tabs[(step + 1) % 3].take_in(sent)
   }
 
   expect tabs.all(other => quiet_snapshot(other) == quiet_snapshot(tabs[0]))

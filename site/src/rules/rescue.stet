@@ -16,13 +16,13 @@ const seeds_to_skip = 1_000_000
 pub data Rescue { saved: Snapshot = Snapshot {}, lost_trees: Int = 0, lost_phrases: Int = 0 }
 
 spec fn are_walls_joined(saved: Snapshot) -> Bool {
-  every kept in saved.trees { kept.trunk.is_wall_joined() }
+  every tree in saved.trees { tree.trunk.is_wall_joined() }
 }
 
 // A trunk with a gap in its wall is as good as unreadable.
 pub fn decode(text: Str) -> Snapshot? {
   saved = try json.try_decode<Snapshot>(text)
-  if saved.trees.all(kept => kept.trunk.is_wall_joined()) { saved } else { none }
+  if saved.trees.all(tree => tree.trunk.is_wall_joined()) { saved } else { none }
 }
 
 // This is none unless the text is one that the page could have saved.
@@ -31,19 +31,19 @@ pub fn read_whole(text: Str) -> Snapshot? {
 
   saved = try decode(text)
   is_whole = 1 <= saved.trees.size <= most_trees
-    and Set.of(saved.trees.map(kept => Int(kept.seed))).size == saved.trees.size
+    and Set.of(saved.trees.map(tree => Int(tree.seed))).size == saved.trees.size
     and saved.first_unused_seed() <= largest_count
     and is_count(saved.choices)
     and is_count(saved.turn.date_ms)
-    and saved.trees.all(kept => is_plausible(kept) and not saved.felled.has(kept.seed))
+    and saved.trees.all(tree => is_plausible(tree) and not saved.felled.has(tree.seed))
   if is_whole { saved } else { none }
 }
 
-fn is_plausible(kept: TreeSnapshot) -> Bool {
-  [kept.rest_presses, kept.phrase_changes, kept.repeat_changes, kept.stop.revision].all(is_count)
-    and (kept.standing() == :kept or not kept.is_repeating)
-    and is_start(kept.phrase?.start_ms else 0)
-    and is_count(kept.phrase?.revision else 0)
+fn is_plausible(tree: TreeSnapshot) -> Bool {
+  [tree.rest_presses, tree.phrase_changes, tree.repeat_changes, tree.stop.revision].all(is_count)
+    and (tree.phrase_state() == :kept or not tree.is_repeating)
+    and is_start(tree.phrase?.start_ms else 0)
+    and is_count(tree.phrase?.revision else 0)
 }
 
 fn is_start(ms: Int) -> Bool { -largest_count < ms < largest_count }
@@ -58,8 +58,9 @@ pub fn Rescue.of(text: Str) -> Rescue {
   var found = Rescue {}
   doc = json.parse(up_to_break(text)) catch _ { return found }
   for node in items_of(doc.at("trees")) {
-    kept = read_tree(node)
-    if kept is some(tree) and tree.trunk.is_wall_joined() and found.saved.tree(tree.seed) is none {
+    if read_tree(node) is some(tree)
+        and tree.trunk.is_wall_joined()
+        and found.saved.tree(tree.seed) is none {
       if node.at("phrase").has_value() and tree.phrase is none { found.lost_phrases += 1 }
       found.saved.trees.push(tree)
     } else {
@@ -69,7 +70,7 @@ pub fn Rescue.of(text: Str) -> Rescue {
 
   edit saved = found.saved
   played = read_count(doc.at("trees").item(doc.at("front").as_int() else 0).at("seed"))
-  saved.front = saved.trees.find_where(kept => kept.seed == played) else 0
+  saved.front = saved.trees.find_where(tree => tree.seed == played) else 0
   saved.felled =
     items_of(doc.at("felled")).filter_map(read_count).filter(seed => saved.tree(seed) is none)
   saved.next_seed = read_count(doc.at("next_seed")) else (saved.first_unused_seed() + seeds_to_skip)

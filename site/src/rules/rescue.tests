@@ -2,7 +2,7 @@ import ./gesture { Gesture }
 import ./grove { Grove }
 import ./saves { before_stopping_notes, damaged, three_trees }
 
-fn seeds_of(found: Rescue) -> List<Int> { found.saved.trees.map(kept => Int(kept.seed)) }
+fn seeds_of(found: Rescue) -> List<Int> { found.saved.trees.map(one => Int(one.seed)) }
 
 test "a whole save is read as it is, and a rescue would miss none of its fields" {
   var saved = three_trees()
@@ -99,7 +99,7 @@ test "other damage costs no tree" {
 
 test "termites whose switch is damaged are rested" {
   found = Rescue.of(damaged(`"is_resting":false`, `"is_resting":0`))
-  expect found.saved.trees.map(kept => kept.is_resting) == [true, true, true]
+  expect found.saved.trees.map(one => one.is_resting) == [true, true, true]
 }
 
 test "a save from before stopping notes is whole, and no tree has one" {
@@ -115,7 +115,7 @@ test "termites whose stopping note is damaged are rested, and another copy bring
   junk = each(`{"note":"g9","revision":7}`, `{"note":3,"revision":7}`, "null", "[]", `"e2"`)
   text = with_stop("\"stop\":{junk}")
   expect read_whole(text) is none
-  expect Rescue.of(text).saved.trees.map(kept => (kept.is_resting, kept.stop))
+  expect Rescue.of(text).saved.trees.map(one => (one.is_resting, one.stop))
     == List.filled(3, (true, Stop {}))
 
   (first, second) = each((with_stop(on_e2), text), (text, with_stop(on_e2)))
@@ -127,12 +127,12 @@ test "termites whose stopping note is damaged are rested, and another copy bring
 test "a stopping note outlasts damage to its date, and a cut that its trunk outlasts" {
   text = with_stop(on_e2.replace("7", each(`"soon"`, "-1", "9223372036854775807")))
   expect read_whole(text) is none
-  expect Rescue.of(text).saved.trees.map(kept => (kept.is_resting, kept.stop))
+  expect Rescue.of(text).saved.trees.map(one => (one.is_resting, one.stop))
     == List.filled(3, (false, Stop { note: :e2 }))
 
   whole = with_stop(on_e2)
   for size in 0..whole.size by 23 {
-    expect Rescue.of(whole.first_bytes(size)).saved.trees.all(kept => kept.stop.note == :e2)
+    expect Rescue.of(whole.first_bytes(size)).saved.trees.all(one => one.stop.note == :e2)
   }
 }
 
@@ -150,9 +150,9 @@ test "a save that's cut short keeps each trunk before the cut, and no lost tree 
     part = text.first_bytes(size)
     found = Rescue.of(part)
     whole =
-      three_trees().trees.filter(kept => part.contains(json.encode(kept.trunk).replace("}]}", "")))
+      three_trees().trees.filter(one => part.contains(json.encode(one.trunk).replace("}]}", "")))
     expect read_whole(part) is none
-    expect found.saved.trees.map(kept => kept.trunk) == whole.map(kept => kept.trunk)
+    expect found.saved.trees.map(one => one.trunk) == whole.map(one => one.trunk)
     expect whole.is_empty() or found.saved.next_seed >= 105
   }
 }

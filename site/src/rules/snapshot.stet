@@ -1,7 +1,7 @@
 // What's saved of a grove. It has no voices, since those are always worked out from the trunks.
 import json { Json }
 import ./note { Stop }
-import ./phrase { Phrase, Standing }
+import ./phrase { Phrase, PhraseState }
 import ./trunk { Trunk }
 import ./turn { Turn }
 
@@ -36,20 +36,20 @@ pub data Snapshot {
 
 pub Snapshot is Json
 
-pub fn TreeSnapshot.standing(self) -> Standing { Standing.of(@phrase, @is_draft) }
+pub fn TreeSnapshot.phrase_state(self) -> PhraseState { PhraseState.of(@phrase, @is_draft) }
 
 // Whether it has lost no tile, and keeps no phrase.
 pub fn TreeSnapshot.is_untouched(self) -> Bool {
-  @trunk.tiles_eaten() == 0 and @standing() != :kept
+  @trunk.tiles_eaten() == 0 and @phrase_state() != :kept
 }
 
 pub fn Snapshot.tree(self, seed: Int) -> read TreeSnapshot? {
-  claim (result is none) == every kept in @trees { kept.seed != seed }
+  claim (result is none) == every one in @trees { one.seed != seed }
   claim if result is some(found) {
-    found.seed == seed and any kept in @trees { identical(kept, found) }
+    found.seed == seed and any one in @trees { identical(one, found) }
   }
 
-  @trees.first_where(kept => kept.seed == seed)
+  @trees.first_where(one => one.seed == seed)
 }
 
 pub spec fn Snapshot.has_felled(self, seed: Int) -> Bool {
@@ -58,11 +58,11 @@ pub spec fn Snapshot.has_felled(self, seed: Int) -> Bool {
 
 // This is `next_seed`, unless that has been damaged.
 pub fn Snapshot.first_unused_seed(self) -> Int {
-  claim every kept in @trees { kept.seed < result }
+  claim every one in @trees { one.seed < result }
   claim every seed in @felled { seed < result }
 
   var unused: Int = @next_seed
-  for kept in @trees { unused = max(unused, kept.seed + 1) }
+  for one in @trees { unused = max(unused, one.seed + 1) }
   for seed in @felled { unused = max(unused, seed + 1) }
   unused
 }

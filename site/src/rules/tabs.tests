@@ -13,9 +13,9 @@ type Deed = play | move_mouth | leave | take_up | repeat | pause | resume
 // The numbers pick a tree, and one of all the saves that have been made so far.
 type Steps = [(Tab, Deed, u8, u8); 16]
 
-// No two turns play the same phrase, and there's a long silence between them.
-fn act(edit here: Grove, deed: Deed, seed: Int, turn: Int) {
-  (now_ms, mouth) = (turn * 10_000, Mouth { tongue: turn })
+// No two steps play the same phrase, and there's a long silence between them.
+fn act(edit here: Grove, deed: Deed, seed: Int, step: Int) {
+  (now_ms, mouth) = (step * 10_000, Mouth { tongue: step })
   if deed is :leave | :take_up | :repeat { here.end_phrase(now_ms) }
   match deed {
     :play => {
@@ -36,7 +36,7 @@ fn count_like(edit here: Grove, other: Grove) {
   here.count_from(other.top_ms)
 }
 
-fn is_front_kept(here: Grove) -> Bool { here.trees[here.front].standing() == :kept }
+fn is_front_kept(here: Grove) -> Bool { here.trees[here.front].phrase_state() == :kept }
 
 fn music_of(here: Grove) -> List<(Int, Phrase?, Bool)> {
   here.trees.map(one => (one.seed, one.phrase, one.is_repeating))
@@ -47,7 +47,7 @@ test "no save undoes what the player has done since, and only one tab sounds" (s
   var alone = Grove(100)
   var tabs = List.filled(2, alone), saves: List<Snapshot> = [alone.snapshot()]
   var last_played: List<(Int, Grove)?> = [none, none]
-  for turn, (tab, deed, which_tree, which_save) in steps {
+  for step, (tab, deed, which_tree, which_save) in steps {
     edit here = tabs[Int(tab)]
     seed = alone.trees[Int(which_tree) % alone.trees.size].seed
     if deed == :leave and is_front_kept(alone) {
@@ -60,18 +60,18 @@ test "no save undoes what the player has done since, and only one tab sounds" (s
 
     front = alone.front
     count_like(edit alone, here)
-    act(edit alone, deed, seed, turn)
-    if deed == :play { last_played[Int(tab)] = (turn, here) }
+    act(edit alone, deed, seed, step)
+    if deed == :play { last_played[Int(tab)] = (step, here) }
     if alone.front != front or alone.trees[front].is_repeating { last_played.fill(none) }
 
-    act(edit here, deed, seed, turn)
+    act(edit here, deed, seed, step)
     was_paused = here.is_paused
     here.take_in(saves[Int(which_save) % saves.size])
     expect music_of(here) == music_of(alone)
     expect here.front == alone.front and here.is_paused == was_paused
 
     saves.push(here.snapshot())
-    tabs[1 - Int(tab)].take_in(saves[turn + 1])
+    tabs[1 - Int(tab)].take_in(saves[step + 1])
     expect tabs.count(one => one.is_sounding()) <= 1
   }
 }
@@ -88,10 +88,10 @@ test "whichever saves three tabs miss, only the one that was resumed last goes o
 
   // The first tree is never touched again, so there's always something to repeat.
   var grove = Grove(100)
-  for turn, deed in [Deed.play, :leave, :play, :leave, :pause] { act(edit grove, deed, 100, turn) }
+  for step, deed in [Deed.play, :leave, :play, :leave, :pause] { act(edit grove, deed, 100, step) }
   var tabs = List.filled(3, grove), saves: List<Snapshot> = [grove.snapshot()]
   var sounding: Window? = none
-  for turn, (tab, deed, which_tree, which_save) in visits {
+  for step, (tab, deed, which_tree, which_save) in visits {
     edit here = tabs[Int(tab)]
     if which_save is some(heard) { here.take_in(saves[Int(heard) % saves.size]) }
     if sounding == tab { expect here.is_sounding() }
@@ -103,7 +103,7 @@ test "whichever saves three tabs miss, only the one that was resumed last goes o
       else => false
     }
 
-    act(edit here, deed, picked.seed, 5 + turn)
+    act(edit here, deed, picked.seed, 5 + step)
     if is_resuming { sounding = tab } else if deed == :pause and sounding == tab { sounding = none }
     saves.push(here.snapshot())
   }

@@ -2,7 +2,7 @@
 import ./colony { Colony }
 import ./gesture { Gesture }
 import ./note { Note, Stop }
-import ./phrase { Phrase, Standing, Step }
+import ./phrase { Phrase, PhraseState, Step }
 import ./snapshot { TreeSnapshot }
 import ./trunk { Spot, Trunk, bites_pooled, no_wood_returned }
 import ./voice { Voice }
@@ -120,7 +120,12 @@ pub spec fn has_chosen(was: Tree, note: Note?, date_ms: Int, now: Tree) -> Bool 
     and now.stop.revision >= date_ms
 }
 
-pub fn Tree.standing(self) -> Standing { Standing.of(@phrase, @is_draft) }
+pub fn Tree.phrase_state(self) -> PhraseState { PhraseState.of(@phrase, @is_draft) }
+
+// Its phrase, unless that's only a draft.
+pub fn Tree.kept_phrase(self) -> read Phrase? {
+  if @is_draft { none } else { @phrase }
+}
 
 // Whether it has lost no tile, and keeps no phrase.
 pub fn Tree.is_untouched(self) -> Bool {
@@ -128,12 +133,12 @@ pub fn Tree.is_untouched(self) -> Bool {
     every ring in @trunk.rings { ring.left.gone == 1 and ring.right.gone == 1 }
   }
 
-  @trunk.tiles_eaten() == 0 and @standing() != :kept
+  @trunk.tiles_eaten() == 0 and @phrase_state() != :kept
 }
 
 // What's played becomes the draft, unless there's a kept phrase.
 pub fn Tree.learn(edit self, phrase: Phrase) {
-  if @standing() == :kept { return }
+  if @phrase_state() == :kept { return }
   (@phrase, @is_draft) = (phrase, true)
   @phrase_changes += 1
 }
@@ -148,12 +153,12 @@ pub fn Tree.keep_draft(edit self, lead_ms: Int?) {
 }
 
 pub fn Tree.arrange(edit self, step: Step, date_ms: Int) {
-  if not @is_draft and @phrase is some(kept) { @phrase = kept.arranged(step, date_ms) }
+  if @kept_phrase() is some(kept) { @phrase = kept.arranged(step, date_ms) }
 }
 
 // Its phrase has taken the step if it's kept, and nothing else has changed.
 pub spec fn is_arranged(was: Tree, step: Step, date_ms: Int, now: Tree) -> Bool {
-  if was.standing() == :kept and was.phrase is some(kept) {
+  if was.phrase_state() == :kept and was.phrase is some(kept) {
     identical(now, Tree { ..was, phrase: kept.arranged(step, date_ms) })
   } else {
     identical(now, was)
@@ -255,8 +260,8 @@ pub fn Tree.take_in(edit self, saved: TreeSnapshot) {
 
   if saved.stop.beats(@stop) { @stop = saved.stop }
 
-  ours = (Int(@standing()), @phrase_changes, @phrase?.revision else 0)
-  if (Int(saved.standing()), saved.phrase_changes, saved.phrase?.revision else 0) >= ours {
+  ours = (Int(@phrase_state()), @phrase_changes, @phrase?.revision else 0)
+  if (Int(saved.phrase_state()), saved.phrase_changes, saved.phrase?.revision else 0) >= ours {
     (@phrase, @is_draft, @phrase_changes) = (saved.phrase, saved.is_draft, saved.phrase_changes)
   }
 

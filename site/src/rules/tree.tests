@@ -89,9 +89,9 @@ test "one habit runs out of food with the necks still standing, and another find
 
 test "playing every overtone in turn eats a trunk out, apart from a lip at its crown" {
   var tree = Tree.grow(1)
-  for turn in 0..24 {
-    if turn == 2 { expect not tree.is_eaten_out() }
-    play(edit tree, drone_on(turn % 8), 60)
+  for step in 0..24 {
+    if step == 2 { expect not tree.is_eaten_out() }
+    play(edit tree, drone_on(step % 8), 60)
   }
 
   expect tree.is_eaten_out() and 85 <= tree.trunk.percent_eaten() < 100
