@@ -76,7 +76,7 @@ test "the hint says that the front tree has stopped, whatever else it has to say
   set_time_limit(120s)
   var stopped = stopped_on_e2()
   stopped.hear(0, Gesture { is_droning: true })
-  stopped.toggle_repeat(100, 900)
+  stopped.toggle_repeat(100, 900, date_ms: 0)
   tab = open_saved(json.encode(stopped.snapshot()))
   for (key, advice) in [
     ("r", "The grove is paused."),

@@ -12,18 +12,18 @@ fn press(edit here: Grove, seed: Int, step: Step, times: Int = 1, date_ms: Int =
 test "a call and its answer are played, reloaded, moved and shortened" {
   var here = Grove(100)
   play(edit here, hoot, 330, 200)
-  here.leave(1000)
+  here.leave(1000, date_ms: 0)
   expect heard(here, 0, hoot, 1000, 900) == [0, 200, 480, 680]
   press(edit here, 100, :longer, times: 7)
   expect heard(here, 0, hoot, 1000, 7000) == [0, 200, 3840, 4040]
 
   play(edit here, high_hoot, 1000 + 2 * 3840 + 2000, 200)
-  here.leave(15_880)
+  here.leave(15_880, date_ms: 0)
   expect heard(here, 1, high_hoot, 1000 + 4 * 3840, 7000) == [2000, 2200, 5840, 6040]
   older = here.snapshot()
   var there = reloaded(here)
   here = reloaded(here)
-  here.set_paused(false, 77)
+  here.set_paused(false, 77, date_ms: 0)
   expect heard(here, 0, hoot, 77, 3000) + heard(here, 1, high_hoot, 77, 3000)
     == [0, 200, 2000, 2200]
 
@@ -41,23 +41,23 @@ test "what doesn't fit is silent until there's room, and an early start begins p
   var here = Grove(100)
   play(edit here, drone, 0, 1000)
   play(edit here, hoot, 2000, 300)
-  here.leave(3000)
+  here.leave(3000, date_ms: 0)
   expect places(here) == [(0, 5)]
   press(edit here, 100, :shorter)
   expect heard(here, 0, hoot, 3000, 10_000).is_empty()
   here = reloaded(here)
   press(edit here, 100, :longer)
-  here.set_paused(false, 50)
+  here.set_paused(false, 50, date_ms: 0)
   expect heard(here, 0, hoot, 50, 2400) == [2000, 2300]
   press(edit here, 100, :beat_earlier)
-  for is_paused in [true, false] { here.set_paused(is_paused, 9000) }
+  for is_paused in [true, false] { here.set_paused(is_paused, 9000, date_ms: 0) }
   expect heard(here, 0, drone, 9000, 2400) == [0, 520, 1920]
   expect heard(here, 0, hoot, 9000, 2400) == [1520, 1820]
 }
 
 test "longer adds silence, even to an old phrase that was held to its end" {
   var here = Grove.open(three_trees(), 5)
-  here.set_paused(false, 0)
+  here.set_paused(false, 0, date_ms: 0)
   shortened = each(0, 1)
   press(edit here, 102, :shorter, times: shortened)
   press(edit here, 102, :longer, times: shortened + 1)
@@ -74,13 +74,13 @@ test "a length stays from 1 beat to 32" {
 
 test "the switch brings back a phrase as it was arranged, and one that replaces it starts afresh" {
   var here = Grove.open(three_trees(), 5)
-  here.set_paused(false, 0)
+  here.set_paused(false, 0, date_ms: 0)
   play(edit here, hoot, 700, 200)
   for step in [Step.longer, :fine_later] { press(edit here, 103, step) }
   play(edit here, hoot, 1300, 200)
   is_replaced = each(true, false)
   arranged = here.snapshot()
-  if is_replaced { here.leave(2000) } else { here.toggle_repeat(103, 2000) }
+  if is_replaced { here.leave(2000, date_ms: 0) } else { here.toggle_repeat(103, 2000, date_ms: 0) }
   here.take_in(arranged)
   expect places(here)[2] == if is_replaced { (700, 2) } else { (40, 4) }
 }
@@ -134,13 +134,13 @@ test "after any session, each tree sounds just when a plain model does" (
         models[row].arrange(step)
       }
       :switch => {
-        here.toggle_repeat(101 + row, now_ms)
+        here.toggle_repeat(101 + row, now_ms, date_ms: 0)
         models[row].is_on = not models[row].is_on
         if models[row].is_on { is_paused = false }
       }
       :pause => {
         is_paused = not is_paused
-        here.set_paused(is_paused, now_ms)
+        here.set_paused(is_paused, now_ms, date_ms: 0)
       }
       :reload => (here, is_paused) = (Grove.open(here.snapshot(), 5), true)
       :old_save => here.take_in(saves[Int(gap_ms) % saves.size])

@@ -5,7 +5,7 @@ const silence = Gesture {}
 fn play_and_leave(edit grove: Grove, played: Gesture) {
   grove.hear(0, played)
   grove.hear(900, silence)
-  grove.leave(0)
+  grove.leave(0, date_ms: 0)
 }
 
 fn grove_of(count: Int) -> Grove {
@@ -35,13 +35,13 @@ type Beginning = leave | switch | resume
 test "a silent grove begins from the top, and a sounding one counts on" {
   var grove = grove_of(3)
   grove.take_up(101)
-  grove.toggle_repeat(101, 1000)
+  grove.toggle_repeat(101, 1000, date_ms: 0)
   is_silent = each(true, false)
-  grove.set_paused(is_silent, 2000)
+  grove.set_paused(is_silent, 2000, date_ms: 0)
   match each(Beginning.all) {
-    :leave => grove.leave(5000)
-    :switch => grove.toggle_repeat(101, 5000)
-    :resume => grove.set_paused(false, 5000)
+    :leave => grove.leave(5000, date_ms: 0)
+    :switch => grove.toggle_repeat(101, 5000, date_ms: 0)
+    :resume => grove.set_paused(false, 5000, date_ms: 0)
   }
 
   end_ms = if is_silent { 5900 } else { 5700 }
@@ -51,17 +51,17 @@ test "a silent grove begins from the top, and a sounding one counts on" {
 test "a trunk that hasn't been played can't be left, or set repeating" {
   var grove = grove_of(2)
   grove.hear(1000, silence)
-  grove.leave(0)
-  grove.toggle_repeat(101, 0)
+  grove.leave(0, date_ms: 0)
+  grove.toggle_repeat(101, 0, date_ms: 0)
   expect grove.trees.map(one => one.is_repeating) == [true, false]
 }
 
 test "a repeating trunk goes on being eaten, unless it's rested, hushed or paused" {
   var grove = grove_of(4)
   grove.toggle_rest(101)
-  grove.toggle_repeat(102, 0)
+  grove.toggle_repeat(102, 0, date_ms: 0)
   expect eaten_alone(edit grove) == [true, false, false, false]
-  grove.set_paused(true, 0)
+  grove.set_paused(true, 0, date_ms: 0)
   expect eaten_alone(edit grove) == [false, false, false, false]
 }
 
@@ -202,7 +202,7 @@ test "of two saves from before presses were counted, the one that rests wins" {
 
 test "a silent tab doesn't start up a grove that another has left paused" {
   var here = Grove(100), there = grove_of(2)
-  there.set_paused(true, 0)
+  there.set_paused(true, 0, date_ms: 0)
   here.take_in(there.snapshot())
   expect eaten_alone(edit here) == [false, false]
 }

@@ -61,10 +61,10 @@ fn Session.act(edit self, deed: Deed, number: Int) {
   if deed is :leave | :take_up | :repeat { @here.end_phrase(step * 10_000) }
   match deed {
     :play => play(edit @here, step)
-    :leave => @here.leave(step * 10_000)
-    :repeat => @here.toggle_repeat(seed, step * 10_000)
+    :leave => @here.leave(step * 10_000, date_ms: 0)
+    :repeat => @here.toggle_repeat(seed, step * 10_000, date_ms: 0)
     :take_up => @here.take_up(seed)
-    :pause => @here.set_paused(not @here.is_paused, step * 10_000)
+    :pause => @here.set_paused(not @here.is_paused, step * 10_000, date_ms: 0)
     :reload => @here = Grove.open(@here.snapshot(), 5)
     :old_save => @here.take_in(@saves[number % step])
   }
@@ -110,8 +110,8 @@ test "a press of the repeat switch in another tab drops the new playing here" {
   var session = Session {}
   for deed in [Deed.play, :repeat, :play] { session.act(deed, 0) }
   var there = Grove.open(session.here.snapshot(), 5)
-  there.toggle_repeat(100, 40_000)
+  there.toggle_repeat(100, 40_000, date_ms: 0)
   session.here.take_in(there.snapshot())
-  session.here.leave(50_000)
+  session.here.leave(50_000, date_ms: 0)
   expect phrase_in(session.here, 0) == 1
 }

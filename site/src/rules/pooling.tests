@@ -29,7 +29,7 @@ test "tabs that hear saves late and out of order end up alike, with every bite, 
       :play => _ = here.sound(List.filled(here.trees.size, drone), 1.0)
       :leave => {
         here.hear(0, drone)
-        here.leave(0)
+        here.leave(0, date_ms: 0)
       }
       :take_up => here.take_up(seed)
       :fell => {

@@ -171,9 +171,9 @@ test "whatever takes the place of one value, the grove opens, plays and saves" (
   text = "{parts[..at].join(":")}:{junk.tree().json()},\"was\":{parts[at..].join(":")}"
   var grove = Grove.open(read_whole(text) else Rescue.of(text).saved, 5)
   expect grove.trees.size >= 2 or at == 1
-  grove.set_paused(false, 0)
+  grove.set_paused(false, 0, date_ms: 0)
   _ = grove.sound(grove.breaths(0, Gesture {}), 0.01)
-  grove.leave(0)
+  grove.leave(0, date_ms: 0)
   grove.toggle_rest(grove.trees[0].seed)
   expect read_whole(json.encode(grove.snapshot())) == grove.snapshot()
 }

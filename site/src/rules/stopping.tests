@@ -130,7 +130,7 @@ test "a tree stops at the back too, and its phrase goes on" {
   var here = Grove(100)
   here.choose_note(100, :f_sharp2, 1)
   play(edit here, drone_on(3), 0, 3000)
-  here.leave(3000)
+  here.leave(3000, date_ms: 0)
   for step in 0..600 {
     _ = here.sound(here.breaths(3000 + step * 200, Gesture {}), 0.2)
   }

@@ -26,13 +26,13 @@ fn act(edit here: Grove, deed: Deed, seed: Int, step: Int) {
     :leave => here.leave(now_ms, date_ms: now_ms)
     :take_up => here.take_up(seed)
     :repeat => here.toggle_repeat(seed, now_ms, date_ms: now_ms)
-    :pause => here.set_paused(true, now_ms)
+    :pause => here.set_paused(true, now_ms, date_ms: 0)
     :resume => here.set_paused(false, now_ms, date_ms: now_ms)
   }
 }
 
 fn count_like(edit here: Grove, other: Grove) {
-  here.set_paused(other.is_paused, other.top_ms)
+  here.set_paused(other.is_paused, other.top_ms, date_ms: 0)
   here.count_from(other.top_ms)
 }
 

@@ -37,7 +37,7 @@ pub fn places(here: Grove) -> List<(Int, Int)> {
 fn led_by(beats: Int) -> Grove {
   var here = Grove(100)
   play(edit here, drone, 130, beats * 480 - 100)
-  here.leave(20_000)
+  here.leave(20_000, date_ms: 0)
   here
 }
 
@@ -48,9 +48,13 @@ test "an answer repeats where it was played, however and whenever it's kept" {
   play(edit here, hoot, 20_000 + 2 * 3840 + 700, 200)
   delay = each(Delay.all)
   now_ms = if delay == :hours { 36_000_123 } else { 30_123 }
-  if delay == :pause { here.set_paused(true, 29_000) }
+  if delay == :pause { here.set_paused(true, 29_000, date_ms: 0) }
   if delay == :reload { here = reloaded(here) }
-  if each(true, false) { here.leave(now_ms) } else { here.toggle_repeat(101, now_ms) }
+  if each(true, false) {
+    here.leave(now_ms, date_ms: 0)
+  } else {
+    here.toggle_repeat(101, now_ms, date_ms: 0)
+  }
 
   expect places(here) == [(0, 8), (700, 8)]
   top_ms = if delay is :pause | :reload { now_ms } else { 20_000 }
@@ -69,7 +73,7 @@ test "a phrase gets the smallest multiple of its lead that holds it, up to 32 be
 
   var here = led_by(lead)
   play(edit here, drone, 20_250, played_ms)
-  here.leave(40_000)
+  here.leave(40_000, date_ms: 0)
   expect places(here) == [(0, lead), (250, beats)]
   here.fell(100)
   expect places(here) == [(250, beats)] and here.count_at(50_000) == 30_000
@@ -78,22 +82,22 @@ test "a phrase gets the smallest multiple of its lead that holds it, up to 32 be
 test "the lead is the highest other tree whose switch is on as the phrase is kept, even if paused" {
   var here = led_by(3)
   play(edit here, drone, 20_000, 2000)
-  here.leave(23_000)
-  here.set_paused(true, 24_000)
+  here.leave(23_000, date_ms: 0)
+  here.set_paused(true, 24_000, date_ms: 0)
   play(edit here, hoot, 25_010, 200)
   (hushed, beats) = each<(List<Int>, Int)>(([], 3), ([100], 6), ([100, 101], 1))
-  for seed in hushed { here.toggle_repeat(seed, 26_000) }
-  here.leave(27_000)
+  for seed in hushed { here.toggle_repeat(seed, 26_000, date_ms: 0) }
+  here.leave(27_000, date_ms: 0)
   expect places(here) == [(0, 3), (0, 6), (0, beats)]
 }
 
 test "a phrase that was begun alone starts at the top, even if the grove joins in" {
   var here = led_by(8)
-  here.set_paused(true, 21_000)
+  here.set_paused(true, 21_000, date_ms: 0)
   here.hear(22_010, drone)
-  here.set_paused(false, 22_500)
+  here.set_paused(false, 22_500, date_ms: 0)
   play(edit here, hoot, 23_000, each(200, 20_000))
-  here.leave(50_000)
+  here.leave(50_000, date_ms: 0)
   expect places(here)[1].0 == 0
 }
 
@@ -101,7 +105,7 @@ test "a trunk doesn't answer or follow the phrase that it takes over from" {
   var here = led_by(8)
   here.take_up(100)
   play(edit here, hoot, 21_010, 200)
-  here.leave(25_000)
+  here.leave(25_000, date_ms: 0)
   expect heard(here, 0, hoot, 25_000, 900) == [0, 200, 480, 680]
 }
 
@@ -110,12 +114,12 @@ test "what remains of a long phrase keeps its place, in the count that it was pl
   here.hear(20_300, drone)
   top_ms = each(20_000, 21_110)
   if top_ms != 20_000 {
-    for is_paused in [true, false] { here.set_paused(is_paused, top_ms) }
+    for is_paused in [true, false] { here.set_paused(is_paused, top_ms, date_ms: 0) }
   }
 
   play(edit here, hoot, 40_000, 200)
-  here.set_paused(true, 41_000)
-  here.leave(42_000)
+  here.set_paused(true, 41_000, date_ms: 0)
+  here.leave(42_000, date_ms: 0)
   expect places(here)[1] == (40_200 - 15_360 - top_ms, 32)
   expect heard(here, 1, hoot, 42_000 + 39_000 - top_ms, 2000) == [1000, 1200]
 }
@@ -124,6 +128,6 @@ test "a breath that's still held fills its own beats, and not all of its lead's"
   var here = led_by(8)
   here.hear(21_000, drone)
   here.end_phrase(21_700)
-  here.leave(21_700)
+  here.leave(21_700, date_ms: 0)
   expect heard(here, 1, drone, 23_840, 3840) == [1000, 1960]
 }

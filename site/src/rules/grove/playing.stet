@@ -43,7 +43,7 @@ pub fn Grove.end_phrase(edit self, now_ms: Int) {
 
 // Leaves the front tree repeating the new playing, or else the phrase that it has, and begins
 // another if there's room.
-pub fn Grove.leave(edit self, now_ms: Int, date_ms: Int = 0) {
+pub fn Grove.leave(edit self, now_ms: Int, date_ms: Int) {
   claim has_same_wood(old @trees, @trees)
   claim begins_from_top(old self, self, now_ms)
   spec left = old @front
@@ -83,7 +83,7 @@ fn Grove.unused_seed(self) -> Int {
   panic("there are more names than trees")
 }
 
-pub fn Grove.toggle_repeat(edit self, seed: Int, now_ms: Int, date_ms: Int = 0) {
+pub fn Grove.toggle_repeat(edit self, seed: Int, now_ms: Int, date_ms: Int) {
   claim has_same_wood(old @trees, @trees)
   claim begins_from_top(old self, self, now_ms)
   claim every i, was in old @trees {
