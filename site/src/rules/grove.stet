@@ -8,7 +8,13 @@ import ./tree { Bite, Tree, has_chosen, is_arranged, is_saved_as }
 import ./trunk { no_wood_returned }
 import ./turn { Turn }
 
-part grove/playing, grove/count, grove/turns, grove/saving, grove/opening, grove/specs
+part grove/playing
+part grove/count
+part grove/turns
+part grove/saving
+part grove/crowding
+part grove/opening
+part grove/specs
 
 pub const most_trees = 7
 

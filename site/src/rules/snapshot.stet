@@ -28,7 +28,8 @@ pub data Snapshot {
   front: Int = 0,
   next_seed: Seed = 0,
   felled: List<Seed> = [],
-  // Whether phrases were repeating in the tab that saved it.
+  // Whether phrases were repeating in the tab that saved it. `turn` has taken its place, so it's
+  // only for tabs that are still running a version from before turns, which read it and write it.
   was_sounding: Bool = false,
   choices: Int = 0,
   turn: Turn = Turn {},

@@ -34,11 +34,12 @@ pub fn Grove.make_way_for(edit self, saved: Snapshot) {
   }
 
   felled = pooling.felled_in_either(@felled, saved)
-  @met = pooling.met_in_either(@met, saved)
+  @meet(saved)
   var trees = @trees.filter(one => not felled.has(one.seed))
   left_out = pooling.make_way(edit trees, saved, felled, @met)
   @met.extend(left_out)
   @settle(trees, felled, saved)
+  @follow_turn(saved)
   if saved.trees.any(saved_tree => saved_tree.is_repeating) { @is_paused = true }
 }
 
@@ -77,6 +78,7 @@ pub fn Grove.make_room(edit self, saved: Snapshot, earlier: Grove) {
   @gave_way = pooling.given_way(@gave_way, @trees, trees, saved, earlier.met)
   @next_seed = max(@next_seed, earlier.next_seed)
   @settle(trees, copy @felled, saved)
+  @meet(saved)
 
   // If the tree that was being played is back, it goes on as though it had never left.
   played = earlier.trees[earlier.front].seed

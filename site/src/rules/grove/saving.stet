@@ -53,11 +53,12 @@ pub fn Grove.take_in(edit self, saved: Snapshot) {
   }
 
   felled = pooling.felled_in_either(@felled, saved)
-  @met = pooling.met_in_either(@met, saved)
   var trees = @trees.filter(one => not felled.has(one.seed))
   pooling.catch_up(edit trees, saved)
   pooling.add_newcomers(edit trees, saved, felled)
   @settle(trees, felled, saved)
+  @follow_turn(saved)
+  @meet(saved)
 }
 
 // Takes on the trees that have been pooled with a save's, and chooses which is in front.
@@ -78,29 +79,10 @@ fn Grove.settle(edit self, take trees: List<Tree>, felled: Set<Int>, saved: Snap
   }
 
   played = @trees[@front].seed
-  (is_behind, is_ahead) = (saved.choices < @choices, saved.choices > @choices)
-
-  // A tab that's still running a version with no turns only says whether it's sounding.
-  has_lost_turn =
-    saved.turn.is_after(@turn) or (saved.turn == Turn {} and is_ahead and saved.was_sounding)
-  may_sound = @is_sounding() and not has_lost_turn
-  front = pooling.front_after(trees, played, saved, is_behind)
+  was_sounding = @is_sounding()
+  front = pooling.front_after(trees, played, saved, saved.choices < @choices)
   if trees[front].seed != played { @recorder = Recorder() }
   if trees[front].seed != played or trees[front].is_repeating { @new_playing = none }
   (@trees, @front, @next_seed, @felled) = (trees, front, next_seed, felled)
-  @choices = max(@choices, saved.choices)
-  if saved.turn.is_after(@turn) { @turn = saved.turn }
-  @gave_way = @gave_way.filter(
-    seed => saved.trees.all(saved_tree => saved_tree.seed != seed or saved_tree.is_untouched())
-  )
-  if @has_repeats() and not may_sound { @is_paused = true }
-}
-
-pub fn Grove.knows_of(self, seed: Int) -> Bool { @met.has(seed) or @felled.has(seed) }
-
-// The seeds of the trees for which there was no room.
-pub fn Grove.crowded_out(self) -> Set<Int> {
-  claim every seed: Int { result.has(seed) == is_crowded_out(self, seed) }
-
-  @met.filter(seed => not @felled.has(seed) and @index_of(seed) is none)
+  if @has_repeats() and not was_sounding { @is_paused = true }
 }

@@ -14,3 +14,17 @@ pub fn Grove.set_paused(edit self, is_paused: Bool, now_ms: Int, date_ms: Int) {
   @is_paused = is_paused
   @choices += 1
 }
+
+// Catches up with a save's turn and its count of choices, and pauses if another tab has begun
+// sounding since this one did.
+fn Grove.follow_turn(edit self, saved: Snapshot) {
+  is_later = saved.turn.is_after(@turn)
+  if (is_later or @is_overtaken_by_old_tab(saved)) and @has_repeats() { @is_paused = true }
+  if is_later { @turn = saved.turn }
+  @choices = max(@choices, saved.choices)
+}
+
+// A tab that's still running a version from before turns only says whether it's sounding.
+fn Grove.is_overtaken_by_old_tab(self, saved: Snapshot) -> Bool {
+  saved.turn == Turn {} and saved.was_sounding and saved.choices > @choices
+}
