@@ -47,9 +47,9 @@ fn read_storage() -> Bool {
 fn open_alone(found: Text?) {
   @has_loaded = true
   text = found else return
-  if rescue.read_whole(text) is some(whole) { return session.open(whole) }
+  if rescue.read_whole(text) is some(whole) { return session.reopen(whole) }
   left = Rescue.of(text)
-  session.open(left.saved)
+  session.reopen(left.saved)
   warn(left.notice())
 }
 
@@ -58,11 +58,11 @@ fn add_spare_copy(text: Str, save_text: Str) {
   spare_copy = whole else Rescue.of(text).saved
   var news = List<Text>()
   if rescue.read_whole(save_text) is not none {
-    session.add_spare(spare_copy)
+    session.top_up(spare_copy)
   } else if not spare_copy.trees.is_empty() {
     @has_loaded = true
-    session.open(spare_copy)
-    session.open(Rescue.of(save_text).saved)
+    session.reopen(spare_copy)
+    session.reopen(Rescue.of(save_text).saved)
     news.push("Your saved grove was damaged, so it was opened from a spare copy.")
   } else if not @has_loaded {
     open_alone(save_text)
@@ -107,7 +107,7 @@ pub view Keeper() {
   task load {
     _ = read_storage()
     if @stored is some(whole) {
-      session.open(whole)
+      session.reopen(whole)
       @has_loaded = true
     }
 

@@ -84,14 +84,6 @@ fn meet_save(change: fn(edit Grove)) {
 
 pub fn take_in(saved: Snapshot) { meet_save(here => here.take_in(saved)) }
 
-fn meet_on_opening(saved: Snapshot, change: fn(edit Grove)) {
-  meet_save(here => {
-    earlier = copy here
-    change(edit here)
-    here.make_room(saved, earlier)
-  })
-}
+pub fn reopen(saved: Snapshot) { meet_save(here => here.reopen(saved)) }
 
-pub fn open(saved: Snapshot) { meet_on_opening(saved, here => here.make_way_for(saved)) }
-
-pub fn add_spare(saved: Snapshot) { meet_on_opening(saved, here => here.take_in(saved)) }
+pub fn top_up(spare: Snapshot) { meet_save(here => here.top_up(spare)) }

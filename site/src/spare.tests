@@ -4,10 +4,10 @@ import ./playing {
   eaten_from_each, hold_for, lit_pads, notices, open_page, open_saved, saved_grove, tiles_eaten,
   tree_names,
 }
-import ./rules/saves { hollowed, three_trees }
+import ./rules/saves { hollowed, three_trees, with_untouched }
 import ./rules/tree
-import ./rules/trunk { Span, Spot, Trunk }
-import ./rules/snapshot { Snapshot, TreeSnapshot }
+import ./rules/trunk { Span, Spot }
+import ./rules/snapshot { Snapshot }
 
 // From a fake, :timed_out means "nothing yet", so the page waits until the test sets an answer.
 data FakeFile { answer: SpareFile.fetch = :timed_out }
@@ -80,13 +80,6 @@ test "a tree in the spare copy that there's no room for is named, once" {
   tab.store(:local, "grove", json.encode(hollowed([4])))
   wait(3s)
   expect notices(tab).is_empty() and tree_names(tab).size == 7
-}
-
-// A save that has an untouched Ironbark, and hollowed trees with these seeds.
-fn with_untouched(seeds: [Int]) -> Snapshot {
-  var saved = hollowed(seeds)
-  saved.trees.insert(0, TreeSnapshot { seed: 4, trunk: Trunk.grow(4) })
-  saved
 }
 
 test "an untouched tree gives way to seven that are hollowed, with no notice" {

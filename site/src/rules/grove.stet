@@ -2,9 +2,8 @@
 import ./gesture { Gesture }
 import ./note { Note }
 import ./phrase { Phrase, Recorder, Source, Step }
-import ./pooling { has_caught_up, is_in_order, stands }
 import ./snapshot { Seed, Snapshot }
-import ./tree { Bite, Tree, has_chosen, is_arranged, is_saved_as }
+import ./tree { Bite, Tree, has_chosen, has_taken_in, is_arranged, is_saved_as }
 import ./trunk { no_wood_returned }
 import ./turn { Turn }
 
@@ -12,6 +11,7 @@ part grove/playing
 part grove/count
 part grove/turns
 part grove/saving
+part grove/pooling
 part grove/crowding
 part grove/opening
 part grove/specs
@@ -53,16 +53,20 @@ pub type Grove {
   claim every i in 0..@trees.size { not @felled.has(@trees[i].seed) }
   claim every seed in @felled { seed < @next_seed }
   claim @new_playing is none or not @trees[@front].is_repeating
-  claim every method except [settle, make_way_for, make_room] { hollows_stay(old self, self) }
+  claim every method except [settle, reopen, top_up, finish_opening] {
+    hollows_stay(old self, self)
+  }
   claim every method { (old @met).all(seed => @met.has(seed)) }
-  claim every method except [make_room] { @gave_way.all(seed => (old @gave_way).has(seed)) }
-  claim every method except [fell, settle, take_in, make_way_for] {
+  claim every method except [reopen, top_up, finish_opening] {
+    @gave_way.all(seed => (old @gave_way).has(seed))
+  }
+  claim every method except [fell, settle, take_in, reopen, top_up, finish_opening] {
     identical(@felled, old @felled)
   }
-  claim every method except [toggle_rest, settle, take_in, make_way_for] {
+  claim every method except [toggle_rest, settle, take_in, reopen, top_up, finish_opening] {
     rests_stay(old self, self)
   }
-  claim every method except [choose_note, settle, take_in, make_way_for] {
+  claim every method except [choose_note, settle, take_in, reopen, top_up, finish_opening] {
     stops_stay(old self, self)
   }
   claim every method except [
@@ -74,9 +78,11 @@ pub type Grove {
     arrange,
     settle,
     take_in,
-    make_way_for,
+    reopen,
+    top_up,
+    finish_opening,
   ] { phrases_stay(old self, self) }
-  claim every method except [leave, arrange, settle, take_in, make_way_for] {
+  claim every method except [leave, arrange, settle, take_in, reopen, top_up, finish_opening] {
     kept_phrases_stay(old self, self)
   }
   // Only the player sets a silent grove sounding, and a tab never sounds on another's turn.
@@ -87,7 +93,7 @@ pub type Grove {
   claim every method {
     if @is_sounding() and not (old self).is_sounding() { @turn.is_after(old @turn) }
   }
-  claim every method except [make_way_for] { not (old @turn).is_after(@turn) }
+  claim every method except [reopen] { not (old @turn).is_after(@turn) }
   // The count runs on for as long as the grove sounds.
   claim every method except [count_from] {
     if @is_sounding() and (old self).is_sounding() { @top_ms == old @top_ms }

@@ -214,7 +214,7 @@ test "fresh trees take the room that saved ones leave, the most eaten first, and
   _ = eaten_alone(edit grove)
   var earlier = Grove(0)
   for _ in 0..count { play_and_leave(edit earlier, hoot) }
-  grove.make_way_for(Snapshot { trees: earlier.snapshot().trees[..count] })
+  grove.reopen(Snapshot { trees: earlier.snapshot().trees[..count] })
   expect seeds_of(grove) == seeds_of(earlier)[..count] + staying and not grove.is_sounding()
   expect grove.crowded_out().keys().sorted()
     == [100, 101, 102].filter(seed => not staying.has(seed))

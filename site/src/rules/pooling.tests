@@ -1,6 +1,7 @@
 import ./gesture { Gesture, Mouth }
 import ./grove { Grove }
 import ./note { Note }
+import ./snapshot { Snapshot }
 import ./trunk { Trunk }
 
 type Tab = first | second | third

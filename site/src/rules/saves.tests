@@ -71,3 +71,10 @@ pub fn even_hollow(width: Int) -> Snapshot {
   trunk = Trunk { rings: List.filled(48, Ring { left, right }) }
   Snapshot { trees: [TreeSnapshot { seed: 3, trunk }] }
 }
+
+// A save that has an untouched Ironbark, and hollowed trees with these seeds.
+pub fn with_untouched(seeds: [Int]) -> Snapshot {
+  var saved = hollowed(seeds)
+  saved.trees.insert(0, TreeSnapshot { seed: 4, trunk: Trunk.grow(4) })
+  saved
+}

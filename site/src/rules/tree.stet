@@ -129,9 +129,9 @@ pub fn Tree.kept_phrase(self) -> read Phrase? {
 
 // Whether it has lost no tile, and keeps no phrase.
 pub fn Tree.is_untouched(self) -> Bool {
-  claim if result {
-    every ring in @trunk.rings { ring.left.gone == 1 and ring.right.gone == 1 }
-  }
+  claim result
+    == (@phrase_state() != :kept
+      and every ring in @trunk.rings { ring.left.gone == 1 and ring.right.gone == 1 })
 
   @trunk.tiles_eaten() == 0 and @phrase_state() != :kept
 }
@@ -250,6 +250,7 @@ spec fn has_better_phrase(was: Tree, saved: TreeSnapshot, now: Tree) -> Bool {
 // later press wakes the termites, since what they'd eat can't be put back.
 pub fn Tree.take_in(edit self, saved: TreeSnapshot) {
   claim has_taken_in(old self, saved, self)
+  claim (old self).is_untouched() or not @is_untouched()
 
   @trunk.catch_up(saved.trunk)
   @voice = voice_of(@trunk)

@@ -41,6 +41,9 @@ pub fn Grove.end_phrase(edit self, now_ms: Int) {
   @recorder = Recorder()
 }
 
+// Forgets what has been played on the front trunk, apart from its draft.
+fn Grove.drop_playing(edit self) { (@recorder, @new_playing) = (Recorder(), none) }
+
 // Leaves the front tree repeating the new playing, or else the phrase that it has, and begins
 // another if there's room.
 pub fn Grove.leave(edit self, now_ms: Int, date_ms: Int) {

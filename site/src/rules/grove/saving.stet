@@ -19,11 +19,7 @@ pub fn Grove.snapshot(self) -> Snapshot {
 // tree that wasn't felled. If any other tab has since begun sounding this one pauses, so the grove
 // is heard only once.
 pub fn Grove.take_in(edit self, saved: Snapshot) {
-  claim if saved.turn.is_after(old @turn) {
-    @turn == saved.turn and not @is_sounding()
-  } else {
-    @turn == old @turn
-  }
+  claim follows_turn(old self, saved, self)
 
   // The tab that was resumed last goes on.
   claim if saved.turn != Turn {}
@@ -52,37 +48,32 @@ pub fn Grove.take_in(edit self, saved: Snapshot) {
     }
   }
 
-  felled = pooling.felled_in_either(@felled, saved)
-  var trees = @trees.filter(one => not felled.has(one.seed))
-  pooling.catch_up(edit trees, saved)
-  pooling.add_newcomers(edit trees, saved, felled)
-  @settle(trees, felled, saved)
+  var pool = Pool.of(@trees, @felled, @next_seed, saved)
+  pool.begin_if_empty()
+  @settle(pool, @front_in(pool, @trees[@front].seed, saved))
   @follow_turn(saved)
   @meet(saved)
 }
 
-// Takes on the trees that have been pooled with a save's, and chooses which is in front.
-fn Grove.settle(edit self, take trees: List<Tree>, felled: Set<Int>, saved: Snapshot) {
-  proved require is_in_order(trees) and trees.size <= most_trees
-  proved require every one in trees {
-    not felled.has(one.seed) and (one.seed < @next_seed or saved.tree(one.seed) is not none)
-  }
+// Which of a pool's trees is to be in front, where this one was. The save chooses, unless it's
+// behind or doesn't know of that tree.
+fn Grove.front_in(self, pool: Pool, seed: Int, saved: Snapshot) -> Int {
+  stay = pool.trees.find_where(one => one.seed == seed)
+  if stay is some(index) and (saved.choices < @choices or saved.tree(seed) is none) { return index }
+  saved_front(pool, saved) else stay else 0
+}
 
-  proved require every seed in felled { @felled.has(seed) or saved.has_felled(seed) }
+fn saved_front(pool: Pool, saved: Snapshot) -> Int? {
+  chosen = try saved.trees.get(saved.front)
+  pool.trees.find_where(one => one.seed == chosen.seed)
+}
 
-  var next_seed = max(@next_seed, saved.first_unused_seed())
-
-  // Two tabs can each fell the tree that the other is playing.
-  if trees.is_empty() {
-    trees.push(Tree.grow(next_seed))
-    next_seed += 1
-  }
-
-  played = @trees[@front].seed
+// Makes a pool's trees the grove's own. They don't set a silent grove sounding.
+fn Grove.settle(edit self, take pool: Pool, front: Int) {
   was_sounding = @is_sounding()
-  front = pooling.front_after(trees, played, saved, saved.choices < @choices)
-  if trees[front].seed != played { @recorder = Recorder() }
-  if trees[front].seed != played or trees[front].is_repeating { @new_playing = none }
+  if pool.trees[front].seed != @trees[@front].seed { @drop_playing() }
+  if pool.trees[front].is_repeating { @new_playing = none }
+  Pool { trees, felled, next_seed } = take pool
   (@trees, @front, @next_seed, @felled) = (trees, front, next_seed, felled)
   if @has_repeats() and not was_sounding { @is_paused = true }
 }

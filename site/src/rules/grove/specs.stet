@@ -1,6 +1,34 @@
 // The words in which the grove's claims are stated. None of this runs, and no code may use it.
 part of grove
 
+// Trees stand in the order of their seeds, so that every tab lists them alike.
+spec fn is_in_order(trees: [Tree]) -> Bool {
+  every i in 0..trees.size {
+    every j in 0..i { trees[j].seed < trees[i].seed }
+  }
+}
+
+spec fn stands(trees: [Tree], seed: Int) -> Bool {
+  any one in trees { one.seed == seed }
+}
+
+// The tree is among these, just as it is.
+spec fn holds(trees: [Tree], tree: Tree) -> Bool {
+  any one in trees { identical(one, tree) }
+}
+
+spec fn is_as_in(saved: Snapshot, now: Tree) -> Bool {
+  saved.tree(now.seed) is some(saved_tree) and is_saved_as(now, saved_tree)
+}
+
+spec fn has_caught_up(was: Tree, saved: Snapshot, now: Tree) -> Bool {
+  if saved.tree(was.seed) is some(saved_tree) {
+    has_taken_in(was, saved_tree, now)
+  } else {
+    identical(now, was)
+  }
+}
+
 // Each tree of the earlier grove has either been felled, or still stands with none of its wood
 // back. A tree that had been felled still has been.
 spec fn hollows_stay(earlier: Grove, later: Grove) -> Bool {
@@ -137,8 +165,8 @@ spec fn only_untouched_gave_way(grove: Grove, saved: Snapshot) -> Bool {
   }
 }
 
-// Unless it's felled, only a fresh tree goes. One that has been touched goes only from a full
-// grove, and is listed.
+// A tree that isn't felled goes only if it's untouched or fresh. One that isn't both goes only from
+// a full grove, and one that has been touched is listed.
 spec fn loses_no_tree_unawares(earlier: Grove, saved: Snapshot, later: Grove) -> Bool {
   (every seed: Int {
     later.felled.has(seed) == (earlier.felled.has(seed) or saved.has_felled(seed))
@@ -147,7 +175,47 @@ spec fn loses_no_tree_unawares(earlier: Grove, saved: Snapshot, later: Grove) ->
     and every was in earlier.trees {
       saved.has_felled(was.seed)
         or (any now in later.trees { has_caught_up(was, saved, now) })
-        or (not earlier.met.has(was.seed)
-          and (was.is_untouched() or (later.is_full() and is_crowded_out(later, was.seed))))
+        or (was.is_untouched() and (later.is_full() or not earlier.met.has(was.seed)))
+        or (not earlier.met.has(was.seed) and later.is_full() and is_crowded_out(later, was.seed))
     }
+}
+
+spec fn are_all_touched(trees: [Tree]) -> Bool {
+  every one in trees { not one.is_untouched() }
+}
+
+// No untouched tree is left standing in the way of one that has been touched.
+spec fn leaves_none_in_the_way(earlier: Grove, saved: Snapshot, later: Grove) -> Bool {
+  are_ours_in = every was in earlier.trees {
+    was.is_untouched() or later.felled.has(was.seed) or stands(later.trees, was.seed)
+  }
+
+  are_newcomers_in = every seed: Int {
+    if saved.tree(seed) is some(saved_tree) and not stands(earlier.trees, seed) {
+      saved_tree.is_untouched() or later.felled.has(seed) or stands(later.trees, seed)
+    }
+  }
+
+  are_all_touched(later.trees) or (are_ours_in and are_newcomers_in)
+}
+
+// The save's other trees are added as they were saved, unless they're felled or the grove is full.
+spec fn adds_trees_as_saved(earlier: Grove, saved: Snapshot, later: Grove) -> Bool {
+  (every saved_tree in saved.trees {
+    later.felled.has(saved_tree.seed) or later.is_full() or stands(later.trees, saved_tree.seed)
+  })
+    and every now in later.trees {
+      stands(earlier.trees, now.seed)
+        or saved.tree(now.seed) is none
+        or any saved_tree in saved.trees { is_saved_as(now, saved_tree) }
+    }
+}
+
+// A later turn silences this tab, and any other leaves it its own.
+spec fn follows_turn(earlier: Grove, saved: Snapshot, later: Grove) -> Bool {
+  if saved.turn.is_after(earlier.turn) {
+    later.turn == saved.turn and not later.is_sounding()
+  } else {
+    later.turn == earlier.turn
+  }
 }

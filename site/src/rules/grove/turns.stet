@@ -18,6 +18,11 @@ pub fn Grove.set_paused(edit self, is_paused: Bool, now_ms: Int, date_ms: Int) {
 // Catches up with a save's turn and its count of choices, and pauses if another tab has begun
 // sounding since this one did.
 fn Grove.follow_turn(edit self, saved: Snapshot) {
+  // The tab that was resumed last goes on.
+  claim if saved.turn != Turn {} and not saved.turn.is_after(old @turn) {
+    @is_paused == old @is_paused
+  }
+
   is_later = saved.turn.is_after(@turn)
   if (is_later or @is_overtaken_by_old_tab(saved)) and @has_repeats() { @is_paused = true }
   if is_later { @turn = saved.turn }
