@@ -15,6 +15,7 @@ part grove/pooling
 part grove/crowding
 part grove/opening
 part grove/specs
+part grove/opening_specs
 
 pub const most_trees = 7
 
@@ -57,7 +58,7 @@ pub type Grove {
     hollows_stay(old self, self)
   }
   claim every method { (old @met).all(seed => @met.has(seed)) }
-  claim every method except [reopen, top_up, finish_opening] {
+  claim every method except [reopen, top_up, finish_opening, meet_on_opening] {
     @gave_way.all(seed => (old @gave_way).has(seed))
   }
   claim every method except [fell, settle, take_in, reopen, top_up, finish_opening] {

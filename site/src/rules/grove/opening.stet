@@ -46,38 +46,14 @@ pub fn Grove.reopen(edit self, saved: Snapshot) {
   }
 
   known = @trees.filter(one => not @is_fresh(one, saved))
-  var pool = Pool.of(known, @felled, @next_seed, saved)
   fresh = @trees.filter(one => @is_fresh(one, saved) and not one.is_untouched())
+  var pool = Pool.of(known, @felled, @next_seed, saved)
+  spec pooled = pool
   left_out = add_while_room(edit pool, fresh)
-  prove every was in @trees {
-    if @is_fresh(was, saved) { was.is_untouched() or holds(fresh, was) } else { holds(known, was) }
-  }
-
-  prove every was in known {
-    pool.felled.has(was.seed) or any now in pool.trees {
-      has_caught_up(was, saved, now) and (was.is_untouched() or not now.is_untouched())
-    }
-  }
-
-  prove every now in pool.trees { stands(@trees, now.seed) or is_as_in(saved, now) }
+  spec filled = pool
   @finish_opening(pool, left_out, saved)
-  prove every one in left_out {
-    every now in @trees { now.seed != one.seed or identical(now, one) }
-  }
-
-  prove every one in fresh {
-    @felled.has(one.seed)
-      or holds(@trees, one)
-      or (@is_full() and are_all_touched(@trees) and is_crowded_out(self, one.seed))
-  }
-
-  prove every was in known {
-    @felled.has(was.seed)
-      or (any now in @trees { has_caught_up(was, saved, now) })
-      or (was.is_untouched() and @is_full())
-  }
-
   if saved.trees.any(one => one.is_repeating) { @is_paused = true }
+  proof reopening_loses_no_tree(old self, saved, known, fresh, pooled, filled, left_out, self)
 }
 
 // Adds the spare copy to a grove that was opened from a whole save. No tree counts as fresh here,
@@ -105,16 +81,7 @@ fn add_while_room(edit pool: Pool, fresh: [Tree]) -> List<Tree> {
     one.seed < pool.next_seed and not stands(pool.trees, one.seed)
   }
 
-  claim identical(pool.felled, old pool.felled) and pool.next_seed >= old pool.next_seed
-  claim pool.trees.size >= old pool.trees.size
-  claim every was in old pool.trees { holds(pool.trees, was) }
-  claim every now in pool.trees { holds(old pool.trees, now) or holds(fresh, now) }
-  claim every one in fresh {
-    pool.felled.has(one.seed) or holds(pool.trees, one) or holds(result, one)
-  }
-
-  claim every one in result { holds(fresh, one) and pool.lacks(one.seed) }
-  claim pool.is_full() or result.is_empty()
+  claim has_added_fresh(old pool, fresh, pool, result)
 
   ranked = most_eaten_first(fresh)
   for at, one in ranked {
@@ -133,39 +100,13 @@ fn most_eaten_first(trees: [Tree]) -> List<Tree> {
 // Makes room for the touched trees that the pool lacks, and then makes it the grove's own.
 // `left_out` has those of them that are fresh.
 fn Grove.finish_opening(edit self, take pool: Pool, left_out: [Tree], saved: Snapshot) {
-  proved require every one in left_out {
-    one.seed < pool.next_seed and pool.lacks(one.seed) and not one.is_untouched()
-  }
-
-  proved require every saved_tree in saved.trees { saved_tree.seed < pool.next_seed }
-  proved require pool.is_full()
-    or (left_out.is_empty() and every saved_tree in saved.trees { not pool.lacks(saved_tree.seed) })
-  claim identical(@felled, (old pool).felled) and follows_turn(old self, saved, self)
-  claim @trees.size == max((old pool).trees.size, 1)
-  claim every was in (old pool).trees { holds(@trees, was) or (was.is_untouched() and @is_full()) }
-  claim every now in @trees {
-    holds((old pool).trees, now)
-      or holds(left_out, now)
-      or ((old pool).trees.is_empty() and saved.tree(now.seed) is none)
-      or any saved_tree in saved.trees { is_saved_as(now, saved_tree) }
-  }
-
-  claim every one in left_out { @met.has(one.seed) }
-  claim every saved_tree in saved.trees { @met.has(saved_tree.seed) }
+  proved require is_ready_for_room(pool, left_out, saved)
+  claim has_made_room(old pool, left_out, saved, self) and follows_turn(old self, saved, self)
   claim only_untouched_gave_way(self, saved)
   claim every seed in @gave_way {
     (old @gave_way).has(seed)
-      or (any was in (old pool).trees { was.seed == seed and was.is_untouched() })
-      or any saved_tree in saved.trees {
-        saved_tree.seed == seed and saved_tree.is_untouched() and not (old @met).has(seed)
-      }
-  }
-
-  claim are_all_touched(@trees) or every one in left_out { stands(@trees, one.seed) }
-  claim are_all_touched(@trees) or every saved_tree in saved.trees {
-    saved_tree.is_untouched()
-      or not (old pool).lacks(saved_tree.seed)
-      or stands(@trees, saved_tree.seed)
+      or is_untouched_in((old pool).trees, seed)
+      or is_untouched_newcomer(old self, saved, seed)
   }
 
   pool.begin_if_empty()
@@ -175,17 +116,6 @@ fn Grove.finish_opening(edit self, take pool: Pool, left_out: [Tree], saved: Sna
   waiting = waiting_for_room(pool, saved, left_out)
   prove waiting.is_empty() or (pool.lacks(waiting[0].seed) and pool.is_full())
   gone = make_room(edit pool, waiting, chosen)
-  prove every seed in gone {
-    any was in (old pool).trees { was.seed == seed and was.is_untouched() }
-  }
-
-  outranked = outranked_newcomers(pool, saved, @met)
-  @gave_way.extend(gone)
-  @gave_way.extend(outranked)
-  spec gave_way = @gave_way
-  prove every seed in gave_way {
-    (old @gave_way).has(seed) or gone.has(seed) or outranked.has(seed)
-  }
 
   // A fresh tree that's being played goes on, even if it had to wait for room.
   goes_on = left_out.any(one => one.seed == played) and not pool.lacks(played)
@@ -195,9 +125,7 @@ fn Grove.finish_opening(edit self, take pool: Pool, left_out: [Tree], saved: Sna
   // A repeating tree that had to wait doesn't keep the grove sounding by itself.
   if @has_repeats() and not had_repeats { @is_paused = true }
   @follow_turn(saved)
-  @meet(saved)
-  @met.extend(left_out.map(one => one.seed))
-  prove every seed in @gave_way { gave_way.has(seed) }
+  @meet_on_opening(saved, gone, left_out)
 }
 
 // The save's touched trees that the pool lacks, and then the fresh ones, the most eaten first.
@@ -227,10 +155,7 @@ fn make_room(edit pool: Pool, waiting: [Tree], front_seed: Int) -> List<Int> {
 
   claim identical(pool.felled, old pool.felled) and pool.trees.size == old pool.trees.size
   claim if waiting.is_empty() { identical(pool, old pool) and result.is_empty() }
-  claim every seed in result {
-    any was in old pool.trees { was.seed == seed and was.is_untouched() }
-  }
-
+  claim every seed in result { is_untouched_in(old pool.trees, seed) }
   claim every was in old pool.trees { was.is_untouched() or holds(pool.trees, was) }
   claim every now in pool.trees { holds(old pool.trees, now) or holds(waiting, now) }
   claim every was in old pool.trees {
@@ -253,15 +178,4 @@ fn make_room(edit pool: Pool, waiting: [Tree], front_seed: Int) -> List<Int> {
   }
 
   gone
-}
-
-// The seeds of the save's untouched newcomers, if they could only stand in place of a touched tree.
-fn outranked_newcomers(pool: Pool, saved: Snapshot, met: Set<Int>) -> List<Int> {
-  claim every seed in result {
-    not met.has(seed)
-      and any saved_tree in saved.trees { saved_tree.seed == seed and saved_tree.is_untouched() }
-  }
-
-  if pool.trees.any(one => one.is_untouched()) { return [] }
-  saved.trees.filter(one => one.is_untouched() and not met.has(one.seed)).map(one => Int(one.seed))
 }

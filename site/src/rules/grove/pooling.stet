@@ -19,24 +19,7 @@ fn Pool.of(ours: [Tree], felled_here: Set<Int>, next_seed: Int, saved: Snapshot)
   proved require is_in_order(ours) and ours.size <= most_trees
   proved require every one in ours { one.seed < next_seed }
   proved require every seed in felled_here { seed < next_seed }
-  claim result.next_seed >= next_seed
-  claim every saved_tree in saved.trees { saved_tree.seed < result.next_seed }
-  claim every seed: Int {
-    result.felled.has(seed) == (felled_here.has(seed) or saved.has_felled(seed))
-  }
-
-  claim every was in ours {
-    result.felled.has(was.seed) or any now in result.trees {
-      has_caught_up(was, saved, now) and (was.is_untouched() or not now.is_untouched())
-    }
-  }
-
-  claim every now in result.trees { stands(ours, now.seed) or is_as_in(saved, now) }
-  claim every saved_tree in saved.trees {
-    result.felled.has(saved_tree.seed)
-      or stands(result.trees, saved_tree.seed)
-      or (ours.size + saved.trees.size > most_trees and result.trees.size == most_trees)
-  }
+  claim is_pool_of(ours, felled_here, saved, result) and result.next_seed >= next_seed
 
   var felled = felled_here
   for seed in saved.felled { felled.add(seed) }

@@ -29,6 +29,25 @@ spec fn has_caught_up(was: Tree, saved: Snapshot, now: Tree) -> Bool {
   }
 }
 
+// Each of our trees has caught up, unless it's felled. The save's others are as they were saved,
+// and none is missing unless it's felled or there were too many.
+spec fn is_pool_of(ours: [Tree], felled_here: Set<Int>, saved: Snapshot, pool: Pool) -> Bool {
+  is_crowded = ours.size + saved.trees.size > most_trees and pool.is_full()
+  (every seed: Int {
+    pool.felled.has(seed) == (felled_here.has(seed) or saved.has_felled(seed))
+  })
+    and (every was in ours {
+      pool.felled.has(was.seed) or any now in pool.trees {
+        has_caught_up(was, saved, now) and (was.is_untouched() or not now.is_untouched())
+      }
+    })
+    and (every now in pool.trees { stands(ours, now.seed) or is_as_in(saved, now) })
+    and every saved_tree in saved.trees {
+      saved_tree.seed < pool.next_seed
+        and (pool.felled.has(saved_tree.seed) or stands(pool.trees, saved_tree.seed) or is_crowded)
+    }
+}
+
 // Each tree of the earlier grove has either been felled, or still stands with none of its wood
 // back. A tree that had been felled still has been.
 spec fn hollows_stay(earlier: Grove, later: Grove) -> Bool {
@@ -163,52 +182,6 @@ spec fn only_untouched_gave_way(grove: Grove, saved: Snapshot) -> Bool {
   every saved_tree in saved.trees {
     saved_tree.is_untouched() or not grove.gave_way.has(saved_tree.seed)
   }
-}
-
-// A tree that isn't felled goes only if it's untouched or fresh. One that isn't both goes only from
-// a full grove, and one that has been touched is listed.
-spec fn loses_no_tree_unawares(earlier: Grove, saved: Snapshot, later: Grove) -> Bool {
-  (every seed: Int {
-    later.felled.has(seed) == (earlier.felled.has(seed) or saved.has_felled(seed))
-  })
-    and (every saved_tree in saved.trees { is_accounted_for(later, saved_tree.seed) })
-    and every was in earlier.trees {
-      saved.has_felled(was.seed)
-        or (any now in later.trees { has_caught_up(was, saved, now) })
-        or (was.is_untouched() and (later.is_full() or not earlier.met.has(was.seed)))
-        or (not earlier.met.has(was.seed) and later.is_full() and is_crowded_out(later, was.seed))
-    }
-}
-
-spec fn are_all_touched(trees: [Tree]) -> Bool {
-  every one in trees { not one.is_untouched() }
-}
-
-// No untouched tree is left standing in the way of one that has been touched.
-spec fn leaves_none_in_the_way(earlier: Grove, saved: Snapshot, later: Grove) -> Bool {
-  are_ours_in = every was in earlier.trees {
-    was.is_untouched() or later.felled.has(was.seed) or stands(later.trees, was.seed)
-  }
-
-  are_newcomers_in = every seed: Int {
-    if saved.tree(seed) is some(saved_tree) and not stands(earlier.trees, seed) {
-      saved_tree.is_untouched() or later.felled.has(seed) or stands(later.trees, seed)
-    }
-  }
-
-  are_all_touched(later.trees) or (are_ours_in and are_newcomers_in)
-}
-
-// The save's other trees are added as they were saved, unless they're felled or the grove is full.
-spec fn adds_trees_as_saved(earlier: Grove, saved: Snapshot, later: Grove) -> Bool {
-  (every saved_tree in saved.trees {
-    later.felled.has(saved_tree.seed) or later.is_full() or stands(later.trees, saved_tree.seed)
-  })
-    and every now in later.trees {
-      stands(earlier.trees, now.seed)
-        or saved.tree(now.seed) is none
-        or any saved_tree in saved.trees { is_saved_as(now, saved_tree) }
-    }
 }
 
 // A later turn silences this tab, and any other leaves it its own.
