@@ -1,11 +1,9 @@
 // Saves the grove in the browser, and keeps it the same in every tab.
 import json
 import storage
-import widgets/toasts
-import ./rules/grove { most_trees }
-import ./rules/rescue { Rescue }
+import ./opening { Stored }
+import ./rules/rescue
 import ./rules/snapshot { Snapshot }
-import ./rules/tree { name_of }
 import ./session
 import ./spare
 
@@ -13,15 +11,8 @@ const key = "grove"
 
 live saved = storage.slot(key, Snapshot {}, from_text: rescue.decode, on.outside_change: take_in())
 
-// What this tab last read or wrote, and the grove in that text unless it's damaged.
-var stored_text: Text? = none
-var stored: Snapshot? = none
-
-var has_loaded = false
-
-// The trees for which there was no room, and those of them that the player has been told of.
-live crowded_out = session.grove.crowded_out().difference(session.grove.gave_way)
-var reported = Set<Int>()
+// What this tab last read or wrote.
+var stored: Stored? = none
 
 // A change to any of these is saved at once, before another tab can save over it.
 live switches = (
@@ -37,58 +28,26 @@ live switches = (
 // and hears nothing from other tabs once a save has failed.
 fn read_storage() -> Bool {
   text = Storage.get(:local, key)
-  if text == @stored_text { return false }
-  @stored = rescue.read_whole(text else "")
-  @stored_text = text
+  if text == @stored?.text { return false }
+  @stored = text.map(Stored.of)
   true
 }
 
-// If the slot can't read the text either, it keeps a copy under "grove.unread" at the next save.
-fn open_alone(found: Text?) {
-  @has_loaded = true
-  text = found else return
-  if rescue.read_whole(text) is some(whole) { return session.reopen(whole) }
-  left = Rescue.of(text)
-  session.reopen(left.saved)
-  warn(left.notice())
-}
-
-fn add_spare_copy(text: Str, save_text: Str) {
-  whole = rescue.read_whole(text)
-  spare_copy = whole else Rescue.of(text).saved
-  var news = List<Text>()
-  if rescue.read_whole(save_text) is not none {
-    session.top_up(spare_copy)
-  } else if not spare_copy.trees.is_empty() {
-    @has_loaded = true
-    session.reopen(spare_copy)
-    session.reopen(Rescue.of(save_text).saved)
-    news.push("Your saved grove was damaged, so it was opened from a spare copy.")
-  } else if not @has_loaded {
-    open_alone(save_text)
-  }
-
-  if whole is none { news.push("The spare copy of your grove was damaged.") }
-  seeds = Set.of(rescue.seeds_in(save_text) + rescue.seeds_in(text))
-  lost = seeds.filter(seed => not session.grove.knows_of(seed)).map(name_of)
-  if not lost.is_empty() { news.push("Lost: {lost.join(" and ")}.") }
-  if not news.is_empty() { warn(news.join(" ")) }
-}
-
-fn warn(notice: Str) { toasts.show(notice, kind: :warning, duration: 0s) }
-
 fn take_in() {
-  if @has_loaded and read_storage() and @stored is some(whole) { session.take_in(whole) }
+  if opening.has_opened and read_storage() and @stored?.whole is some(whole) {
+    session.take_in(whole)
+  }
 }
 
 fn save() {
-  if not @has_loaded { return }
+  if not opening.has_opened { return }
   @saved.read_again()
   take_in()
 
   // Two tabs that differ only in which is sounding have nothing to tell each other.
   latest = session.grove.snapshot()
-  if @stored is some(last) and Snapshot { ..latest, was_sounding: last.was_sounding } == last {
+  if @stored?.whole is some(last)
+      and Snapshot { ..latest, was_sounding: last.was_sounding } == last {
     return
   }
 
@@ -98,50 +57,18 @@ fn save() {
   if @saved.has_failed { return }
 
   // The slot skips a value that it has saved before, even if that has since been damaged.
-  if @stored is none and not Storage.set(:local, key, text) { return }
-  (@stored_text, @stored) = (text, latest)
+  if @stored?.whole is none and not Storage.set(:local, key, text) { return }
+  @stored = Stored { text, whole: latest }
 }
 
 pub view Keeper() {
-  // A whole save opens without waiting for the spare copy, which can only add to it.
   task load {
     _ = read_storage()
-    if @stored is some(whole) {
-      session.reopen(whole)
-      @has_loaded = true
-    }
-
-    save_text = copy @stored_text
-    spare_text = await spare.read_copy()
-    if spare_text is some(text) and spare_text != save_text {
-      if save_text is some(first) { add_spare_copy(text, first) } else { open_alone(text) }
-    } else if not @has_loaded {
-      open_alone(save_text)
-    }
-
-    // It has missed any save that was made while it was being read.
-    spare.write_copy(json.encode(session.grove.snapshot()))
-  }
-
-  // Saving mustn't wait for ever on a browser that never answers.
-  task stop_waiting {
-    run while not @has_loaded
-
-    await sleep(5s)
-    open_alone(@stored_text)
-  }
-
-  task report_crowding {
-    restart on @crowded_out
-
-    names = @crowded_out.difference(@reported).map(name_of)
-    if names.is_empty() { return }
-    @reported.add_all(@crowded_out)
-    warn("There was no room for {names.join(" or ")}. A grove holds {most_trees} trees.")
+    await opening.open(copy @stored)
   }
 
   task save_often {
-    run while @has_loaded
+    run while opening.has_opened
     restart on @switches
 
     loop {

@@ -148,18 +148,3 @@ fn items_of(node: Node) -> List<Node> {
   for item in node.as_list() else return items { items.push(item) }
   items
 }
-
-// What the player is told.
-pub fn Rescue.notice(self) -> Text {
-  if @saved.trees.is_empty() {
-    return "Your saved grove was damaged, and no tree could be rescued."
-  }
-
-  standing = min(@saved.trees.size, most_trees)
-  lost_trees = @lost_trees + @saved.trees.size - standing
-  var lost = List<Text>()
-  if lost_trees > 0 { lost.push(lost_trees.with_noun("tree", "trees")) }
-  if @lost_phrases > 0 { lost.push(@lost_phrases.with_noun("phrase", "phrases")) }
-  rescued = "Your saved grove was damaged. Rescued: {standing.with_noun("tree", "trees")}."
-  if lost.is_empty() { rescued } else { "{rescued} Lost: {lost.join(" and ")}." }
-}

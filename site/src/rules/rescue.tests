@@ -136,11 +136,10 @@ test "a stopping note outlasts damage to its date, and a cut that its trunk outl
   }
 }
 
-test "an eighth tree is reported as lost" {
+test "a save with an eighth tree is damaged, and that one is crowded out" {
   trees = List.filled_by(8, seed => TreeSnapshot { seed, trunk: Trunk.grow(seed) })
   text = json.encode(Snapshot { trees })
   expect read_whole(text) is none
-  expect Rescue.of(text).notice().ends_with("Rescued: 7 trees. Lost: 1 tree.")
   expect Grove.open(Rescue.of(text).saved, 5).crowded_out().keys() == [7]
 }
 
@@ -176,11 +175,4 @@ test "whatever takes the place of one value, the grove opens, plays and saves" (
   grove.leave(0, date_ms: 0)
   grove.toggle_rest(grove.trees[0].seed)
   expect read_whole(json.encode(grove.snapshot())) == grove.snapshot()
-}
-
-test "the notice counts what was rescued and what was lost" {
-  saved = three_trees()
-  expect Rescue { saved }.notice() == "Your saved grove was damaged. Rescued: 3 trees."
-  expect Rescue { saved, lost_trees: 1, lost_phrases: 2 }.notice()
-    .ends_with("Lost: 1 tree and 2 phrases.")
 }
