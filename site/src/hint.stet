@@ -7,7 +7,7 @@ import ./speaker
 live advice = if arrival() is some(news) { "{news} {next_step()}" } else { next_step() }
 
 fn next_step() -> Text {
-  trouble = sound_trouble()
+  trouble = sound_trouble(speaker.state)
   if not session.grove.has_two_phrases() { return trouble else grove_advice() else trunk_advice() }
   choices = "Leave it repeating to keep the new phrase, or press its repeat switch for the old one."
   if trouble is some(first) { "{first} {choices}" } else { choices }
@@ -23,12 +23,10 @@ fn arrival() -> Text? {
   }
 }
 
-fn sound_trouble() -> Text? {
-  if speaker.is_unavailable {
-    return "This browser can't make the sound here. It needs Web Audio and https."
-  }
-
-  if speaker.is_held_back { "Tap once to let the sound in." } else { none }
+table sound_trouble(state: speaker.State) -> Text? {
+  :unavailable            => "This browser can't make the sound here. It needs Web Audio and https."
+  :held_back              => "Tap once to let the sound in."
+  :unhindered or :awaited => none
 }
 
 fn grove_advice() -> Text? {

@@ -31,7 +31,7 @@ fn set_scene(canvas: HTMLCanvasElement) -> Scene {
 
 pub fn animate(canvas: HTMLCanvasElement) {
   // No wood is eaten while the page is waiting to be allowed its sound.
-  claim before Grove.sound(_, _, _) { last speaker.check_waiting() returned false }
+  claim before Grove.sound(_, _, _) { last speaker.is_waiting() returned false }
 
   pen = canvas.get_context("2d") else return
   canvas.on_contextrestored(_ => @is_wiped = true)
@@ -43,7 +43,9 @@ pub fn animate(canvas: HTMLCanvasElement) {
     // A hidden tab gets no frames, and nothing is eaten that nobody could have watched.
     seconds = min(now - last_frame, 250.0) / 1000.0
     last_frame = now
-    bites = session.advance(seconds, speaker.check_waiting())
+    is_waiting = speaker.is_waiting()
+    speaker.record_frame(is_waiting)
+    bites = session.advance(seconds, is_waiting)
     if @is_wiped or measure(canvas) != picture.stage { picture = set_scene(canvas) }
     picture.advance(session.grove, session.breaths(), bites, seconds)
     picture.draw(pen, session.grove)
