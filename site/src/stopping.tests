@@ -4,8 +4,8 @@ import test_tabs { BrowserTab, css, wait }
 import ./playing { chosen_note, hold_for, open_page, open_saved, saved_grove, text_of, tiles_eaten }
 import ./rules/air
 import ./rules/gesture { Gesture }
+import ./rules/helpers { stopped_on_e2 }
 import ./rules/saves { even_hollow }
-import ./rules/stopping { stopped_on_e2 }
 
 with test_tabs
 

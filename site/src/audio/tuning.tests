@@ -1,7 +1,7 @@
 // Listens to the pitch of pulses and flutters, with the valley's echo.
 import ../rules/gesture { Gesture, Mouth }
+import ../rules/helpers { stopped_on_e2 }
 import ../rules/phrase { Cue, Phrase, Source }
-import ../rules/stopping { stopped_on_e2 }
 import ../rules/voice { Voice }
 import ./choir { Choir, News, Part }
 import ./listening { cavern, loudness, median_cents, rate, young }

@@ -1,9 +1,9 @@
 import ./gesture { Gesture }
 import ./grove { Grove }
+import ./helpers { drone, heard, high_hoot, hoot, places, play, reloaded }
 import ./phrase { Step }
 import ./saves { three_trees }
 import ./snapshot { Snapshot }
-import ./timing { drone, heard, high_hoot, hoot, places, play, reloaded }
 
 fn press(edit here: Grove, seed: Int, step: Step, times: Int = 1, date_ms: Int = 0) {
   for _ in 0..times { here.arrange(seed, step, date_ms) }

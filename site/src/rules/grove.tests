@@ -1,10 +1,7 @@
-const drone = Gesture { is_droning: true }
-const hoot = Gesture { hoot: :low }
-const silence = Gesture {}
+import ./helpers { drone, hoot, play, silence }
 
 fn play_and_leave(edit grove: Grove, played: Gesture) {
-  grove.hear(0, played)
-  grove.hear(900, silence)
+  play(edit grove, played, 0, 900)
   grove.leave(0, date_ms: 0)
 }
 

@@ -1,9 +1,8 @@
 // What becomes of the front tree and the sound, when a tree has to wait for room as the page opens.
-import ./gesture { Gesture }
 import ./grove { Grove }
+import ./helpers { drone, hoot, play }
 import ./saves { hollowed, three_trees, with_untouched }
 import ./snapshot { Snapshot }
-import ./timing { drone, hoot, play }
 
 const six_seeds = [5, 6, 7, 8, 9, 10]
 
@@ -35,7 +34,7 @@ test "if the spare copy chooses a tree that then gives way, the highest comes to
   var saved = Snapshot { ..with_untouched(six_seeds), front: each(1, 3) }
   saved.trees[1].phrase = three_trees().trees[0].phrase
   var here = Grove.open(saved, 100)
-  here.hear(0, Gesture { is_droning: true })
+  here.hear(0, drone)
   saved.trees.append(hollowed([11]).trees)
   here.top_up(Snapshot { ..saved, front: 0 })
   expect front_seed(here) == 5 and not here.has_two_phrases()

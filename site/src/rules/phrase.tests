@@ -1,8 +1,5 @@
 import ./gesture { Mouth }
-
-const silence = Gesture {}
-const drone = Gesture { is_droning: true }
-const hoot = Gesture { hoot: :low }
+import ./helpers { drone, hoot, silence }
 
 fn phrase_of(playing: [(Int, Gesture)], now_ms: Int) -> Phrase {
   var recorder = Recorder()

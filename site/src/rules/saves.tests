@@ -1,4 +1,4 @@
-// A save for tests to damage.
+// The saves that tests open: whole, damaged, from earlier versions, and with hollows made to order.
 import json
 import ./gesture { Gesture }
 import ./phrase { Cue, Phrase }

@@ -1,14 +1,14 @@
 // Where the termites stop, once a tree has been given a note.
 import ./air
-import ./gesture { Gesture, Hoot, Mouth, Pulse }
+import ./gesture { Gesture, Hoot, Pulse }
 import ./grove { Grove }
+import ./helpers { blow, drone_on, places, play, reloaded, stopped_on_e2 }
 import ./note { Note }
-import ./timing { places, play, reloaded }
 import ./tree { Bite, Progress, Tree }
 import ./trunk { Spot, Trunk }
 
 // From a published table of pitches, and not from the code.
-pub table pitch_of(note: Note) -> F64 {
+table pitch_of(note: Note) -> F64 {
   :f_sharp2 => 92.4986
   :f2       => 87.3071
   :e2       => 82.4069
@@ -17,14 +17,6 @@ pub table pitch_of(note: Note) -> F64 {
   :c_sharp2 => 69.2957
   :c2       => 65.4064
   :b1       => 61.7354
-}
-
-pub fn drone_on(overtone: Int) -> Gesture {
-  Gesture { mouth: Mouth { tongue: overtone * 100, jaw: 30 }, is_droning: true }
-}
-
-fn blow(edit tree: Tree, breath: Gesture, seconds: Int) {
-  for _ in 0..seconds * 5 { _ = tree.sound(breath, 0.2) }
 }
 
 fn drone_of(widths: [Int]) -> F64 { air.mode(widths, 0).hz }
@@ -138,14 +130,6 @@ test "a tree stops at the back too, and its phrase goes on" {
   expect here.trees.map(one => one.stop.note) == [some(Note.f_sharp2), none]
   expect 91.7 <= here.trees[0].voice.drone_hz() <= 92.5
   expect here.breaths(3000 + 3360 * 50, Gesture {})[0] == drone_on(3) and places(here) == [(0, 7)]
-}
-
-// A grove of one tree, which has been droned until it stopped on E2.
-pub fn stopped_on_e2() -> Grove {
-  var here = Grove(100)
-  here.choose_note(100, :e2, 1000)
-  for _ in 0..150 { _ = here.sound([drone_on(0)], 0.2) }
-  here
 }
 
 test "a stopped tree stays on its note through a reload, in another tab, and after any older save" {

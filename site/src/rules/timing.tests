@@ -1,37 +1,6 @@
 // Where phrases fall in the grove's count. Every time here is on the page's clock.
-import json
-import ./gesture { Gesture }
 import ./grove { Grove }
-import ./rescue
-
-pub const drone = Gesture { is_droning: true }
-pub const hoot = Gesture { hoot: :low }
-pub const high_hoot = Gesture { hoot: :high }
-
-pub fn play(edit here: Grove, played: Gesture, from_ms: Int, for_ms: Int) {
-  here.hear(from_ms, played)
-  here.hear(from_ms + for_ms, Gesture {})
-}
-
-pub fn reloaded(here: Grove) -> Grove {
-  Grove.open(rescue.read_whole(json.encode(here.snapshot())) else panic("the save is damaged"), 5)
-}
-
-// The times, counted from `from_ms`, at which a tree begins and ends a gesture.
-pub fn heard(here: Grove, row: Int, played: Gesture, from_ms: Int, for_ms: Int) -> List<Int> {
-  var changes = List<Int>()
-  for ms in 0..for_ms by 10 {
-    is_heard = here.breaths(from_ms + ms, Gesture {})[row] == played
-    if is_heard != (changes.size % 2 == 1) { changes.push(ms) }
-  }
-
-  changes
-}
-
-// Each phrase's start, and its length in beats.
-pub fn places(here: Grove) -> List<(Int, Int)> {
-  here.trees.filter_map(one => one.phrase.map(kept => (kept.start_ms, kept.length_ms / 480)))
-}
+import ./helpers { drone, heard, hoot, places, play, reloaded }
 
 // A grove whose first tree has been going round since 20 seconds.
 fn led_by(beats: Int) -> Grove {

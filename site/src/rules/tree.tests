@@ -1,12 +1,4 @@
-import ./gesture { Mouth }
-
-fn drone_on(overtone: Int) -> Gesture {
-  Gesture { mouth: Mouth { tongue: overtone * 100, jaw: 30 }, is_droning: true }
-}
-
-fn play(edit tree: Tree, breath: Gesture, seconds: Int) {
-  for _ in 0..seconds * 5 { _ = tree.sound(breath, 0.2) }
-}
+import ./helpers { blow, drone_on }
 
 // A chamber is at least three times as wide as the young hollow, and has a neck before the next.
 fn chambers(tree: Tree) -> Int {
@@ -22,26 +14,26 @@ fn chambers(tree: Tree) -> Int {
 test "leaning on an overtone carves that many chambers above the one at the foot" {
   overtone = each(0..8)
   var tree = Tree.grow(overtone)
-  play(edit tree, drone_on(overtone), 90)
+  blow(edit tree, drone_on(overtone), 90)
   expect chambers(tree) == overtone + 1
 }
 
 test "a low hoot carves the first overtone's chambers, wherever the tongue is" {
   var tree = Tree.grow(1)
-  play(edit tree, Gesture { ..drone_on(6), hoot: :low }, 90)
+  blow(edit tree, Gesture { ..drone_on(6), hoot: :low }, 90)
   expect chambers(tree) == 2
 }
 
 test "the termites gather where the air rings hardest" {
   var tree = Tree.grow(each(1, 2, 3))
   expect tree.colony.termites.count(termite => termite.height > 24.0) >= 8
-  play(edit tree, drone_on(0), 20)
+  blow(edit tree, drone_on(0), 20)
   expect tree.colony.termites.all(termite => termite.height < 24.0)
 }
 
 test "the termites share themselves out among the places that ring" {
   var tree = Tree.grow(each(1, 2, 3))
-  play(edit tree, drone_on(3), 30)
+  blow(edit tree, drone_on(3), 30)
   for peak in [0, 13, 27, 41] {
     expect tree.colony.termites.any(termite => (termite.goal - peak).abs() <= 4)
   }
@@ -49,10 +41,10 @@ test "the termites share themselves out among the places that ring" {
 
 test "the first tile falls within seconds, and minutes open the voice into something huge" {
   var tree = Tree.grow(each(1, 2, 3))
-  play(edit tree, drone_on(3), 3)
+  blow(edit tree, drone_on(3), 3)
   expect 1 <= tree.trunk.tiles_eaten() and tree.voice.character() == "Thin and stuffy"
-  play(edit tree, drone_on(3), 90)
-  play(edit tree, drone_on(1), 90)
+  blow(edit tree, drone_on(3), 90)
+  blow(edit tree, drone_on(1), 90)
   expect tree.voice.character() == "Thunderous" and tree.voice.drone_hz() < 65.0
 }
 
@@ -70,19 +62,19 @@ test "each tile that's reported is the one that went" {
 
 test "rested termites keep the voice, and carry on when they're woken" {
   var tree = Tree.grow(1)
-  play(edit tree, drone_on(2), 10)
+  blow(edit tree, drone_on(2), 10)
   loved = copy tree.voice
   tree.is_resting = true
-  play(edit tree, drone_on(5), 60)
+  blow(edit tree, drone_on(5), 60)
   expect tree.voice == loved
   tree.is_resting = false
-  play(edit tree, drone_on(5), 10)
+  blow(edit tree, drone_on(5), 10)
   expect tree.voice != loved
 }
 
 test "one habit runs out of food with the necks still standing, and another finds more" {
   var tree = Tree.grow(1)
-  play(edit tree, drone_on(3), 400)
+  blow(edit tree, drone_on(3), 400)
   expect not colony.has_food(tree.trunk, drone_on(3).ringing(tree.voice)) and chambers(tree) == 4
   expect colony.has_food(tree.trunk, drone_on(0).ringing(tree.voice))
 }
@@ -91,7 +83,7 @@ test "playing every overtone in turn eats a trunk out, apart from a lip at its c
   var tree = Tree.grow(1)
   for step in 0..24 {
     if step == 2 { expect not tree.is_eaten_out() }
-    play(edit tree, drone_on(step % 8), 60)
+    blow(edit tree, drone_on(step % 8), 60)
   }
 
   expect tree.is_eaten_out() and 85 <= tree.trunk.percent_eaten() < 100
