@@ -1,34 +1,13 @@
 // Reads whole trunks back off the canvas, and compares them with the save and the figures.
 import json
-import test_tabs { BrowserTab, TestColor, css, wait }
-import ./picture/layout { Place, Stage }
+import test_tabs { BrowserTab, css, wait }
 import ./playing { hold_for, in_tree, open_page, open_saved, saved_grove, text_of, tiles_eaten }
 import ./rules/snapshot { Snapshot, TreeSnapshot }
 import ./rules/trunk { Ring, Spot, Trunk }
 import ./rules/voice { Voice }
+import ./tiles { Drawing }
 
 with test_tabs
-
-// B is bark, w is wood and a dot is the hollow. A resting termite is none of those, but one that's
-// awake has the colors of wood, so a tree has to be rested before it's read.
-fn material(color: TestColor) -> Text? {
-  if color.r < 20 { return "." }
-  if color.g > color.r + 20 and color.g > color.b and color.g > 120 { return "B" }
-  if color.r > 150 and color.r > color.b + 5 { return "w" }
-  none
-}
-
-// A termite may cover the middle of a tile, so this looks around it too.
-fn read_tile(tab: BrowserTab, x: F64, y: F64, size: F64) -> Text {
-  for down in [0.0, 0.3, -0.3] {
-    for across in [0.0, 0.3, -0.3] {
-      color = tab.color_at(css("canvas"), x + across * size, y + down * size)
-      if material(color) is some(letter) { return letter }
-    }
-  }
-
-  "?"
-}
 
 fn as_letters(ring: Ring) -> Text {
   (left, right) = (ring.left.reach - ring.left.gone - 2, ring.right.reach - ring.right.gone - 2)
@@ -38,17 +17,10 @@ fn as_letters(ring: Ring) -> Text {
 // Expects the canvas to show every tile of a saved tree, and returns the widths that it shows.
 fn expect_drawn(tab: BrowserTab, index: Int) -> List<Int> {
   saved = saved_grove(tab)
-  box = tab.bounding_box(css("canvas"))
-  place = Stage { width: box.width, height: box.height }.place(index, saved.front)
-  bends = layout.bends(saved.trees[index].seed)
+  drawing = Drawing.of(tab, saved.trees[index].seed, index, saved.front)
   var widths = List<Int>()
   for number, ring in saved.trees[index].trunk.rings {
-    y = place.y - place.tile * (F64(number) + 0.5)
-    var row = ""
-    for tile in -ring.left.reach..ring.right.reach {
-      row += read_tile(tab, place.x + place.tile * (bends[number] + F64(tile) + 0.5), y, place.tile)
-    }
-
+    row = drawing.read_ring(number, ring.left.reach, ring.right.reach)
     expect (number, row) == (number, as_letters(ring))
     widths.push(row.bytes.count(letter => letter == '.'))
   }

@@ -1,22 +1,17 @@
 // Presses twice on a spot where the first press changes what lies there.
 import json
-import test_tabs { BrowserTab, css, open_blank_tab, wait }
-import ./playing { in_tree, lit_pads, saved_grove, text_of, touch }
+import test_tabs { BrowserTab, css, wait }
+import ./playing {
+  Device, in_tree, laptop, lit_pads, open_saved, phone, saved_grove, spot_of, text_of, touch,
+}
 import ./rules/saves { three_trees }
 import ./rules/snapshot { Snapshot }
 import ./rules/turn { Turn }
 
 with test_tabs
 
-type Device = laptop | phone
-
-fn open_on(device: Device, text: Str, browser: Str = "tab") -> BrowserTab {
-  tab = open_blank_tab(browser: browser)
-  if device == :phone { tab.add_touch_screen() }
-  if device == :phone { tab.resize(390, 844) } else { tab.resize(1366, 768) }
-  tab.store(:local, "grove", text)
-  tab.set_frame_rate(5)
-  tab.visit("/")
+fn open_resumed(device: Device, text: Str, browser: Str = "tab") -> BrowserTab {
+  tab = open_saved(text, device: device, browser: browser)
   tab.press("p")
   tab
 }
@@ -29,23 +24,17 @@ fn rested_grove() -> Snapshot {
   saved
 }
 
-// The middle of something, measured from the window's corner.
-fn spot_of(tab: BrowserTab, target: Str) -> (F64, F64) {
-  box = tab.bounding_box(target)
-  (box.x + box.width / 2.0, box.y + box.height / 2.0)
-}
-
 fn press_down(tab: BrowserTab, device: Device, spot: (F64, F64)) {
   top = css(if tab.count(css("dialog")) > 0 { "dialog" } else { "main" })
   box = tab.bounding_box(top)
   (x, y) = (spot.0 - box.x, spot.1 - box.y)
-  if device == :phone { return tab.finger_down(top, x, y) }
+  if device.has_touch_screen { return tab.finger_down(top, x, y) }
   tab.point_at(top, x, y)
   tab.pointer_down()
 }
 
 fn lift(tab: BrowserTab, device: Device) {
-  if device == :phone { tab.finger_up() } else { tab.pointer_up() }
+  if device.has_touch_screen { tab.finger_up() } else { tab.pointer_up() }
 }
 
 fn press_at(tab: BrowserTab, device: Device, spot: (F64, F64)) {
@@ -62,8 +51,8 @@ fn ask_to_fell(tab: BrowserTab, answer: Str) -> (F64, F64) {
 
 test "a double press on Fell it leaves the front tree repeating its phrase" {
   set_time_limit(120s)
-  device = each(Device.all)
-  tab = open_on(device, json.encode(rested_grove()))
+  device = each(laptop, phone)
+  tab = open_resumed(device, json.encode(rested_grove()))
   spot = ask_to_fell(tab, "Fell it")
   press_at(tab, device, spot)
   wait(each(60ms, 120ms, 250ms))
@@ -75,10 +64,10 @@ test "a double press on Fell it leaves the front tree repeating its phrase" {
 
 test "a double press on Cancel leaves a draft alone, and a press a second later plays" {
   set_time_limit(120s)
-  (device, under) = each((Device.laptop, "Space Drone"), (Device.phone, "Hoot"))
+  (device, under) = each((laptop, "Space Drone"), (phone, "Hoot"))
   var saved = rested_grove()
   (saved.trees[1].is_draft, saved.trees[1].is_repeating) = (true, false)
-  tab = open_on(device, json.encode(saved))
+  tab = open_resumed(device, json.encode(saved))
   spot = ask_to_fell(tab, "Cancel")
   press_at(tab, device, spot)
   wait(120ms)
@@ -96,7 +85,7 @@ type Change = answer(label: Text, scroll: F64) | axe | dismiss
 fn prepare(device: Device, change: Change, browser: Str) -> (BrowserTab, (F64, F64)) {
   whole = json.encode(rested_grove())
   text = if change == :dismiss { whole.replace(`"length_ms":1440`, `"length_ms":0`) } else { whole }
-  tab = open_on(device, text, browser: browser)
+  tab = open_resumed(device, text, browser: browser)
   match change {
     :answer(label, scroll) => {
       tab.focus(in_tree(1, "Fell"))
@@ -129,14 +118,14 @@ fn state_of(tab: BrowserTab) -> (Text, Text?, List<Text>, Snapshot) {
 test "a double press does just what a single one does, whatever comes under it" {
   set_time_limit(120s)
   (device, change) = each<(Device, Change)>(
-    (:laptop, :answer("Fell it", 0.0)),
-    (:laptop, :dismiss),
-    (:phone, :answer("Cancel", 0.0)),
-    (:phone, :answer("Fell it", 40.0)),
-    (:phone, :answer("Cancel", 90.0)),
-    (:phone, :answer("Fell it", 265.0)),
-    (:phone, :axe),
-    (:phone, :dismiss),
+    (laptop, :answer("Fell it", 0.0)),
+    (laptop, :dismiss),
+    (phone, :answer("Cancel", 0.0)),
+    (phone, :answer("Fell it", 40.0)),
+    (phone, :answer("Cancel", 90.0)),
+    (phone, :answer("Fell it", 265.0)),
+    (phone, :axe),
+    (phone, :dismiss),
   )
 
   (once, spot) = prepare(device, change, "once")
@@ -151,35 +140,35 @@ test "a double press does just what a single one does, whatever comes under it" 
   wait(600ms)
   lift(twice, device)
   wait(2s)
-  if device == :laptop { once.point_at(css("main"), near.0, near.1) }
+  if not device.has_touch_screen { once.point_at(css("main"), near.0, near.1) }
   expect state_of(twice) == state_of(once) and once.screen() != before
 }
 
 test "just after an answer, keys play at once, and so does a press on another spot" {
   set_time_limit(120s)
-  tab = open_on(:laptop, json.encode(rested_grove()))
+  tab = open_resumed(laptop, json.encode(rested_grove()))
   spot = ask_to_fell(tab, "Cancel")
-  press_at(tab, :laptop, spot)
+  press_at(tab, laptop, spot)
   tab.key_down("d")
-  press_down(tab, :laptop, (spot.0 - 60.0, spot.1))
+  press_down(tab, laptop, (spot.0 - 60.0, spot.1))
   expect lit_pads(tab) == ["Space", "D"]
 }
 
 test "a finger that leaves a pad between the halves of a double tap doesn't let the second through" {
   set_time_limit(120s)
-  (tab, spot) = prepare(:phone, :dismiss, "tab")
+  (tab, spot) = prepare(phone, :dismiss, "tab")
   touch(tab, css("[aria-label=Drone]"), 2)
-  press_at(tab, :phone, spot)
+  press_at(tab, phone, spot)
   tab.finger_up(finger: 2)
   before = tab.screen()
-  press_at(tab, :phone, spot)
+  press_at(tab, phone, spot)
   expect tab.screen() == before and not tab.is_visible("Dismiss")
 }
 
 test "a button that stays where it is takes both halves of a double press" {
   set_time_limit(120s)
-  device = each(Device.all)
-  tab = open_on(device, json.encode(rested_grove()))
+  device = each(laptop, phone)
+  tab = open_resumed(device, json.encode(rested_grove()))
   tab.focus(in_tree(2, "Longer"))
   spot = spot_of(tab, in_tree(2, "Longer"))
   for _ in 0..2 { press_at(tab, device, spot) }

@@ -1,7 +1,10 @@
 // Presses buttons while other fingers are playing.
 import json
-import test_tabs { BrowserTab, css, open_blank_tab, wait }
-import ./playing { in_tree, open_on_phone, saved_grove, tap_with, text_of, tiles_eaten, touch }
+import test_tabs { BrowserTab, css, wait }
+import ./playing {
+  in_tree, laptop, middle_of, open_on_phone, open_saved, saved_grove, tap_with, text_of,
+  tiles_eaten, touch,
+}
 import ./rules/saves { three_trees }
 
 with test_tabs
@@ -49,11 +52,8 @@ test "another finger leaves just one tree, and makes its phrase just one beat lo
 fn open_every_button(browser: Str) -> BrowserTab {
   var saved = three_trees()
   for edit one in saved.trees { one.is_resting = true }
-  tab = open_blank_tab(browser: browser)
-  tab.store(:local, "grove", json.encode(saved).replace(`"length_ms":960`, `"length_ms":0`))
-  tab.resize(1366, 768)
-  tab.set_frame_rate(2)
-  tab.visit("/")
+  text = json.encode(saved).replace(`"length_ms":960`, `"length_ms":0`)
+  tab = open_saved(text, device: laptop, browser: browser, frame_rate: 2)
   tab.click(css("h1"))
   tab
 }
@@ -64,8 +64,7 @@ test "every button does by another finger just what it does by mouse while Space
   (mouse, fingers) = (open_every_button("mouse"), open_every_button("fingers"))
   buttons = mouse.count(css("button"))
   for index in reverse 0..buttons {
-    box = mouse.bounding_boxes(css("button"))[index]
-    (x, y) = (box.x + box.width / 2.0, box.y + box.height / 2.0)
+    (x, y) = middle_of(mouse.bounding_boxes(css("button"))[index])
     mouse.key_down("space")
     mouse.point_at(css("main"), x, y)
     mouse.pointer_down()

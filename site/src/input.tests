@@ -1,7 +1,8 @@
 import json
-import test_tabs { BrowserTab, css, wait }
+import test_tabs { css, wait }
 import ./playing {
-  hold_for, in_tree, lit_pads, open_page, open_saved, saved_grove, text_of, tiles_eaten,
+  hold_for, in_tree, lit_pads, middle_of, open_page, open_saved, saved_grove, spot_of, text_of,
+  tiles_eaten,
 }
 import ./rules/saves { three_trees }
 import ./rules/snapshot { Snapshot }
@@ -38,8 +39,8 @@ test "the lips sit under the pointer, and open toward the top" {
   tab = open_page()
   tab.point_at(css(".stage"), 300.0, 600.0)
   low = tab.bounding_box(css(".lips"))
-  expect (low.x + low.width / 2.0).is_near(300.0, 1.0)
-  expect (low.y + low.height / 2.0).is_near(600.0, 1.0)
+  (x, y) = middle_of(low)
+  expect x.is_near(300.0, 1.0) and y.is_near(600.0, 1.0)
   tab.press("up")
   expect tab.bounding_box(css(".lips")).height > low.height
 }
@@ -52,17 +53,13 @@ test "Shift and an arrow move the tongue between two overtones" {
   expect saved_grove(tab).trees[0].phrase?.gesture_at(0).mouth.tongue == 210
 }
 
-fn lips_at(tab: BrowserTab) -> (F64, F64) {
-  lips = tab.bounding_box(css(".lips"))
-  (lips.x + lips.width / 2.0, lips.y + lips.height / 2.0)
-}
-
 test "the keys can bring the lips to wherever the pointer can" {
   set_time_limit(120s)
   tab = open_page()
+  lips = css(".lips")
   (x, y) = each((240.0, 440.0), (352.0, 530.0), (381.0, 415.0))
   for _ in 0..10 {
-    (across, down) = lips_at(tab)
+    (across, down) = spot_of(tab, lips)
     if not across.is_near(x, 9.0) {
       tab.press(if across < x { "shift+right" } else { "shift+left" })
     }
@@ -72,7 +69,7 @@ test "the keys can bring the lips to wherever the pointer can" {
     }
   }
 
-  expect lips_at(tab).0.is_near(x, 9.0) and lips_at(tab).1.is_near(y, 9.0)
+  expect spot_of(tab, lips).0.is_near(x, 9.0) and spot_of(tab, lips).1.is_near(y, 9.0)
 }
 
 test "a press on the stage or a pad ends when it lifts, wherever it has slid to" {

@@ -1,28 +1,50 @@
 // Steps that the page tests share.
 import json
-import test_tabs { BrowserTab, css, open_blank_tab, wait }
+import test_tabs { BoundingBox, BrowserTab, css, open_blank_tab, wait }
 import ./rules/snapshot { Snapshot }
 
-pub fn open_page() -> BrowserTab { visit_page(open_blank_tab()) }
+pub data Device { width: Int, height: Int, has_touch_screen: Bool = false }
+
+const desktop = Device { width: 1280, height: 800 }
+pub const laptop = Device { width: 1366, height: 768 }
+pub const phone = Device { width: 390, height: 844, has_touch_screen: true }
+
+// Frames are slow to run, so there are few unless a test asks for more.
+const usual_frame_rate = 5
+
+// Opens the page on whatever the browser's other tabs have saved.
+pub fn open_page(device: Device = desktop) -> BrowserTab {
+  visit_page(blank_tab(device, "tab"), usual_frame_rate)
+}
 
 // Opens the page on what an earlier visit saved.
-pub fn open_saved(text: Str?, browser: Str = "tab") -> BrowserTab {
-  tab = open_blank_tab(browser: browser)
+pub fn open_saved(
+  text: Str?,
+  device: Device = desktop,
+  browser: Str = "tab",
+  frame_rate: Int = usual_frame_rate,
+) -> BrowserTab {
+  tab = blank_tab(device, browser)
   tab.store(:local, "grove", text)
-  visit_page(tab)
+  visit_page(tab, frame_rate)
 }
 
 // The click lets the sound in.
-pub fn open_on_phone(text: Str? = none) -> BrowserTab {
-  tab = open_blank_tab()
-  tab.add_touch_screen()
-  tab.resize(390, 844)
-  visit_page(tab).click(css("h1"))
+pub fn open_on_phone() -> BrowserTab {
+  tab = open_page(device: phone)
+  tab.click(css("h1"))
   tab
 }
 
-fn visit_page(take tab: BrowserTab) -> BrowserTab {
-  tab.set_frame_rate(5)
+fn blank_tab(device: Device, browser: Str) -> BrowserTab {
+  tab = open_blank_tab(browser: browser)
+  if device.has_touch_screen { tab.add_touch_screen() }
+  tab.resize(device.width, device.height)
+  tab
+}
+
+fn visit_page(take tab: BrowserTab, frame_rate: Int) -> BrowserTab {
+  tab.set_frame_rate(frame_rate)
   tab.visit("/")
   wait(250ms)
   tab
@@ -87,10 +109,17 @@ fn to_tens(ms: F64) -> Int {
   10 * ((ms / 10.0).round().to_int() else panic("it has no size"))
 }
 
+pub fn middle_of(box: BoundingBox) -> (F64, F64) {
+  (box.x + box.width / 2.0, box.y + box.height / 2.0)
+}
+
+// The middle of something, measured from the window's corner.
+pub fn spot_of(tab: BrowserTab, target: Str) -> (F64, F64) { middle_of(tab.bounding_box(target)) }
+
 // Puts a finger on the middle of something.
 pub fn touch(tab: BrowserTab, target: Str, finger: Int) {
-  box = tab.bounding_box(target)
-  tab.finger_down(target, box.width / 2.0, box.height / 2.0, finger: finger)
+  (x, y) = middle_of(BoundingBox { ..tab.bounding_box(target), x: 0.0, y: 0.0 })
+  tab.finger_down(target, x, y, finger: finger)
 }
 
 pub fn tap_with(tab: BrowserTab, target: Str, finger: Int) {

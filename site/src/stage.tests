@@ -1,9 +1,9 @@
 import json
 import test_tabs { BrowserTab, css, wait }
-import ./picture/layout { Place }
 import ./playing { hold_for, in_tree, open_page, open_saved, text_of, tiles_eaten }
 import ./rules/snapshot { Snapshot, TreeSnapshot }
 import ./rules/trunk { Ring, Span, Trunk }
+import ./tiles { Drawing }
 
 with test_tabs
 
@@ -20,35 +20,15 @@ fn open_with(wood: Trunk) -> BrowserTab {
   tab
 }
 
-fn front_place(tab: BrowserTab) -> Place {
-  box = tab.bounding_box(css("canvas"))
-  Stage { width: box.width, height: box.height }.front()
-}
-
-// The color of a tile, counted from the first on the right of the middle.
-fn tile_color(tab: BrowserTab, place: Place, ring: Int, tile: Int) -> test_tabs.TestColor {
-  x = place.x + place.tile * (layout.bends(3)[ring] + F64(tile) + 0.5)
-  tab.color_at(css("canvas"), x, place.y - place.tile * (F64(ring) + 0.5))
-}
-
-// Reads a ring off the canvas, with B for bark, w for wood and a dot for the hollow.
-fn read_ring(tab: BrowserTab, ring: Int) -> Text {
-  place = front_place(tab)
-  var row = ""
-  for tile in -9..9 {
-    color = tile_color(tab, place, ring, tile)
-    row += if color.r < 40 { "." } else if color.r > color.g { "w" } else { "B" }
-  }
-
-  row
-}
+// The tree that was opened, which is the first, while this one is in front.
+fn opened_tree(tab: BrowserTab, front: Int = 0) -> Drawing { Drawing.of(tab, 3, 0, front) }
 
 test "the canvas and the figures show the same hollow" {
   tab = open_with(stepped_trunk())
 
   // No termite is standing on these two rings.
-  expect read_ring(tab, 4) == "BBww........wwwwBB"
-  expect read_ring(tab, 39) == "BBwwwwww..wwwwwwBB"
+  expect opened_tree(tab).read_ring(4, 9, 9) == "BBww........wwwwBB"
+  expect opened_tree(tab).read_ring(39, 9, 9) == "BBwwwwww..wwwwwwBB"
 
   // 65.4 Hz solves the equation for two pipes in rules/air.tests.
   expect text_of(tab, ".readout h2, .readout span")
@@ -60,16 +40,16 @@ test "the canvas and the figures show the same hollow" {
 
 test "the air glows where the chosen overtone rings, and brightly only while it's blown" {
   tab = open_with(Trunk.grow(3))
-  place = front_place(tab)
+  drawing = opened_tree(tab)
   tab.press("r")
   tab.press("left")
   wait(1s)
 
   // The first overtone is still a third of the way up, and rings hardest at two thirds.
-  expect tile_color(tab, place, 32, 0).g < 80
+  expect drawing.color(32, 0).g < 80
   tab.key_down("space")
   wait(1s)
-  expect tile_color(tab, place, 32, 0).g > 200 and tile_color(tab, place, 16, 0).g < 40
+  expect drawing.color(32, 0).g > 200 and drawing.color(16, 0).g < 40
 }
 
 test "with only bark left, playing eats nothing and the page says why" {
@@ -116,10 +96,9 @@ test "a trunk that's left keeps its own figures, and glows with its own phrase" 
   wait(3s)
   expect text_of(tab, ".name span, .name small") == "Ghost gum | C2 · 25% | Ironbark | G2 · 0%"
 
-  box = tab.bounding_box(css("canvas"))
-  plot = Stage { width: box.width, height: box.height }.place(0, 1)
-  expect tile_color(tab, plot, 4, 0).g > 150
+  drawing = opened_tree(tab, front: 1)
+  expect drawing.color(4, 0).g > 150
   tab.press("p")
   wait(1s)
-  expect tile_color(tab, plot, 4, 0).g < 80
+  expect drawing.color(4, 0).g < 80
 }

@@ -1,7 +1,7 @@
 import browser
 import json
-import test_tabs { BrowserTab, css, open_blank_tab, wait }
-import ./playing { hold_for, in_tree, marks_in, open_page, text_of }
+import test_tabs { BrowserTab, css, wait }
+import ./playing { Device, hold_for, in_tree, marks_in, open_page, open_saved, text_of }
 import ./rules/note { Note }
 import ./rules/saves { hollowed, three_trees }
 import ./speaker { Output }
@@ -92,13 +92,8 @@ fn open_sized(trees: Int, width: Int, height: Int, note: Note? = none) -> Browse
     if one.seed != 6 { one.stop.note = note }
   }
 
-  tab = open_blank_tab()
-  if each(true, false) { tab.add_touch_screen() }
-  tab.store(:local, "grove", json.encode(saved))
-  tab.resize(width, height)
-  tab.set_frame_rate(25)
-  tab.visit("/")
-  tab
+  device = Device { width, height, has_touch_screen: each(true, false) }
+  open_saved(json.encode(saved), device: device, frame_rate: 25)
 }
 
 fn bottom_of(tab: BrowserTab, selector: Str) -> F64 {
