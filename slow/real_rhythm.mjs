@@ -17,15 +17,9 @@ async function markerTop() {
   return performance.now() - parseFloat(marker.style.translate) / 100 * 2880
 }
 
-await timeOnsets(async ({ run, key, look, expect, reload }) => {
-  async function hold(letter, ms = 0) {
-    await key("keyDown", letter, `Key${letter.toUpperCase()}`)
-    await sleep(ms)
-    await key("keyUp", letter, `Key${letter.toUpperCase()}`)
-  }
-  async function press(row, words, times = 1) {
-    const button = `.roster li:nth-child(${row}) [aria-label^='${words}']`
-    for (let i = 0; i < times; i++) await run(`() => document.querySelector("${button}").click()`)
+await timeOnsets(async ({ run, look, expect, reload, press, click }) => {
+  async function clickInRow(row, words, times = 1) {
+    for (let i = 0; i < times; i++) await click(`.roster li:nth-child(${row}) [aria-label^='${words}']`)
   }
   // Returns when the next sounds began, and when it started to listen.
   async function listen(count, begin = () => {}) {
@@ -37,41 +31,41 @@ await timeOnsets(async ({ run, key, look, expect, reload }) => {
   }
 
   await expect("the page to open", now => now.isOpen)
-  await hold("r")
+  await press("r")
   await sleep(1000)
-  await hold("d", 200)
+  await press("d", 200)
   await sleep(600)
-  const [first, second] = await listen(2, () => hold("n"))
+  const [first, second] = await listen(2, () => press("n"))
   expectNear("a beat", second - first, 480)
-  await press(1, "Longer", 7)
-  await hold("r")
+  await clickInRow(1, "Longer", 7)
+  await press("r")
   await sleep(500)
 
   const [call] = await listen(1)
   await run(`() => new Promise(done => setTimeout(done, ${call} + 1950 - performance.now()))`)
-  const [played] = await listen(1, () => hold("f", 200))
+  const [played] = await listen(1, () => press("f", 200))
   const gap = played - call
   const [next] = await listen(1)
   expectNear("eight beats", next - call, 3840)
-  const [answer] = await listen(1, () => hold("n"))
+  const [answer] = await listen(1, () => press("n"))
   expectNear("the answer's place", answer - next, gap)
 
   await reload()
   await expect("both phrases to open", now => `${now.lengths}` === "8,8")
-  const [top, reply, pressed] = await listen(2, () => hold("p"))
+  const [top, reply, pressed] = await listen(2, () => press("p"))
   if (top - pressed > 480) throw Error(`the sound took ${top - pressed} ms to start`)
   expectNear("its place after a reload", reply - top, gap)
 
-  await press(2, "A beat later")
-  await press(2, "A fine step earlier")
-  for (const row of [1, 2]) await press(row, "Shorter", 2)
+  await clickInRow(2, "A beat later")
+  await clickInRow(2, "A fine step earlier")
+  for (const row of [1, 2]) await clickInRow(row, "Shorter", 2)
   await sleep(400)
   const [one, two, three] = await listen(3)
   expectNear("six beats", three - one, 2880)
   expectNear("its place once it's moved", Math.max(two - one, three - two), gap + 440)
 
   // The termites are resting and no key is pressed, so nothing but the time has changed.
-  await press(2, "Repeat")
+  await clickInRow(2, "Repeat")
   for (const ms of [80, 1000]) {
     await run(`() => ear.context.suspend().then(() => setTimeout(() => ear.context.resume(), ${ms}))`)
     await sleep(ms + 1500)

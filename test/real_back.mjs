@@ -2,17 +2,17 @@
 // Leaves a tab sounding, resumes in a second, uses a third, and goes Back in the first. A page test
 // has no cache from which a page is restored as it was left.
 import { setTimeout as sleep } from "node:timers/promises"
-import { listenTo } from "./support/ear.mjs"
+import { isSilent, isSounding, listenTo } from "./support/ear.mjs"
 
-await listenTo(async ({ send, run, key, expect, openTab }) => {
-  const press = letter => key("keyDown", letter, `Key${letter.toUpperCase()}`)
-  const offers = word => run(`() => document.querySelector(".roster header button")?.textContent.startsWith("${word}")`)
-  const isSounding = now => now.decibels > -55
-  const isSilent = now => now.decibels < -80
+await listenTo(async ({ send, run, expect, openTab, keyDown, keyUp, press, click }) => {
+  const offers = word => run(`() => read.offers("${word}")`)
 
   await expect("the page to open", now => now.widths?.length === 1)
   for (const trees of [2, 3, 4]) {
-    for (const letter of "rdn") await press(letter)
+    await press("r")
+    await keyDown("d")
+    await press("n")
+    await keyUp("d")
     await expect(`${trees} trees`, now => now.widths.length === trees)
   }
   await expect("A to sound", isSounding)
@@ -26,7 +26,7 @@ await listenTo(async ({ send, run, key, expect, openTab }) => {
 
   const toB = await openTab()
   await expect("C to open", now => now.shown.length === 8)
-  await run(() => document.querySelector(".roster li:nth-child(2) .name").click())
+  await click(".roster li:nth-child(2) .name")
   await sleep(500)
 
   await toA()

@@ -11,8 +11,8 @@ function observe() {
     isFront: row.ariaCurrent,
     switches: [...row.querySelectorAll("[aria-pressed]")].map(button => button.ariaPressed),
   }))
-  const phrases = JSON.parse(localStorage.grove ?? "{}").trees?.map(tree => tree.phrase)
-  return { rows, phrases, eaten: parseInt(document.querySelector(".eaten")?.textContent) }
+  const phrases = read.savedTrees()?.map(tree => tree.phrase)
+  return { rows, phrases, eaten: read.tilesEaten() }
 }
 
 function fillLocalStorage() {
@@ -23,7 +23,7 @@ function fillLocalStorage() {
   }
 }
 
-await withPage({ observe }, async ({ run, key, look, expect, reload, killAndReopen }) => {
+await withPage({ observe }, async ({ run, look, expect, reload, killAndReopen, keyDown, keyUp, press, click }) => {
   async function expectToOutlastCrash(what) {
     await sleep(4000)
     const before = await look()
@@ -32,30 +32,30 @@ await withPage({ observe }, async ({ run, key, look, expect, reload, killAndReop
   }
 
   await expect("the page to open", now => now.eaten === 0)
-  await key("keyDown", "r", "KeyR")
+  await press("r")
   await expectToOutlastCrash("a new tree with rested termites")
 
-  await key("keyDown", "r", "KeyR")
-  await key("keyDown", " ", "Space")
+  await press("r")
+  await keyDown("Space")
   await expect("tiles to fall", now => now.eaten > 25)
-  await key("keyUp", " ", "Space")
+  await keyUp("Space")
   await expectToOutlastCrash("a hollow and a phrase")
 
-  await key("keyDown", "n", "KeyN")
-  await key("keyDown", "p", "KeyP")
+  await press("n")
+  await press("p")
   await expect("a second tree", now => now.rows.length === 2)
   await expectToOutlastCrash("a trunk that was left repeating")
 
-  await run(() => document.querySelector(".roster [aria-label^=Fell]").click())
-  await run(() => document.querySelector("dialog .danger").click())
+  await click(".roster [aria-label^=Fell]")
+  await click("dialog .danger")
   await expect("a tree to be felled", now => now.rows.length === 1)
   await expectToOutlastCrash("a felling")
 
   // The new phrase doesn't fit in local storage, so only the spare copy has these bites.
   await run(fillLocalStorage)
-  await key("keyDown", "d", "KeyD")
+  await keyDown("d")
   await expect("more tiles to fall", now => now.eaten > 3)
-  await key("keyUp", "d", "KeyD")
+  await keyUp("d")
   await sleep(4000)
   const { eaten } = await look()
   await reload()

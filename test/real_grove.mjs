@@ -23,10 +23,10 @@ function hootOf(widths) {
   return hz
 }
 
-await listenTo(async ({ run, key, look, expect, reload }) => {
+await listenTo(async ({ look, expect, reload, keyDown, keyUp, press, click }) => {
   const backHoot = now => hootOf(now.widths[0])
   const followsHollow = now => sounds(now, backHoot(now))
-  const restOrWake = () => run(() => document.querySelector(".roster [aria-label^=Rest]").click())
+  const restOrWake = () => click(".roster [aria-label^=Rest]")
 
   // Each drop is three times what `sounds` allows, so a voice that was left behind can't pass.
   async function expectToSink(what) {
@@ -35,10 +35,10 @@ await listenTo(async ({ run, key, look, expect, reload }) => {
   }
 
   await expect("the page to open", now => now.widths?.length === 1)
-  await key("keyDown", "d", "KeyD")
+  await keyDown("d")
   await expect("a hoot", followsHollow)
-  await key("keyDown", "n", "KeyN")
-  await key("keyUp", "d", "KeyD")
+  await press("n")
+  await keyUp("d")
   await expect("a second tree", now => now.widths.length === 2)
   await expectToSink("the hoot at the back to sink with its hollow")
   await expectToSink("it to go on sinking")
@@ -48,7 +48,7 @@ await listenTo(async ({ run, key, look, expect, reload }) => {
   await reload()
   await expect("the grove to open again, in silence", now => now.shown.length === 8 && !now.decibels)
   const rested = backHoot(await look())
-  await key("keyDown", "p", "KeyP")
+  await press("p")
   await expect("the reloaded trunk to hoot as its hollow does", followsHollow)
   await sleep(3000)
   await expect("it to keep that voice", now => backHoot(now) === rested && followsHollow(now))

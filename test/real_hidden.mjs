@@ -1,18 +1,16 @@
 #!/usr/bin/env node
 // Hides a tab behind another while its tree repeats. The phrase has to go on, and the eating stop.
 import { setTimeout as sleep } from "node:timers/promises"
-import { listenTo } from "./support/ear.mjs"
+import { isSounding, listenTo } from "./support/ear.mjs"
 
-await listenTo(async ({ send, run, key, look, expect }) => {
-  const eaten = () => run(() => parseInt(document.querySelector(".eaten").textContent))
+await listenTo(async ({ send, run, expect, press, click }) => {
+  const eaten = () => run(() => read.tilesEaten())
   const isHidden = () => run(() => document.hidden)
 
   await expect("the page to open", now => now.widths?.length === 1)
-  await key("keyDown", " ", "Space")
-  await sleep(1000)
-  await key("keyUp", " ", "Space")
-  await key("keyDown", "n", "KeyN")
-  await run(() => document.querySelector(".roster .name").click())
+  await press("Space", 1000)
+  await press("n")
+  await click(".roster .name")
   await expect("tiles to fall", now => now.widths[0].filter(width => width > 2).length > 5)
 
   await send("Target.createTarget", { url: "about:blank" })
@@ -21,7 +19,7 @@ await listenTo(async ({ send, run, key, look, expect }) => {
   const before = await eaten()
   for (const seconds of [5, 10]) {
     await sleep(5000)
-    await expect(`the phrase to be heard after ${seconds} seconds`, now => now.decibels > -55)
+    await expect(`the phrase to be heard after ${seconds} seconds`, isSounding)
   }
   if (await eaten() !== before) throw Error("tiles fell while the tab was hidden")
 

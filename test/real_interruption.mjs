@@ -9,18 +9,18 @@ const answers = {
   "a late refusal": () => new Promise((_, refuse) => setTimeout(refuse, 300, Error("no device"))),
 }
 
-await listenTo(async ({ run, key, expect }) => {
+await listenTo(async ({ run, expect, keyDown, press }) => {
   const isPlaying = now => sounds(now, 294) && now.hint.startsWith("The termites are resting")
   await expect("the page to open", now => now.shown.length === 8)
-  await key("keyDown", "r", "KeyR")
-  await key("keyDown", "d", "KeyD")
+  await press("r")
+  await keyDown("d")
   await expect("a hoot", isPlaying)
   for (const [name, answer] of Object.entries(answers)) {
     await run(`() => { ear.context.resume = ${answer}; return ear.context.suspend() }`)
-    await key("keyDown", "x", "KeyX")
+    await press("x")
     await expect(`a tap to be asked for after ${name}`, now => now.hint.startsWith("Tap once"))
     await run(() => delete ear.context.resume)
-    await key("keyDown", "x", "KeyX")
+    await press("x")
     await expect("the sound and the usual hint to come back", isPlaying)
   }
 })

@@ -15,28 +15,28 @@ const keyboards = {
 
 function observe() {
   return {
-    lit: [...document.querySelectorAll(".pad[aria-pressed=true] kbd")].map(cap => cap.textContent).join(),
+    lit: read.litPads(),
     isResting: document.querySelector("[aria-current=true] [aria-label^=Rest]")?.ariaPressed === "true",
-    trees: document.querySelectorAll(".roster li").length,
-    isPaused: document.querySelector(".roster header button")?.textContent.startsWith("Resume"),
+    trees: read.treeCount(),
+    isPaused: read.offers("Resume"),
   }
 }
 
-await withPage({ observe }, async ({ send, look, expect }) => {
+await withPage({ observe }, async ({ look, expect, keyDown, keyUp }) => {
   await expect("the page to open", now => now.trees === 1)
   for (const [name, { typed, codes, modifiers }] of Object.entries(keyboards)) {
-    async function press(letter, job, isDone) {
+    async function expectKey(letter, job, isDone) {
       const at = letters.indexOf(letter)
       const event = { key: typed[at], code: codes?.[at] ?? `Key${letter}`, modifiers }
-      await send("Input.dispatchKeyEvent", { type: "keyDown", ...event })
+      await keyDown(event)
       await expect(`${letter} to ${job} (${name})`, isDone)
-      await send("Input.dispatchKeyEvent", { type: "keyUp", ...event })
+      await keyUp(event)
     }
 
     const { trees } = await look()
-    await press("R", "rest the termites", now => now.isResting)
-    for (const letter of "ASDF") await press(letter, "play", now => now.lit === letter)
-    await press("N", "begin another tree", now => now.trees === trees + 1 && !now.isPaused)
-    await press("P", "pause", now => now.isPaused)
+    await expectKey("R", "rest the termites", now => now.isResting)
+    for (const letter of "ASDF") await expectKey(letter, "play", now => now.lit === letter)
+    await expectKey("N", "begin another tree", now => now.trees === trees + 1 && !now.isPaused)
+    await expectKey("P", "pause", now => now.isPaused)
   }
 })

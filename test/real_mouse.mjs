@@ -3,25 +3,17 @@
 import { setTimeout as sleep } from "node:timers/promises"
 import { withPage } from "./support/chromium.mjs"
 
-function observe() {
-  return {
-    lit: [...document.querySelectorAll(".pad[aria-pressed=true] kbd")].map(cap => cap.textContent).join(),
-    eaten: parseInt(document.querySelector(".eaten")?.textContent),
-  }
-}
+const observe = () => ({ lit: read.litPads(), eaten: read.tilesEaten() })
 
-await withPage({ observe }, async ({ send, run, expect }) => {
+await withPage({ observe }, async ({ send, expect, middleOf, resize }) => {
   async function holdButton(button, selector, meanwhile) {
-    const spot = await run(`() => {
-      const { x, y, width, height } = document.querySelector("${selector}").getBoundingClientRect()
-      return { x: x + width / 2, y: y + height / 2 }
-    }`)
+    const spot = await middleOf(selector)
     await send("Input.dispatchMouseEvent", { type: "mousePressed", button, clickCount: 1, ...spot })
     await meanwhile()
     await send("Input.dispatchMouseEvent", { type: "mouseReleased", button, clickCount: 1, ...spot })
   }
 
-  await send("Emulation.setDeviceMetricsOverride", { width: 1366, height: 768, deviceScaleFactor: 1, mobile: false })
+  await resize(1366, 768)
   await expect("the page to open", now => now.eaten === 0)
   const targets = [[".stage", "Space"], ["[aria-label=Hoot]", "D"]]
   for (const [selector] of targets) {

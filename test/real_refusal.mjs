@@ -4,7 +4,7 @@
 import { setTimeout as sleep } from "node:timers/promises"
 import { withPage } from "./support/chromium.mjs"
 
-function prepare() {
+function refuseIfAsked() {
   if (!sessionStorage.refused) return
   localStorage.clear()
   const refuse = () => { throw new DOMException("", "NotFoundError") }
@@ -12,18 +12,14 @@ function prepare() {
   else for (const way of ["arrayBuffer", "bytes", "text"]) Blob.prototype[way] = async () => refuse()
 }
 
-function observe() {
-  const eaten = parseInt(document.querySelector(".eaten")?.textContent)
-  const trees = document.querySelectorAll(".roster li").length
-  return { trees, eaten, isSaved: "grove" in localStorage }
-}
+const observe = () => ({ trees: read.treeCount(), eaten: read.tilesEaten(), isSaved: "grove" in localStorage })
 
-await withPage({ prepare, observe }, async ({ run, key, expect, reload }) => {
+await withPage({ prepare: [refuseIfAsked], observe }, async ({ run, expect, reload, keyDown, keyUp }) => {
   async function hollowFreshTree() {
     await expect("a fresh tree", now => now.trees === 1 && now.eaten === 0)
-    await key("keyDown", " ", "Space")
+    await keyDown("Space")
     await expect("tiles to fall", now => now.eaten > 0)
-    await key("keyUp", " ", "Space")
+    await keyUp("Space")
     await expect("saving to begin", now => now.isSaved)
     await sleep(3000)
   }

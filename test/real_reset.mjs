@@ -12,13 +12,13 @@ const flags = [
   "--force-prefers-reduced-motion",
 ]
 
-function prepare() {
+function noteReset() {
   addEventListener("contextrestored", () => { window.wasReset = true }, { capture: true })
 }
 
 const observe = () => ({ isOpen: "grove" in localStorage, wasReset: window.wasReset })
 
-await withPage({ prepare, observe, flags }, async ({ send, expect }) => {
+await withPage({ prepare: [noteReset], observe, flags }, async ({ send, expect }) => {
   async function stillPicture() {
     for (const shots = []; shots.length < 30; await sleep(1500)) {
       shots.unshift((await send("Page.captureScreenshot")).data)

@@ -7,16 +7,13 @@ const browsers = {
   "no https": () => delete BaseAudioContext.prototype.audioWorklet,
 }
 
-function observe() {
-  const eaten = parseInt(document.querySelector(".eaten")?.textContent)
-  return { eaten, hint: document.querySelector(".hint")?.textContent }
-}
+const observe = () => ({ eaten: read.tilesEaten(), hint: read.hint() })
 
-for (const [name, prepare] of Object.entries(browsers)) {
-  await withPage({ prepare, observe }, async ({ send, expect }) => {
-    await send("Emulation.setTouchEmulationEnabled", { enabled: true })
+for (const [name, takeSoundAway] of Object.entries(browsers)) {
+  await withPage({ prepare: [takeSoundAway], observe }, async ({ expect, touch, addTouchScreen }) => {
+    await addTouchScreen()
     await expect("the page to open", now => now.eaten === 0)
-    await send("Input.dispatchTouchEvent", { type: "touchStart", touchPoints: [{ x: 170, y: 200 }] })
+    await touch({ x: 170, y: 200 })
     await expect(`tiles to fall with ${name}`, now => now.eaten > 5 && now.hint.startsWith("This browser can't"))
   })
 }

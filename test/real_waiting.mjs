@@ -2,22 +2,28 @@
 // Counts the tiles that fall while the browser holds the sound back: on a first visit by touch, and
 // after interruptions. A page test can't stop the sound.
 import { setTimeout as sleep } from "node:timers/promises"
-import { listenTo } from "./support/ear.mjs"
+import { isSounding, listenTo } from "./support/ear.mjs"
 
 const asksForTap = now => now.hint?.startsWith("Tap once")
-const isHeard = now => now.decibels > -55 && !asksForTap(now)
+const isHeard = now => isSounding(now) && !asksForTap(now)
 
-await listenTo(async ({ send, run, key, expect }) => {
-  const touch = (type, ...touchPoints) => send("Input.dispatchTouchEvent", { type, touchPoints })
+await listenTo(async ({ run, expect, press, touch, lift, resize, addTouchScreen }) => {
   const picture = { x: 170, y: 300 }
 
-  // The page saves as it's left, so this is the first tree's count at this moment.
-  const eaten = () => run(async () => {
-    dispatchEvent(new Event("pagehide"))
-    await new Promise(done => setTimeout(done))
-    const [{ trunk, rest_presses }] = JSON.parse(localStorage.grove).trees
-    return rest_presses ? NaN : trunk.rings.reduce((sum, ring) => sum + ring.left.gone + ring.right.gone - 2, 0)
-  })
+  // The page saves as it's left, so this is the first tree's count at this moment. It may be at the
+  // back, where the readout doesn't show it.
+  async function eaten() {
+    const { widths, restPresses } = await run(async () => {
+      dispatchEvent(new Event("pagehide"))
+      await new Promise(done => setTimeout(done))
+      return { widths: read.savedWidths()[0], restPresses: read.savedTrees()[0].rest_presses }
+    })
+
+    // A page that waited by resting its termites would lose no tiles either, but would have changed
+    // the player's switch.
+    if (restPresses) throw Error("the rest switch has changed, although nobody pressed it")
+    return widths.reduce((sum, width) => sum + width - 2, 0)
+  }
   async function expectToLose(fewest, most, when, wait) {
     const before = await eaten()
     await wait()
@@ -33,21 +39,21 @@ await listenTo(async ({ send, run, key, expect }) => {
     await sleep(4000)
   })
 
-  await send("Emulation.setDeviceMetricsOverride", { width: 390, height: 844, deviceScaleFactor: 1, mobile: true })
-  await send("Emulation.setTouchEmulationEnabled", { enabled: true })
+  await resize(390, 844, { mobile: true })
+  await addTouchScreen()
   await expect("the page to open", now => now.widths?.length === 1)
   await expectToLose(0, 0, "on a first touch", async () => {
-    await touch("touchStart", picture)
+    await touch(picture)
     await expect("a tap to be asked for", asksForTap)
     await sleep(10_000)
   })
   await expectUsualPace(async () => {
-    await touch("touchEnd")
-    await touch("touchStart", picture)
+    await lift()
+    await touch(picture)
   })
 
-  await key("keyDown", "n", "KeyN")
-  await touch("touchEnd")
+  await press("n")
+  await lift()
   await expect("a second tree", now => now.widths.length === 2)
   await run(() => { ear.context.resume = () => new Promise(() => {}); return ear.context.suspend() })
   await expectToLose(0, 0, "at the back, in an interruption", async () => {
@@ -55,7 +61,7 @@ await listenTo(async ({ send, run, key, expect }) => {
     await sleep(3000)
 
     // Each key asks for the sound again, in vain.
-    for (let i = 0; i < 14; i++) await key("keyDown", "x", "KeyX").then(() => sleep(500))
+    for (let i = 0; i < 14; i++) await press("x").then(() => sleep(500))
   })
 
   // This time it comes back by itself, as it may when a call ends.

@@ -6,6 +6,8 @@ import { createServer } from "node:http"
 import { tmpdir } from "node:os"
 import { extname, join } from "node:path"
 import { setTimeout as sleep } from "node:timers/promises"
+import { addReaders } from "./in_page.mjs"
+import { player } from "./player.mjs"
 
 const contentTypes = { ".html": "text/html", ".js": "text/javascript", ".css": "text/css" }
 const usualFlags = ["--headless", "--no-sandbox", "--mute-audio", "--remote-debugging-pipe"]
@@ -42,7 +44,7 @@ function connect(browser) {
   })
 }
 
-async function launch(chromium, flags, address, prepare) {
+async function launch(chromium, flags, address, preparations) {
   // It has a process group of its own, so that all of its processes can be killed at once.
   const browser = spawn(chromium, flags, {
     stdio: ["ignore", "ignore", "ignore", "pipe", "pipe"],
@@ -56,15 +58,16 @@ async function launch(chromium, flags, address, prepare) {
     const { sessionId } = await call("Target.attachToTarget", { targetId, flatten: true })
     const send = (method, params) => call(method, params, sessionId)
     await send("Page.enable")
-    await send("Page.addScriptToEvaluateOnNewDocument", { source: `(${prepare})()` })
+    for (const code of preparations) await send("Page.addScriptToEvaluateOnNewDocument", { source: `(${code})()` })
     await send("Page.navigate", { url: address })
     return send
   }
   return { send: await openTab(), openTab, kill: () => process.kill(-browser.pid, "SIGKILL") && exited }
 }
 
-// `prepare` runs in the page before the page's own script does. `observe` runs there for each look.
-export async function withPage({ prepare = () => {}, observe, flags = [] }, use) {
+// Each of `prepare` runs in the page before the page's own script does. `observe` runs there for
+// each look.
+export async function withPage({ prepare = [], observe, flags = [] }, use) {
   const chromium = findChromium()
   if (!chromium) return writeFileSync(process.env.SKIP_FILE, "There's no Chromium here.")
   const server = await serve(process.env.SITE)
@@ -73,12 +76,11 @@ export async function withPage({ prepare = () => {}, observe, flags = [] }, use)
     chromium,
     [...usualFlags, ...flags, `--user-data-dir=${profile}`],
     `http://127.0.0.1:${server.address().port}/`,
-    prepare,
+    [addReaders, ...prepare],
   )
 
   let browser
   const send = (method, params) => browser.send(method, params)
-  const key = (type, key, code) => send("Input.dispatchKeyEvent", { type, key, code })
   async function run(code) {
     const request = { expression: `(${code})()`, returnByValue: true, awaitPromise: true }
     return (await send("Runtime.evaluate", request)).result.value
@@ -114,7 +116,7 @@ export async function withPage({ prepare = () => {}, observe, flags = [] }, use)
 
   try {
     browser = await start()
-    await use({ send, run, key, look, expect, reload, killAndReopen, openTab })
+    await use({ ...player(send, run), send, run, look, expect, reload, killAndReopen, openTab })
   } finally {
     server.close()
     await browser?.kill()

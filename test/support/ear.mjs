@@ -1,31 +1,21 @@
 // Plays the built page in real time, and listens to what reaches the speakers.
 import { withPage } from "./chromium.mjs"
+import { tapSpeakers } from "./in_page.mjs"
 
-// This and `observe` run in the page.
-function tapSpeakers() {
-  const connect = AudioNode.prototype.connect
-  AudioNode.prototype.connect = function (target) {
-    if (target instanceof AudioDestinationNode) {
-      window.ear = new AnalyserNode(this.context, { fftSize: 16384, smoothingTimeConstant: 0 })
-      connect.call(this, window.ear)
-    }
-    return connect.call(this, target)
-  }
-}
-
+// This runs in the page.
 function observe() {
-  const shown = [...document.querySelectorAll(".ladder small")].map(hz => parseInt(hz.textContent))
-  const widths = JSON.parse(localStorage.grove ?? "{}").trees
-    ?.map(tree => tree.trunk.rings.map(ring => ring.left.gone + ring.right.gone))
+  const shown = read.texts(".ladder small").map(hz => parseInt(hz))
+  const widths = read.savedWidths()
   if (!window.ear) return { shown, widths }
   const levels = new Float32Array(ear.frequencyBinCount)
   ear.getFloatFrequencyData(levels)
   const decibels = Math.max(...levels, -200)
   const hz = levels.indexOf(decibels) * ear.context.sampleRate / ear.fftSize
-  const stop = document.querySelector(".stop")?.textContent
-  return { shown, widths, decibels, hz, stop, hint: document.querySelector(".hint").textContent }
+  return { shown, widths, decibels, hz, stop: read.texts(".stop")[0], hint: read.hint() }
 }
 
-export const sounds = (now, hz) => now.decibels > -55 && Math.abs(now.hz - hz) < 4
+export const isSounding = now => now.decibels > -55
+export const isSilent = now => now.decibels < -80
+export const sounds = (now, hz) => isSounding(now) && Math.abs(now.hz - hz) < 4
 
-export const listenTo = play => withPage({ prepare: tapSpeakers, observe }, play)
+export const listenTo = play => withPage({ prepare: [tapSpeakers(16384)], observe }, play)

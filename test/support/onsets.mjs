@@ -1,18 +1,11 @@
 // Plays the built page in real time, and notes when each sound begins at the speakers.
 import { withPage } from "./chromium.mjs"
+import { tapSpeakers } from "./in_page.mjs"
 
 // This runs in the page. It goes by the page's clock, as a listener would, and not by the samples.
 function noteOnsets() {
   window.onsets = []
-  const connect = AudioNode.prototype.connect
-  AudioNode.prototype.connect = function (target) {
-    if (target instanceof AudioDestinationNode) {
-      window.ear = new AnalyserNode(this.context, { fftSize: 32768 })
-      connect.call(this, ear)
-      setInterval(listen, 50)
-    }
-    return connect.call(this, target)
-  }
+  setInterval(() => window.ear && listen(), 50)
 
   // A sound begins where it's first louder than an echo, after a tenth of a second that wasn't.
   function listen() {
@@ -34,8 +27,8 @@ function noteOnsets() {
 }
 
 function observe() {
-  const lengths = [...document.querySelectorAll(".roster .strip small")].map(beats => parseInt(beats.textContent))
-  return { onsets, lengths, isOpen: !!localStorage.grove && !!document.querySelector(".roster") }
+  const lengths = read.texts(".roster .strip small").map(beats => parseInt(beats))
+  return { onsets, lengths, isOpen: !!localStorage.grove && read.treeCount() > 0 }
 }
 
-export const timeOnsets = play => withPage({ prepare: noteOnsets, observe }, play)
+export const timeOnsets = play => withPage({ prepare: [tapSpeakers(32768), noteOnsets], observe }, play)
