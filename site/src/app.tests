@@ -1,5 +1,6 @@
-import test_tabs { css, open_tab }
-import ./playing { hold_for, open_page, text_of }
+import test_tabs { css, open_tab, wait }
+import ./playing { hold_for, open_page, saved_grove, text_of }
+import ./rules/helpers { chambers }
 
 with test_tabs
 
@@ -26,6 +27,34 @@ test "the hint follows the playing" {
   expect text_of(tab, ".hint").starts_with("Keep blowing.")
   tab.press("r")
   expect text_of(tab, ".hint").starts_with("The termites are resting")
+}
+
+test "the README's first sitting goes as it says" {
+  set_time_limit(240s)
+  tab = open_page()
+  hold_for(tab, "space", 500ms)
+  expect text_of(tab, ".readout h2, .pitch") == "Thin and stuffy | G2 · 98 Hz"
+
+  tab.press("right")
+  expect text_of(tab, ".ladder [aria-current=true] b") == "Overtone 3"
+  hold_for(tab, "space", 1m)
+  wait(2s)
+  expect chambers(saved_grove(tab).trees[0].trunk) == 4
+  expect not text_of(tab, ".pitch").starts_with("G2")
+
+  for (key, time) in [("space", 2s), ("d", 1s)] {
+    hold_for(tab, key, time)
+    tab.press("n")
+  }
+
+  expect text_of(tab, ".roster h2, .roster .strip small") == "The grove 3 of 7 | 5 beats | 5 beats"
+  expect tab.count(css(".roster .marker")) == 2
+
+  tab.press("p")
+  expect tab.count(css(".roster .marker")) == 0
+  tab.reload()
+  tab.press("p")
+  expect tab.count(css(".roster .marker")) == 2
 }
 
 test "no run of clicks, keys and reloads breaks the page" {

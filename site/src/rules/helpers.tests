@@ -4,6 +4,7 @@ import ./gesture { Gesture, Mouth }
 import ./grove { Grove }
 import ./rescue
 import ./tree { Tree }
+import ./trunk { Trunk }
 
 pub const silence = Gesture {}
 pub const drone = Gesture { is_droning: true }
@@ -43,6 +44,17 @@ pub fn heard(here: Grove, row: Int, played: Gesture, from_ms: Int, for_ms: Int) 
 // Each phrase's start, and its length in beats.
 pub fn places(here: Grove) -> List<(Int, Int)> {
   here.trees.filter_map(one => one.phrase.map(kept => (kept.start_ms, kept.length_ms / 480)))
+}
+
+// A chamber is at least three times as wide as the young hollow, and has a neck before the next.
+pub fn chambers(wood: Trunk) -> Int {
+  var count = 0, is_inside = false
+  for width in wood.widths() {
+    if width >= 6 and not is_inside { count += 1 }
+    is_inside = width >= 6 or (is_inside and width > 3)
+  }
+
+  count
 }
 
 // A grove of one tree, which has been droned until it stopped on E2.

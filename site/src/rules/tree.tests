@@ -1,27 +1,16 @@
-import ./helpers { blow, drone_on }
-
-// A chamber is at least three times as wide as the young hollow, and has a neck before the next.
-fn chambers(tree: Tree) -> Int {
-  var count = 0, is_inside = false
-  for width in tree.trunk.widths() {
-    if width >= 6 and not is_inside { count += 1 }
-    is_inside = width >= 6 or (is_inside and width > 3)
-  }
-
-  count
-}
+import ./helpers { blow, chambers, drone_on }
 
 test "leaning on an overtone carves that many chambers above the one at the foot" {
   overtone = each(0..8)
   var tree = Tree.grow(overtone)
   blow(edit tree, drone_on(overtone), 90)
-  expect chambers(tree) == overtone + 1
+  expect chambers(tree.trunk) == overtone + 1
 }
 
 test "a low hoot carves the first overtone's chambers, wherever the tongue is" {
   var tree = Tree.grow(1)
   blow(edit tree, Gesture { ..drone_on(6), hoot: :low }, 90)
-  expect chambers(tree) == 2
+  expect chambers(tree.trunk) == 2
 }
 
 test "the termites gather where the air rings hardest" {
@@ -75,7 +64,8 @@ test "rested termites keep the voice, and carry on when they're woken" {
 test "one habit runs out of food with the necks still standing, and another finds more" {
   var tree = Tree.grow(1)
   blow(edit tree, drone_on(3), 400)
-  expect not colony.has_food(tree.trunk, drone_on(3).ringing(tree.voice)) and chambers(tree) == 4
+  expect not colony.has_food(tree.trunk, drone_on(3).ringing(tree.voice))
+    and chambers(tree.trunk) == 4
   expect colony.has_food(tree.trunk, drone_on(0).ringing(tree.voice))
 }
 
