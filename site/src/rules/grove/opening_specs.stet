@@ -92,6 +92,9 @@ spec fn has_made_room(pool: Pool, left_out: [Tree], saved: Snapshot, later: Grov
     and (every was in pool.trees {
       holds(later.trees, was) or (was.is_untouched() and later.is_full())
     })
+    and (every was in pool.trees {
+      every now in later.trees { now.seed != was.seed or identical(now, was) }
+    })
     and (every now in later.trees {
       holds(pool.trees, now)
         or holds(left_out, now)
